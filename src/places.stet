@@ -1,0 +1,57 @@
+// Points and areas, in WGS 84 degrees. Unlike New Zealand's own grid, those reach the Chatham
+// Islands and the Kermadecs, which lie across the 180th meridian.
+import json { Json }
+
+pub type Degrees = Decimal(6)  // The last place is about 10 cm.
+pub type Latitude = Degrees where -90 <= it <= 90
+pub type Longitude = Degrees where -180 <= it <= 180
+
+pub data Point is Json { lat: Latitude, lon: Longitude }
+  where lat < 90 and lon < 180, "must have a lat below 90 and a lon below 180"
+
+// An area includes its edges. If `west` is greater than `east`, it crosses the 180th meridian.
+pub data Area is Json { south: Latitude, west: Longitude, north: Latitude, east: Longitude }
+  where south <= north, "can't have its south above its north"
+
+fn Area.spans_longitude(self, lon: Longitude) -> Bool {
+  if @west <= @east { @west <= lon <= @east } else { lon >= @west or lon <= @east }
+}
+
+pub fn Area.has(self, point: Point) -> Bool {
+  @south <= point.lat <= @north and @spans_longitude(point.lon)
+}
+
+pub fn Area.overlaps(self, other: Area) -> Bool {
+  claim every point: Point {
+    if @has(point) and other.has(point) { result }
+  }
+
+  @south <= other.north
+    and other.south <= @north
+    and (@spans_longitude(other.west) or other.spans_longitude(@west))
+}
+
+// Fixed grids, so that many sightings at one nest can't be averaged to find it, as they could with
+// random offsets. Each grid's cells divide those of the next. `step` is in millionths of a degree.
+pub table Grid | step: Int {
+  millionth    | 1
+  hundredth    | 10_000
+  tenth        | 100_000
+  whole_degree | 1_000_000
+}
+
+// The cell that a point is in. It stops a millionth of a degree short of the next cell.
+pub fn Grid.cell(self, point: Point) -> Area {
+  claim result.has(point)
+  claim (result.north - result.south).units + 1 == @step
+  claim (result.east - result.west).units + 1 == @step
+
+  south = point.lat.units.floor_div(@step) * @step
+  west = point.lon.units.floor_div(@step) * @step
+  Area {
+    south: Degrees.units(south),
+    west: Degrees.units(west),
+    north: Degrees.units(south + @step - 1),
+    east: Degrees.units(west + @step - 1),
+  }
+}
