@@ -3,7 +3,7 @@
 ## Open questions
 - **Should a blurred sighting be held back?** The brief describes a feed, so sightings go out at once. But volunteers mostly publish soon after they see something, so the time of arrival hints at the day. And an exact sighting of a common bird, sent just before a blurred one, hints at the place. Until the charity decides on a delay, volunteers should publish a sensitive sighting later, and by itself.
 - **Should sightings be kept?** The brief doesn't ask for history, so nothing is saved, and there are no exact places on disk to steal. A subscriber misses whatever is published while it's away.
-- **Are rangers always trusted with the exact place?** The brief blurs "for each audience", so each protection has a level for rangers too. It's `exact` unless the policy says otherwise.
+- **Are rangers always trusted with the exact place?** The brief blurs "for each audience", so the policy decides: each protection gives a level for rangers too.
 
 ## Rules that must always hold
 1. Nobody is shown a place or a date more precisely than a protection allows. When several apply, the strictest wins.

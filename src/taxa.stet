@@ -16,6 +16,9 @@ pub type Taxon { pub readonly name: Text, pub readonly lineage: List<Int> }
 // True if this is `group` itself, or a member of it at any depth.
 pub fn Taxon.is_within(self, group: Taxon) -> Bool { @lineage.starts_with(group.lineage) }
 
+// True if something identified as this could be in `other`. A "parrots" might be a kea.
+pub fn Taxon.might_be(self, other: Taxon) -> Bool { @is_within(other) or other.is_within(self) }
+
 pub type Tree { pub readonly roots: List<Branch>, by_name: Map<Text, Taxon> = Map() }
 
 pub data RepeatedName { name: Text }
