@@ -1,25 +1,20 @@
 // Values that the tests of several modules share.
-import json
 import time { Date }
 import ./places { Point }
+import ./policy { Policy }
 import ./protections { Occurrence }
-import ./taxa { Branch, Taxon, Tree }
+import ./taxa { Taxon }
 
-const branches = `
-  [
-    {"name": "birds", "members": [
-      {"name": "parrots", "members": [{"name": "kea"}, {"name": "kaka"}, {"name": "kakapo"}]},
-      {"name": "tui"}
-    ]},
-    {"name": "reptiles", "members": [{"name": "tuatara"}]}
-  ]
-  `
+pub const policy_file: [u8] = embed "../policy.example.json"
 
 pub const arthurs_pass = Point { lat: -42.945123, lon: 171.565432 }
 
+pub fn example_policy() -> Policy {
+  policy.parse(policy_file) catch e { panic("the example is invalid: {e.reason}") }
+}
+
 pub fn named(name: Str) -> Taxon {
-  tree = Tree.new(json.decode<List<Branch>>(branches)) catch _ { panic("the tree is valid") }
-  tree.find(name) else panic("it's in the tree")
+  example_policy().tree.find(name) else panic("it's in the tree")
 }
 
 pub fn seen(name: Str, place: Point = arthurs_pass, date: Str = "2026-11-14") -> Occurrence {

@@ -1,0 +1,50 @@
+import ./places { Point }
+import ./protections { Level }
+import ./samples { arthurs_pass, policy_file, seen }
+
+const rangatira = Point { lat: -44.345, lon: -176.175 }
+const colony = Point { lat: -45.8715, lon: 170.732 }
+
+// Returns the levels for the public and for rangers.
+fn example_levels(name: Str, place: Point, date: Str) -> (Level, Level) {
+  all = parse(policy_file).protections
+  occurrence = seen(name, place, date)
+  (
+    protections.level_for(all, occurrence, :public),
+    protections.level_for(all, occurrence, :rangers),
+  )
+}
+
+test example_levels {
+  "kakapo", arthurs_pass, "2026-05-01"  => (:region, :local)
+  "tuatara", arthurs_pass, "2026-05-01" => (:district, :exact)
+  "kea", arthurs_pass, "2026-01-31"     => (:district, :exact)
+  "kea", arthurs_pass, "2026-02-01"     => (:exact, :exact)
+  "tui", rangatira, "2026-05-01"        => (:district, :exact)
+  "tui", colony, "2026-11-14"           => (:exact, :exact)
+  "hoiho", colony, "2026-11-14"         => (:district, :exact)
+  "hoiho", colony, "2026-08-14"         => (:local, :exact)
+  "hoiho", arthurs_pass, "2026-11-14"   => (:local, :exact)
+}
+
+// Why the example is refused once `from` is replaced by `to`.
+fn reason_after(from: Str, to: Str) -> Text {
+  _ = parse(policy_file.replace(from, to)) catch e { return e.reason }
+  "it was accepted"
+}
+
+test "a slip that could leave something unprotected is refused" {
+  (from, to, expected) = each(
+    (`"taxon": "kakapo"`, `"taxon": "kakpo"`, "kakpo isn't in the tree"),
+    (`"taxon": "kea"`, `"taxon": "Kea"`, "Kea isn't in the tree"),
+    (`"taxon": "hoiho"`, `"taxon": ""`, " isn't in the tree"),
+    (`"name": "tui"`, `"name": "kea"`, "kea is in the tree twice"),
+    (`"seasons"`, `"season"`, "season"),
+    (`"sites"`, `"seasons"`, "seasons"),
+    (`"from": 7`, `"from": 13`, "seasons[0].months.from"),
+    (`"south": -44.36`, `"south": -44.3`, "south above its north"),
+    (`"public": "region"`, `"public": "exact"`, "stricter for rangers"),
+    (`, "rangers": "local"`, "", "sensitive[0].blur.rangers"),
+  )
+  expect reason_after(from, to).contains(expected)
+}
