@@ -1,45 +1,61 @@
 // These tests run the real main on a simulated network and clock.
 import server/scenarios { checkpoint, run_command, send_sigterm, wait, write_bytes }
+import ./samples { policy_file }
 
-const test_policy = `{"taxa": [{"name": "parrots", "members": [{"name": "kea"}]}]}`
+const arguments = "--listen 127.0.0.1:8090 --policy policy.json --tokens tokens.txt"
+const tokens_file = "ann 1 token-of-ann-0123456789\nrewi 2 token-of-rewi-0123456789\n"
 
 fn with_server(scenario: fn()) {
   scenarios.run(
     main,
-    settings: ["--listen", "127.0.0.1:8090", "--policy", "policy.json"],
-    files: [("policy.json", test_policy)],
+    settings: arguments.words().list(),
+    files: [("policy.json", policy_file), ("tokens.txt", tokens_file)],
     scenario,
   )
 }
 
-// Sends a line on the named connection, which stays open, and returns what arrives within a second.
-fn send(connection: Str, line: Str) -> Text {
-  write_bytes(connection, "{line}\n", 1s).bytes().utf8_lossy().trim_end()
+// Writes on the named connection, and returns what arrives within a second, followed by "[closed]"
+// if the server then closes it.
+fn exchange(connection: Str, text: Str) -> Text {
+  reply = write_bytes(connection, text, 1s)
+  reply.bytes().utf8_lossy().trim_end() + if reply.is_closed() { "[closed]" } else { "" }
 }
 
-fn receive(connection: Str) -> Text {
-  write_bytes(connection, "", 1s).bytes().utf8_lossy().trim_end()
-}
-
-fn is_closed(connection: Str) -> Bool { write_bytes(connection, "", 1s).is_closed() }
+fn send(connection: Str, line: Str) -> Text { exchange(connection, "{line}\n") }
+fn receive(connection: Str) -> Text { exchange(connection, "") }
 
 fn is_error(reply: Str, code: Str) -> Bool {
   reply.starts_with(`{"type":"error","code":"` + code + `"`) and reply.lines().size == 1
 }
 
+fn is_last_error(reply: Str, code: Str) -> Bool {
+  is_error(reply, code) and reply.ends_with("[closed]")
+}
+
+fn sign_in(connection: Str, name: Str) -> Text {
+  send(connection, `{"type":"sign_in","token":"token-of-` + name + `-0123456789"}`)
+}
+
 test "anyone can ask for the species tree" with scenarios {
   with_server(() => {
-    expect send("a", `{"type":"taxa"}`)
-      == `{"type":"taxa","taxa":[{"name":"parrots","members":[{"name":"kea","members":[]}]}]}`
+    reply = send("a", `{"type":"taxa"}`)
+    expect reply.starts_with(`{"type":"taxa","taxa":[{"name":"birds","members":[{"name":"parrots",`)
+    expect not reply.contains("Rangatira")
+  })
+}
+
+test "a token gives its owner's role, and a wrong one closes the connection" with scenarios {
+  with_server(() => {
+    expect sign_in("a", "ann") == `{"type":"signed_in","name":"ann","role":"volunteer"}`
+    expect sign_in("b", "rewi") == `{"type":"signed_in","name":"rewi","role":"ranger"}`
+    expect is_last_error(sign_in("c", "eve"), "wrong_token")
   })
 }
 
 test "a line that isn't a request closes the connection" with scenarios {
   (line, code) = each(("hello", "bad_request"), ("x".repeat(4097), "too_long"))
   with_server(() => {
-    reply = write_bytes("a", "{line}\n" + `{"type":"taxa"}` + "\n", 1s)
-    expect is_error(reply.bytes().utf8_lossy(), code)
-    expect reply.is_closed()
+    expect is_last_error(send("a", "{line}\n" + `{"type":"taxa"}`), code)
   })
 }
 
@@ -47,16 +63,21 @@ test "a silent client is disconnected" with scenarios {
   with_server(() => {
     _ = send("a", `{"type":"taxa"}`)
     wait(61s)
-    expect is_error(receive("a"), "idle")
+    expect is_last_error(receive("a"), "idle")
   })
 }
 
-test "the server doesn't start with an invalid policy" with scenarios {
-  files: List<(Str, [u8])> = [("policy.json", `{"taxa": [], "season": []}`)]
+test "the server doesn't start with an invalid policy or role" with scenarios {
+  (policy_text, tokens_text, complaint) = each(
+    (`{"taxa": [], "season": []}`, "#\n", "the policy is invalid"),
+    (`{"taxa": []}`, "ann 3 token-of-ann-0123456789\n", "has to be 1 or 2"),
+    (`{"taxa": []}`, "ann 1 token-of-ann-0123456789\nann 2 another-0123456789\n", "two roles"),
+  )
+  files: List<(Str, [u8])> = [("policy.json", policy_text), ("tokens.txt", tokens_text)]
   scenarios.run(main, autostart: false, files: files, () => {
-    outcome = run_command("--listen 127.0.0.1:8090 --policy policy.json")
+    outcome = run_command(arguments)
     expect outcome.exit_code == 2
-    expect outcome.stderr.contains("the policy is invalid")
+    expect outcome.stderr.contains(complaint)
   })
 }
 

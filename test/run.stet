@@ -14,7 +14,15 @@ fn main() {
   program = Env.get("PROGRAM") else panic("PROGRAM isn't set")
   port = settings.port("PORT") else panic("PORT isn't set")
   io.save("policy.json", `{"taxa": [{"name": "kea"}]}`)
-  command = exec.any_program(program, ["--listen", "127.0.0.1:{port}", "--policy", "policy.json"])
+  io.save("tokens.txt", "ann 1 token-of-ann-0123456789\n")
+  command = exec.any_program(program, [
+    "--listen",
+    "127.0.0.1:{port}",
+    "--policy",
+    "policy.json",
+    "--tokens",
+    "tokens.txt",
+  ])
   :started(server) = exec.start(command, exec.Start { output: :pipe, error: :inherit })
     else panic("the server didn't start")
   if Exec.stream(server, :output)?.next() is none { panic("the server didn't start") }
