@@ -1,0 +1,45 @@
+// What a subscriber has asked for. This module never sees a sighting, only a View of one.
+import ./places { Area }
+import ./sightings { View }
+import ./taxa { Taxon }
+
+pub const max_per_connection = 100
+
+// With no taxon or no area, it's for all taxa or for everywhere.
+pub data Subscription { id: Text, taxon: Taxon? = none, area: Area? = none }
+
+// Any overlap with the cell is a match, so a small area misses nothing, and learns nothing that a
+// large one wouldn't.
+pub fn Subscription.matches(self, view: View) -> Bool {
+  (@taxon is not some(group) or view.taxon.is_within(group))
+    and (@area is not some(area) or area.overlaps(view.area))
+}
+
+pub type Subscriptions { pub readonly all: List<Subscription> = [] }
+  claim @all.size <= max_per_connection
+
+pub data TooMany {}
+
+pub fn Subscriptions.new() -> Subscriptions { Subscriptions {} }
+
+// Replaces the one with the same id, if there is one.
+pub fn Subscriptions.put(edit self, take subscription: Subscription) fails TooMany {
+  if @all.find_where(other => other.id == subscription.id) is some(at) {
+    @all[at] = subscription
+    return
+  }
+
+  if @all.size >= max_per_connection { fail TooMany {} }
+  @all.push(subscription)
+}
+
+// Returns false if none has that id.
+pub fn Subscriptions.remove(edit self, id: Str) -> Bool {
+  at = @all.find_where(subscription => subscription.id == id) else return false
+  _ = @all.remove(at)
+  true
+}
+
+pub fn Subscriptions.want(self, view: View) -> Bool {
+  @all.any(subscription => subscription.matches(view))
+}
