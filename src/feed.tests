@@ -1,0 +1,44 @@
+import ./samples { example_policy, named, seen }
+import ./sightings { Notes }
+import ./subscriptions { Subscription }
+
+// Every third post is a kea, and the rest are tui. Each has its position as its note.
+fn feed_of(count: Int, capacity: Size) -> Feed {
+  var feed = Feed { capacity }, tx = Tx.for_test()
+  all = example_policy().protections
+  kea = seen("kea")
+  tui = seen("tui")
+  for i in 0..count {
+    sighting = Sighting {
+      seen: if i % 3 == 0 { kea } else { tui },
+      notes: Notes { ranger_note: "{i}" },
+    }
+
+    feed.add(edit tx, Post(sighting, all))
+  }
+
+  feed
+}
+
+fn wanting_kea() -> Subscriptions {
+  var wanted = Subscriptions()
+  for id in ["a", "b"] { wanted.put(Subscription { id, taxon: named("kea") }) }
+  wanted
+}
+
+test "a reader gets each post that it wants once and in order, over several batches" {
+  feed = feed_of(100, capacity: 91)
+  var position = 9, notes = List<Text>()
+  while position < feed.end() {
+    batch = feed.read_from(position, :rangers, wanting_kea())
+    notes.append(batch.views.filter_map(view => view.notes.ranger_note))
+    position = batch.next
+  }
+
+  expect notes == List.filled_by(31, i => "{9 + 3 * i}")
+  expect position == 100
+}
+
+test "a reader whose next post has been dropped is told so" {
+  expect feed_of(100, capacity: 91).read_from(8, :public, wanting_kea()) fails FellBehind {}
+}
