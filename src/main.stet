@@ -9,8 +9,12 @@ import tasks
 import server/config
 import server/listener
 import ./access
+import ./feed
 import ./policy
+import ./session { Setup }
 import ./talk
+
+const feed_capacity = 10_000  // A subscriber that falls further behind than this is disconnected.
 
 data Options is cli.Cli {
   listen: net.Address,  // where clients connect
@@ -25,14 +29,16 @@ fn main() {
     fail config.exit_error(2, "the policy is invalid: {e.reason}")
   }
 
-  setup = talk.Setup { policy: loaded_policy, roster: access.read_roster(options.tokens.path()) }
-  has_listened = listener.serve(
-    options.listen.host,
-    options.listen.port,
-    talk.options,
-    port => Console.line("listening on {options.listen.line_with_port(port)}"),
-    connection => talk.handle_connection(edit connection, setup),
-    talk.send_goodbye,
-  )
-  if not has_listened { tasks.quit(1) }
+  setup = Setup { policy: loaded_policy, roster: access.read_roster(options.tokens.path()) }
+  with feed.Shared = feed.new(feed_capacity) {
+    has_listened = listener.serve(
+      options.listen.host,
+      options.listen.port,
+      talk.options,
+      port => Console.line("listening on {options.listen.line_with_port(port)}"),
+      connection => talk.handle_connection(edit connection, setup),
+      talk.send_goodbye,
+    )
+    if not has_listened { tasks.quit(1) }
+  }
 }

@@ -1,9 +1,11 @@
 // These tests run the real main on a simulated network and clock.
-import server/scenarios { checkpoint, run_command, send_sigterm, wait, write_bytes }
+import server/scenarios { checkpoint, move_clock, run_command, send_sigterm, wait, write_bytes }
 import ./samples { policy_file }
 
 const arguments = "--listen 127.0.0.1:8090 --policy policy.json --tokens tokens.txt"
 const tokens_file = "ann 1 token-of-ann-0123456789\nrewi 2 token-of-rewi-0123456789\n"
+
+const ok = `{"type":"ok"}`
 
 fn with_server(scenario: fn()) {
   scenarios.run(
@@ -36,6 +38,24 @@ fn sign_in(connection: Str, name: Str) -> Text {
   send(connection, `{"type":"sign_in","token":"token-of-` + name + `-0123456789"}`)
 }
 
+// A request to publish, with both kinds of note.
+fn sighting(
+  taxon: Str,
+  lat: Str = "-42.945123",
+  lon: Str = "171.565432",
+  date: Str = "2026-11-14",
+) -> Text {
+  `{"type":"publish","taxon":"`
+    + taxon
+    + `","place":{"lat":`
+    + lat
+    + `,"lon":`
+    + lon
+    + `},"date":"`
+    + date
+    + `","public_note":"by the hut","ranger_note":"nest 12"}`
+}
+
 test "anyone can ask for the species tree" with scenarios {
   with_server(() => {
     reply = send("a", `{"type":"taxa"}`)
@@ -52,8 +72,45 @@ test "a token gives its owner's role, and a wrong one closes the connection" wit
   })
 }
 
-test "a line that isn't a request closes the connection" with scenarios {
-  (line, code) = each(("hello", "bad_request"), ("x".repeat(4097), "too_long"))
+test "volunteers and rangers can publish, and the public can't" with scenarios {
+  with_server(() => {
+    expect is_error(send("a", sighting("kea")), "not_signed_in")
+    _ = sign_in("a", each("ann", "rewi"))
+    expect send("a", sighting("kea")) == ok
+  })
+}
+
+test "a faulty sighting is refused, and the connection carries on" with scenarios {
+  (request, code) = each(
+    (sighting("moa"), "unknown_taxon"),
+    (sighting("kea", lat: "171.5", lon: "-42.9"), "bad_request"),
+    (sighting("kea", lat: "-42.9451234"), "bad_request"),
+    (sighting("kea", lat: "1e400"), "bad_request"),
+    (sighting("kea", date: "2026-02-29"), "bad_request"),
+    (sighting("kea", date: "9999-12-31"), "future_date"),
+    (sighting("kea").replace("ranger_note", "note"), "bad_request"),
+    (`{"type":"shout"}`, "bad_request"),
+  )
+  with_server(() => {
+    _ = sign_in("a", "ann")
+    expect is_error(send("a", request), code)
+    expect send("a", sighting("kea")) == ok
+  })
+}
+
+// A test's clock starts just after 09:00 UTC on 2027-03-01.
+test "a date is accepted once it has begun in the Chatham Islands" with scenarios {
+  with_server(() => {
+    _ = sign_in("a", "ann")
+    move_clock(70m)
+    expect is_error(send("a", sighting("kea", date: "2027-03-02")), "future_date")
+    move_clock(6m)
+    expect send("a", sighting("kea", date: "2027-03-02")) == ok
+  })
+}
+
+test "a line that isn't JSON, or is too long, closes the connection" with scenarios {
+  (line, code) = each(("hello", "not_json"), ("x".repeat(4097), "too_long"))
   with_server(() => {
     expect is_last_error(send("a", "{line}\n" + `{"type":"taxa"}`), code)
   })

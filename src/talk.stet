@@ -2,9 +2,8 @@
 import net
 import tasks
 import server/listener
-import ./access { Member, Roster }
-import ./policy { Policy }
-import ./protocol { Message, Refusal, SignedIn, TaxonList }
+import ./protocol { Message, Refusal }
+import ./session { Session, Setup }
 
 const max_line_size = 4096
 
@@ -14,39 +13,15 @@ pub const options: listener.Options = listener.Options {
   limits: tasks.Limits { cpu: :per_slice(10s), memory: 16 << 20 },
 }
 
-// What the server reads at startup.
-pub data Setup { policy: Policy, roster: Roster }
-
-type Session { member: Member? = none }
-
 pub fn handle_connection(edit connection: listener.Connection, setup: Setup) {
-  var session = Session {}
+  var client = Session()
   loop {
     connection.mark_idle()  // A shutdown doesn't wait for a connection that is between requests.
     line = connection.read_line(max_line_size)
-    reply = session.answer(line, connection.socket, setup) catch refusal { Message.error(refusal) }
+    reply = client.answer(line, connection.socket, setup) catch refusal { Message.error(refusal) }
     connection.send(reply.line())
     if reply is :error(refusal) and refusal.code.ends_connection { return }
   }
-}
-
-fn Session.answer(edit self, line: [u8], socket: net.Conn, setup: Setup) -> Message fails Refusal {
-  match protocol.parse_request(line) {
-    :taxa => :taxa(TaxonList { taxa: setup.policy.tree.roots })
-    :sign_in(request) => @sign_in(request.token, socket, setup.roster)
-  }
-}
-
-fn Session.sign_in(edit self, token: Str, socket: net.Conn, roster: Roster) -> Message {
-  member = roster.sign_in(socket, token) catch e {
-    fail match e {
-      :wrong_token => Refusal { code: :wrong_token, reason: "that token isn't known" }
-      :try_later => Refusal { code: :try_later, reason: "there have been too many wrong tokens" }
-    }
-  }
-
-  @member = member
-  :signed_in(SignedIn { name: member.name, role: member.role })
 }
 
 // The listener calls this whenever a connection ends, unless handle_connection returned normally.
