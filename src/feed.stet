@@ -6,7 +6,7 @@ import ./protections { Audience, Protection }
 import ./sightings { Sighting, View, blur }
 import ./subscriptions { Subscriptions }
 
-const max_batch_size = 32  // This bounds a connection's memory while it catches up.
+const max_batch_size = 16  // This bounds a connection's memory while it catches up.
 
 pub const post_added = tasks.Notify.new()
 

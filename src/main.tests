@@ -1,4 +1,5 @@
 // These tests run the real main on a simulated network and clock.
+import tasks
 import server/scenarios { checkpoint, move_clock, run_command, send_sigterm, wait, write_bytes }
 import ./samples { policy_file }
 
@@ -56,6 +57,11 @@ fn sighting(
     + `","public_note":"by the hut","ranger_note":"nest 12"}`
 }
 
+// `fields` is the rest of the request's JSON, such as `,"taxon":"kea"`.
+fn subscribe(connection: Str, id: Str = "all", fields: Str = "") -> Text {
+  send(connection, `{"type":"subscribe","id":"` + id + `"` + fields + `}`)
+}
+
 test "anyone can ask for the species tree" with scenarios {
   with_server(() => {
     reply = send("a", `{"type":"taxa"}`)
@@ -106,6 +112,84 @@ test "a date is accepted once it has begun in the Chatham Islands" with scenario
     expect is_error(send("a", sighting("kea", date: "2027-03-02")), "future_date")
     move_clock(6m)
     expect send("a", sighting("kea", date: "2027-03-02")) == ok
+  })
+}
+
+const blurred_kea = `{"type":"sighting","taxon":"kea","blur":"district",`
+  + `"area":{"south":-43.000000,"west":171.500000,"north":-42.900001,"east":171.599999},`
+  + `"dates":{"from":"2026-11-01","to":"2026-11-30"}}`
+
+const exact_kea = `{"type":"sighting","taxon":"kea","blur":"exact",`
+  + `"area":{"south":-42.945123,"west":171.565432,"north":-42.945123,"east":171.565432},`
+  + `"dates":{"from":"2026-11-14","to":"2026-11-14"},`
+  + `"public_note":"by the hut","ranger_note":"nest 12","observer":"ann"}`
+
+test "only rangers get the exact version of a breeding kea" with scenarios {
+  with_server(() => {
+    _ = sign_in("volunteer", "ann")
+    _ = sign_in("ranger", "rewi")
+    for name in ["public", "volunteer", "ranger"] { expect subscribe(name) == ok }
+    expect send("volunteer", sighting("kea")) == "{ok}\n{blurred_kea}"
+    expect receive("public") == blurred_kea
+    expect receive("ranger") == exact_kea
+
+    // The role is looked at for each sighting, and not kept with the subscription.
+    _ = sign_in("ranger", "ann")
+    _ = send("volunteer", sighting("kea"))
+    expect receive("ranger") == blurred_kea
+  })
+}
+
+test "a tiny area on the nest hears the same as one elsewhere in the cell" with scenarios {
+  with_server(() => {
+    on_nest = `,"area":{"south":-42.945123,"west":171.565432,"north":-42.945123,"east":171.565432}`
+    expect subscribe("on", fields: on_nest) == ok
+    expect subscribe("off", fields: `,"area":{"south":-43,"west":171.5,"north":-43,"east":171.5}`)
+      == ok
+    _ = sign_in("a", "ann")
+    _ = send("a", sighting("kea"))
+    _ = send("a", sighting("kea", lat: "-42.91", lon: "171.51", date: "2026-11-01"))
+    expect receive(each("on", "off")) == "{blurred_kea}\n{blurred_kea}"
+  })
+}
+
+test "a subscription lasts from its ok until it's ended, however quiet it is" with scenarios {
+  with_server(() => {
+    _ = sign_in("a", "ann")
+    _ = send("a", sighting("kea"))
+    expect is_error(subscribe("b", fields: `,"taxon":"moa"`), "unknown_taxon")
+    expect subscribe("b", fields: `,"taxon":"parrots"`) == ok
+    wait(5m)
+    for taxon in ["tui", "kea"] { expect send("a", sighting(taxon)) == ok }
+    expect receive("b") == blurred_kea
+
+    expect send("b", `{"type":"unsubscribe","id":"all"}`) == ok
+    _ = send("a", sighting("kea"))
+    expect is_error(send("b", `{"type":"unsubscribe","id":"all"}`), "unknown_subscription")
+    expect subscribe("b") == ok
+  })
+}
+
+test "a note can't pass for another message" with scenarios {
+  with_server(() => {
+    _ = sign_in("a", "ann")
+    _ = subscribe("b")
+    _ = send("a", sighting("tui").replace("by the hut", `kōkako?\"}\n{`))
+    expect receive("b").ends_with(`"to":"2026-11-14"},"public_note":"kōkako?\"}\n{"}`)
+  })
+}
+
+test "sightings that are published at once reach everyone once, in one order" with scenarios {
+  with_server(() => {
+    for name in ["0", "1", "2"] { _ = sign_in(name, "ann") }
+    for name in ["a", "b"] { _ = subscribe(name) }
+    requests = ["tui", "kaka", "korora"].map(taxon => sighting(taxon))
+    replies = simulate(only: [], () => tasks.map_index(3, i => send("{i}", requests[i])))
+    expect replies == [ok, ok, ok]
+
+    heard = receive("a")
+    expect receive("b") == heard and heard.lines().size == 3
+    expect ["tui", "kaka", "korora"].all(taxon => heard.count(taxon) == 1)
   })
 }
 

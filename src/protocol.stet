@@ -2,35 +2,72 @@
 import json { Json }
 import time { Date }
 import ./access { Role }
-import ./places { Point }
+import ./dates { Period }
+import ./places { Area, Point }
+import ./protections { Level }
+import ./sightings { View }
 import ./taxa { Branch }
 
-pub type Request = taxa | sign_in(SignIn) | publish(Publish)
+pub type Request =
+  | taxa
+  | sign_in(SignIn)
+  | publish(Publish)
+  | subscribe(Subscribe)
+  | unsubscribe(Unsubscribe)
+
 pub Request is Json { tag = :member("type") }
 
 pub data SignIn { token: Text }
 pub data Publish { taxon: Text, place: Point, date: Date, public_note: Text?, ranger_note: Text? }
+pub type SubscriptionId = Text where it.size <= 64, "is limited to 64 bytes"
+pub data Subscribe { id: SubscriptionId, taxon: Text?, area: Area? }
+pub data Unsubscribe { id: SubscriptionId }
 
-pub type Message = ok | taxa(TaxonList) | signed_in(SignedIn) | error(Refusal)
+pub type Message = ok | sighting(Report) | taxa(TaxonList) | signed_in(SignedIn) | error(Refusal)
 pub Message is Json { tag = :member("type") }
 
 pub data TaxonList { taxa: List<Branch> }
 pub data SignedIn { name: Text, role: Role }
 
+pub data Report {
+  taxon: Text,
+  blur: Level,
+  area: Area,
+  dates: Period,
+  public_note: Text?,
+  ranger_note: Text?,
+  observer: Text?,
+}
+
+pub fn report(view: View) -> Message {
+  :sighting(Report {
+    taxon: view.taxon.name,
+    blur: view.level,
+    area: view.area,
+    dates: view.period,
+    public_note: view.notes.public_note,
+    ranger_note: view.notes.ranger_note,
+    observer: view.notes.observer,
+  })
+}
+
 // `code` is for programs, and `reason` is for people.
 pub data Refusal { code: Code, reason: Text }
 
-pub table Code  | ends_connection: Bool {
-  bad_request   | false
-  not_signed_in | false
-  unknown_taxon | false
-  future_date   | false
-  not_json      | true  // The client may be speaking some other protocol.
-  wrong_token   | true
-  try_later     | true
-  too_long      | true
-  idle          | true
-  full          | true
+pub table Code           | ends_connection: Bool {
+  bad_request            | false
+  not_signed_in          | false
+  unknown_taxon          | false
+  future_date            | false
+  unknown_subscription   | false
+  too_many_subscriptions | false
+  not_json               | true  // The client may be speaking some other protocol.
+  wrong_token            | true
+  try_later              | true
+  fell_behind            | true
+  too_long               | true
+  idle                   | true
+  full                   | true
 }
 
 pub fn parse_request(line: [u8]) -> Request fails Refusal {

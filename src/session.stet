@@ -1,4 +1,4 @@
-// Answers one client's requests. Nothing here waits.
+// Answers one client's requests, and works out which sightings it's sent. Nothing here waits.
 import net
 import shared_state
 import time
@@ -6,8 +6,9 @@ import ./access { Member, Roster }
 import ./feed { Post, Shared }
 import ./policy { Policy }
 import ./protections { Occurrence }
-import ./protocol { Message, Publish, Refusal, SignedIn, TaxonList }
+import ./protocol { Message, Publish, Refusal, SignedIn, Subscribe, TaxonList }
 import ./sightings { Notes, Sighting }
+import ./subscriptions { Subscription, Subscriptions }
 import ./taxa { Taxon }
 
 // The Chatham Islands are 13 hours and 45 minutes ahead of UTC in summer.
@@ -16,10 +17,37 @@ const largest_utc_offset = 13h + 45m
 // What the server reads at startup.
 pub data Setup { policy: Policy, roster: Roster }
 
-pub type Session { member: Member? = none }
+pub type Session {
+  member: Member? = none,
+  wanted: Subscriptions = Subscriptions(),
+  position: Int = 0,  // in the feed
+}
 
 pub fn Session.new() -> Session { Session {} }
 
+// True if the client has neither signed in nor subscribed.
+pub fn Session.is_passing_by(self) -> Bool { @member is none and @wanted.all.is_empty() }
+
+pub fn Session.has_news(self) -> Bool {
+  not @wanted.all.is_empty() and @position < shared_state.read(Shared, state => state.end())
+}
+
+// Moves on by a few posts, and returns the lines to send for them.
+pub fn Session.take_news(edit self) -> Text fails Refusal {
+  audience = access.audience_of(@member)
+  batch = shared_state.read(
+    Shared,
+    state => state.read_from(@position, audience, @wanted),
+  ) catch _ {
+    fail Refusal { code: :fell_behind, reason: "sightings were missed, as you read too slowly" }
+  }
+
+  @position = batch.next
+  batch.views.map(view => protocol.report(view).line()).join("")
+}
+
+// Take all the news first, so that a request affects only the sightings that are published after
+// it.
 pub fn Session.answer(edit self, line: [u8], socket: net.Conn, setup: Setup) -> Message
     fails Refusal {
   match protocol.parse_request(line) {
@@ -29,6 +57,8 @@ pub fn Session.answer(edit self, line: [u8], socket: net.Conn, setup: Setup) -> 
       member = @member else fail Refusal { code: :not_signed_in, reason: "sign in to publish" }
       publish(member, request, setup.policy)
     }
+    :subscribe(request) => @subscribe(request, setup.policy)
+    :unsubscribe(request) => @unsubscribe(request.id)
   }
 }
 
@@ -42,6 +72,25 @@ fn Session.sign_in(edit self, token: Str, socket: net.Conn, roster: Roster) -> M
 
   @member = member
   :signed_in(SignedIn { name: member.name, role: member.role })
+}
+
+fn Session.subscribe(edit self, request: Subscribe, policy: Policy) -> Message {
+  taxon = request.taxon.map(name => look_up(policy, name))
+  if @wanted.all.is_empty() { @position = shared_state.read(Shared, state => state.end()) }
+  @wanted.put(Subscription { id: request.id, taxon, area: request.area }) catch _ {
+    reason = "a connection is limited to {subscriptions.max_per_connection} subscriptions"
+    fail Refusal { code: :too_many_subscriptions, reason }
+  }
+
+  :ok
+}
+
+fn Session.unsubscribe(edit self, id: Str) -> Message {
+  if not @wanted.remove(id) {
+    fail Refusal { code: :unknown_subscription, reason: "no subscription has that id" }
+  }
+
+  :ok
 }
 
 // The reply doesn't say who was reached, which would show where the rangers are watching.

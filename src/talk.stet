@@ -1,14 +1,19 @@
-// Handles one connection: it reads each request, and sends the reply.
+// Handles one connection: it reads requests, and sends replies and sightings.
 import net
 import tasks
 import server/listener
+import ./feed
 import ./protocol { Message, Refusal }
 import ./session { Session, Setup }
 
 const max_line_size = 4096
+const max_silence = 60s
 
 pub const options: listener.Options = listener.Options {
+  idle_timeout: max_silence,
+  read_timeout: max_silence,
   files_per_connection: 0,
+  memory_per_connection: 256 << 10,  // a batch of the largest sightings, and all its subscriptions
   shutdown_timeout: 4s,
   limits: tasks.Limits { cpu: :per_slice(10s), memory: 16 << 20 },
 }
@@ -16,12 +21,32 @@ pub const options: listener.Options = listener.Options {
 pub fn handle_connection(edit connection: listener.Connection, setup: Setup) {
   var client = Session()
   loop {
-    connection.mark_idle()  // A shutdown doesn't wait for a connection that is between requests.
-    line = connection.read_line(max_line_size)
+    request = wait_for_request(edit connection, client)
+    while client.has_news() {
+      news = client.take_news() catch refusal {
+        return connection.send(Message.error(refusal).line())
+      }
+
+      connection.send(news)
+    }
+
+    line = request else continue
     reply = client.answer(line, connection.socket, setup) catch refusal { Message.error(refusal) }
     connection.send(reply.line())
     if reply is :error(refusal) and refusal.code.ends_connection { return }
   }
+}
+
+// Returns none if there's news for the client first.
+fn wait_for_request(edit connection: listener.Connection, client: Session) -> List<u8>? {
+  connection.mark_idle()  // A shutdown doesn't wait for a connection that is between requests.
+  if client.is_passing_by() {
+    connection.idle_timeout = max_silence
+    return connection.read_line(max_line_size)
+  }
+
+  connection.idle_timeout = forever  // TCP keepalive drops a dead client.
+  connection.read_line_or(max_line_size, feed.post_added, () => client.has_news())
 }
 
 // The listener calls this whenever a connection ends, unless handle_connection returned normally.
