@@ -232,3 +232,133 @@ test "a shutdown doesn't wait for an idle client" with scenarios {
     expect elapsed_ms < 1000
   })
 }
+
+// ## A model
+// This works out the example policy by hand, and uses none of the server's code. Places are in
+// millionths of a degree.
+
+table Kind | is_parrot: Bool | may_be_kakapo: Bool {
+  kea      | true            | false
+  kakapo   | true            | true
+  parrots  | true            | true
+  birds    | false           | true
+  tui      | false           | false
+  hoiho    | false           | false
+}
+
+table Spot    | lat: Int    | lon: Int {
+  pass        | -42_945_123 | 171_565_432
+  near_pass   | -42_900_001 | 171_500_000
+  colony      | -45_871_500 | 170_732_000
+  near_colony | -45_800_001 | 170_799_999
+  past_colony | -45_800_000 | 170_799_999
+  rangatira   | -44_345_000 | -176_175_000
+}
+
+table Day  | date: Str    | month_start: Str | quarter_start: Str {
+  may      | "2026-05-20" | "2026-05-01"     | "2026-04-01"
+  august   | "2026-08-31" | "2026-08-01"     | "2026-07-01"
+  november | "2026-11-14" | "2026-11-01"     | "2026-10-01"
+}
+
+type Client = visitor | ranger
+type Slot = first | second
+data Interest { is_for_parrots: Bool, pinpoint: Spot? }
+type Step = watch(Client, Slot, Interest) | unwatch(Client, Slot) | see(Kind, Spot, Day)
+type Steps = List<Step> where it.size <= 24
+
+fn model_blur(client: Client, kind: Kind, spot: Spot, day: Day) -> Str {
+  if client is :ranger {
+    return if kind.may_be_kakapo { "local" } else { "exact" }
+  }
+
+  if kind.may_be_kakapo { return "region" }
+  if spot is :rangatira or (kind is :kea and day is not :may) { return "district" }
+  if kind is :hoiho and day is :november and spot is :colony | :near_colony { return "district" }
+  if kind is :hoiho and day is not :may { "local" } else { "exact" }
+}
+
+fn degrees(millionths: Int) -> Text {
+  sign = if millionths < 0 { "-" } else { "" }
+  "{sign}{millionths.abs() / 1_000_000}.{(millionths.abs() % 1_000_000).zero_pad(6)}"
+}
+
+fn square(south: Int, west: Int, size: Int) -> Text {
+  "\"area\":\{\"south\":{degrees(south)},\"west\":{degrees(west)},"
+    + "\"north\":{degrees(south + size - 1)},\"east\":{degrees(west + size - 1)}\}"
+}
+
+fn check_delivery(client: Client, interests: [Interest], kind: Kind, spot: Spot, day: Day) {
+  blur = model_blur(client, kind, spot, day)
+  (size, from) = match blur {
+    "exact" => (1, day.date)
+    "local" => (10_000, day.date)
+    "district" => (100_000, day.month_start)
+    else => (1_000_000, day.quarter_start)
+  }
+
+  south = spot.lat - spot.lat.floor_mod(size)
+  west = spot.lon - spot.lon.floor_mod(size)
+  is_wanted = interests.any(interest => {
+    (kind.is_parrot or not interest.is_for_parrots)
+      and (interest.pinpoint is not some(pin)
+        or (0 <= pin.lat - south < size and 0 <= pin.lon - west < size))
+  })
+
+  heard = receive(client.name)
+  expect heard.lines().size == if is_wanted { 1 } else { 0 }
+  if not is_wanted { return }
+  expect heard.contains("\"{kind.name}\",\"blur\":\"{blur}\",{square(south, west, size)}")
+  expect heard.contains("\"from\":\"{from}\"")
+  expect heard.contains("by the hut") == (blur == "exact")
+  for secret in ["nest 12", "ann"] {
+    expect heard.contains(secret) == (blur == "exact" and client is :ranger)
+  }
+}
+
+fn watch(client: Client, slot: Slot, interest: Interest) {
+  var fields = if interest.is_for_parrots { `,"taxon":"parrots"` } else { "" }
+  if interest.pinpoint is some(pin) { fields.add(",{square(pin.lat, pin.lon, 1)}") }
+  expect subscribe(client.name, slot.name, fields) == ok
+}
+
+fn check_against_model(steps: [Step]) {
+  _ = sign_in("volunteer", "ann")
+  _ = sign_in("ranger", "rewi")
+  _ = sign_in("visitor", "ann")  // A volunteer hears what the public does, and is never idle.
+  var watching = [Map<Slot, Interest>(), Map<Slot, Interest>()]
+  for step in steps {
+    match step {
+      :watch(client, slot, interest) => {
+        watch(client, slot, interest)
+        watching[Int(client)][slot] = interest
+      }
+      :unwatch(client, slot) => {
+        reply = send(client.name, `{"type":"unsubscribe","id":"` + slot.name + `"}`)
+        expect (reply == ok) == (watching[Int(client)].swap_remove(slot) is not none)
+      }
+      :see(kind, spot, day) => {
+        request = sighting(kind.name, degrees(spot.lat), degrees(spot.lon), day.date)
+        expect send("volunteer", request) == ok
+        for client in Client.all {
+          check_delivery(client, watching[Int(client)].values(), kind, spot, day)
+        }
+      }
+    }
+  }
+}
+
+test "the server agrees with the model" (steps: Steps) with scenarios {
+  with_server(() => check_against_model(steps))
+}
+
+test "the server agrees with the model on every kind, spot and day" with scenarios {
+  everything = Interest { is_for_parrots: false, pinpoint: none }
+  kind = each(Kind.all)
+  var steps = Client.all.map(client => Step.watch(client, :first, everything))
+  for spot in Spot.all {
+    for day in Day.all { steps.push(:see(kind, spot, day)) }
+  }
+
+  with_server(() => check_against_model(steps))
+}
