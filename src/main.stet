@@ -29,7 +29,7 @@ fn main() {
     fail config.exit_error(2, "the policy is invalid: {e.reason}")
   }
 
-  setup = Setup { policy: loaded_policy, roster: access.read_roster(options.tokens.path()) }
+  setup = Setup(loaded_policy, access.read_roster(options.tokens.path()))
   with feed.Shared = feed.new(feed_capacity) {
     has_listened = listener.serve(
       options.listen.host,

@@ -14,8 +14,16 @@ import ./taxa { Taxon }
 // The Chatham Islands are 13 hours and 45 minutes ahead of UTC in summer.
 const largest_utc_offset = 13h + 45m
 
-// What the server reads at startup.
-pub data Setup { policy: Policy, roster: Roster }
+// What the server reads at startup. The tree is encoded just once, since it can take megabytes and
+// anyone may ask for it.
+pub type Setup { policy: Policy, roster: Roster, pub readonly tree_line: Text }
+
+pub fn Setup.new(take policy: Policy, take roster: Roster) -> Setup {
+  tree_line = Message.taxa(TaxonList { taxa: policy.tree.roots }).line()
+  Setup { policy, roster, tree_line }
+}
+
+pub type Reply = tree | message(Message)
 
 pub type Session {
   member: Member? = none,
@@ -48,10 +56,10 @@ pub fn Session.take_news(edit self) -> Text fails Refusal {
 
 // Take all the news first, so that a request affects only the sightings that are published after
 // it.
-pub fn Session.answer(edit self, line: [u8], socket: net.Conn, setup: Setup) -> Message
+pub fn Session.answer(edit self, line: [u8], socket: net.Conn, setup: Setup) -> Reply
     fails Refusal {
-  match protocol.parse_request(line) {
-    :taxa => :taxa(TaxonList { taxa: setup.policy.tree.roots })
+  message = match protocol.parse_request(line) {
+    :taxa => return :tree
     :sign_in(request) => @sign_in(request.token, socket, setup.roster)
     :publish(request) => {
       member = @member else fail Refusal { code: :not_signed_in, reason: "sign in to publish" }
@@ -60,6 +68,8 @@ pub fn Session.answer(edit self, line: [u8], socket: net.Conn, setup: Setup) -> 
     :subscribe(request) => @subscribe(request, setup.policy)
     :unsubscribe(request) => @unsubscribe(request.id)
   }
+
+  :message(message)
 }
 
 fn Session.sign_in(edit self, token: Str, socket: net.Conn, roster: Roster) -> Message {

@@ -15,7 +15,7 @@ pub const options: listener.Options = listener.Options {
   files_per_connection: 0,
   memory_per_connection: 256 << 10,  // a batch of the largest sightings, and all its subscriptions
   shutdown_timeout: 4s,
-  limits: tasks.Limits { cpu: :per_slice(10s), memory: 16 << 20 },
+  limits: tasks.Limits { cpu: :per_slice(10s), memory: 2 << 20 },
 }
 
 pub fn handle_connection(edit connection: listener.Connection, setup: Setup) {
@@ -31,9 +31,16 @@ pub fn handle_connection(edit connection: listener.Connection, setup: Setup) {
     }
 
     line = request else continue
-    reply = client.answer(line, connection.socket, setup) catch refusal { Message.error(refusal) }
-    connection.send(reply.line())
-    if reply is :error(refusal) and refusal.code.ends_connection { return }
+    reply = client.answer(line, connection.socket, setup) catch refusal {
+      connection.send(Message.error(refusal).line())
+      if refusal.code.ends_connection { return }
+      continue
+    }
+
+    match reply {
+      :tree => connection.send(setup.tree_line)
+      :message(message) => connection.send(message.line())
+    }
   }
 }
 
