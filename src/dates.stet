@@ -14,6 +14,11 @@ pub type Span = day | month | quarter
 // The period that a date is in.
 pub fn Span.period(self, date: Date) -> Period {
   claim result.has(date)
+  claim if self is not :day {
+    result.from.day == 1 and result.to.day == time.days_in_month(date.year, result.to.month)
+  }
+
+  claim result.to.month - result.from.month == if self is :quarter { 2 } else { 0 }
 
   match self {
     :day => Period { from: date, to: date }

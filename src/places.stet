@@ -26,6 +26,14 @@ pub fn Area.overlaps(self, other: Area) -> Bool {
     if @has(point) and other.has(point) { result }
   }
 
+  // If they overlap, they share a corner made of the more northerly south and one of the wests.
+  spec lat = max(@south, other.south)
+  claim if result {
+    lat <= @north
+      and lat <= other.north
+      and any lon in [@west, other.west] { @spans_longitude(lon) and other.spans_longitude(lon) }
+  }
+
   @south <= other.north
     and other.south <= @north
     and (@spans_longitude(other.west) or other.spans_longitude(@west))

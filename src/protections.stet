@@ -91,3 +91,7 @@ pub proof fn a_group_is_protected_like_each_member(
   claim level_for(protections, Occurrence { ..member, taxon: group }, audience)
     .is_at_least(level_for(protections, member, audience))
 }
+
+pub proof fn the_public_never_sees_more_than_rangers(protections: [Protection], seen: Occurrence) {
+  claim level_for(protections, seen, :public).is_at_least(level_for(protections, seen, :rangers))
+}
