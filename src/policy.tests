@@ -1,5 +1,5 @@
 import ./places { Point }
-import ./protections { Level }
+import ./protections { Level, Occurrence }
 import ./samples { arthurs_pass, policy_file, seen }
 
 const rangatira = Point { lat: -44.345, lon: -176.175 }
@@ -25,6 +25,28 @@ test example_levels {
   "hoiho", colony, "2026-11-14"         => (:district, :exact)
   "hoiho", colony, "2026-08-14"         => (:local, :exact)
   "hoiho", arthurs_pass, "2026-11-14"   => (:local, :exact)
+}
+
+test "each list keeps its level for each audience, unless rangers would see less than the public" {
+  names = ["exact", "local", "district", "region"]
+  (public, rangers) = (each(0..4), each(0..4))
+  entry = each(
+    `"sensitive":[{"taxon":"kea",`,
+    `"seasons":[{"taxon":"kea","months":{"from":11,"to":11},`,
+    `"sites":[{"name":"","area":{"south":-43,"west":171,"north":-42,"east":172},`,
+  )
+  text = `{"taxa":[{"name":"kea"}],`
+    + entry
+    + "\"blur\":\{\"public\":\"{names[public]}\",\"rangers\":\"{names[rangers]}\"\}\}]\}"
+  if rangers > public {
+    expect parse(text) fails InvalidPolicy { .. }
+    return
+  }
+
+  parsed = parse(text)
+  kea = Occurrence { ..seen("kea"), taxon: parsed.tree.find("kea") else panic("it's in the tree") }
+  expect protections.level_for(parsed.protections, kea, :public).name == names[public]
+  expect protections.level_for(parsed.protections, kea, :rangers).name == names[rangers]
 }
 
 // Why the example is refused once `from` is replaced by `to`.
