@@ -80,27 +80,35 @@ test "a token gives its owner's role, and a wrong one closes the connection" wit
 
 test "volunteers and rangers can publish, and the public can't" with scenarios {
   with_server(() => {
+    expect subscribe("public") == ok
     expect is_error(send("a", sighting("kea")), "not_signed_in")
     _ = sign_in("a", each("ann", "rewi"))
     expect send("a", sighting("kea")) == ok
+    expect receive("public") == blurred_kea
   })
 }
 
-test "a faulty sighting is refused, and the connection carries on" with scenarios {
+test "a faulty sighting is refused and reaches nobody, and the connection carries on"
+    with scenarios {
   (request, code) = each(
     (sighting("moa"), "unknown_taxon"),
     (sighting("kea", lat: "171.5", lon: "-42.9"), "bad_request"),
     (sighting("kea", lat: "-42.9451234"), "bad_request"),
     (sighting("kea", lat: "1e400"), "bad_request"),
     (sighting("kea", date: "2026-02-29"), "bad_request"),
+    (sighting("kea", date: "2027-03-02"), "future_date"),
     (sighting("kea", date: "9999-12-31"), "future_date"),
     (sighting("kea").replace("ranger_note", "note"), "bad_request"),
     (`{"type":"shout"}`, "bad_request"),
   )
   with_server(() => {
     _ = sign_in("a", "ann")
+    _ = sign_in("ranger", "rewi")
+    for name in ["public", "ranger"] { expect subscribe(name) == ok }
     expect is_error(send("a", request), code)
     expect send("a", sighting("kea")) == ok
+    expect receive("public") == blurred_kea
+    expect receive("ranger") == exact_kea
   })
 }
 
@@ -167,6 +175,43 @@ test "a subscription lasts from its ok until it's ended, however quiet it is" wi
     _ = send("a", sighting("kea"))
     expect is_error(send("b", `{"type":"unsubscribe","id":"all"}`), "unknown_subscription")
     expect subscribe("b") == ok
+  })
+}
+
+test "a refused request leaves the subscriptions and the role as they were" with scenarios {
+  (request, code) = each(
+    (`{"type":"subscribe","id":"all","taxon":"moa"}`, "unknown_taxon"),
+    (`{"type":"subscribe","id":"new","taxon":"moa"}`, "unknown_taxon"),
+    (`{"type":"subscribe","id":"all","taxon":"tui","area":{}}`, "bad_request"),
+    (`{"type":"subscribe","id":"` + "x".repeat(65) + `"}`, "bad_request"),
+    (`{"type":"unsubscribe","id":"al"}`, "unknown_subscription"),
+    (`{"type":"unsubscribe","id":"all","taxon":"kea"}`, "bad_request"),
+    (`{"type":"sign_in"}`, "bad_request"),
+    (sighting("moa"), "unknown_taxon"),
+  )
+  with_server(() => {
+    _ = sign_in("a", "ann")
+    _ = sign_in("ranger", "rewi")
+    expect subscribe("ranger", fields: `,"taxon":"kea"`) == ok
+    expect is_error(send("ranger", request), code)
+    for taxon in ["tui", "kea"] { expect send("a", sighting(taxon)) == ok }
+    expect receive("ranger") == exact_kea
+  })
+}
+
+test "the 101st subscription is refused, and pushes none of the others out" with scenarios {
+  with_server(() => {
+    _ = sign_in("a", "ann")
+    for i in 0..100 {
+      expect subscribe("b", i.zero_pad(64), `,"taxon":"kea"`) == ok
+    }
+
+    expect is_error(subscribe("b", "one more"), "too_many_subscriptions")
+    for taxon in ["tui", "kea"] { expect send("a", sighting(taxon)) == ok }
+    expect receive("b") == blurred_kea
+    for i in 0..100 {
+      expect send("b", `{"type":"unsubscribe","id":"` + i.zero_pad(64) + `"}`) == ok
+    }
   })
 }
 

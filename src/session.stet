@@ -58,6 +58,10 @@ pub fn Session.take_news(edit self) -> Text fails Refusal {
 // it.
 pub fn Session.answer(edit self, line: [u8], socket: net.Conn, setup: Setup) -> Reply
     fails Refusal {
+  // A request that's refused has no effect.
+  claim if fails { identical(self, old self) }
+  claim if fails { shared_state.change never called }
+
   message = match protocol.parse_request(line) {
     :taxa => return :tree
     :sign_in(request) => @sign_in(request.token, socket, setup.roster)

@@ -17,6 +17,9 @@ pub fn Subscription.matches(self, view: View) -> Bool {
 
 pub type Subscriptions { pub readonly all: List<Subscription> = [] }
   claim @all.size <= max_per_connection
+  claim every i in 0..@all.size {
+    every j in 0..i { @all[i].id != @all[j].id }
+  }
 
 pub data TooMany {}
 
@@ -24,6 +27,17 @@ pub fn Subscriptions.new() -> Subscriptions { Subscriptions {} }
 
 // Replaces the one with the same id, if there is one.
 pub fn Subscriptions.put(edit self, take subscription: Subscription) fails TooMany {
+  spec given = old subscription
+  spec is_new = every other in old @all { other.id != given.id }
+
+  claim fails == (is_new and (old @all).size == max_per_connection)
+  claim if fails { identical(self, old self) }
+  claim if succeeds {
+    every other: Subscription {
+      @all.has(other) == if other.id == given.id { other == given } else { (old @all).has(other) }
+    }
+  }
+
   if @all.find_where(other => other.id == subscription.id) is some(at) {
     @all[at] = subscription
     return
@@ -35,6 +49,12 @@ pub fn Subscriptions.put(edit self, take subscription: Subscription) fails TooMa
 
 // Returns false if none has that id.
 pub fn Subscriptions.remove(edit self, id: Str) -> Bool {
+  claim result == any other in old @all { other.id == id }
+  claim if not result { identical(self, old self) }
+  claim every other: Subscription {
+    @all.has(other) == (other.id != id and (old @all).has(other))
+  }
+
   at = @all.find_where(subscription => subscription.id == id) else return false
   _ = @all.remove(at)
   true
