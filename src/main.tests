@@ -238,6 +238,55 @@ test "sightings that are published at once reach everyone once, in one order" wi
   })
 }
 
+// Publishes tui until the server can't send any more to a client that isn't reading, and then
+// several batches more. Returns the lines that the public is owed.
+fn publish_backlog() -> List<Text> {
+  _ = sign_in("volunteer", "ann")
+  expect subscribe("keeping up") == ok
+  List.filled_by(100, number => {
+    note = "{number} ".pad_end(3500, 'x')
+    expect send("volunteer", sighting("tui").replace("by the hut", note)) == ok
+    heard = receive("keeping up")
+    expect heard.ends_with("\"public_note\":\"{note}\"\}")
+    heard
+  })
+}
+
+test "a request doesn't affect the sightings that a slow client is still owed" with scenarios {
+  (request, reply) = each(
+    (`{"type":"unsubscribe","id":"all"}`, ok),
+    (`{"type":"subscribe","id":"all","taxon":"kea"}`, ok),
+    (`{"type":"subscribe","id":"new","taxon":"kea"}`, ok),
+    (
+      `{"type":"sign_in","token":"token-of-rewi-0123456789"}`,
+      `{"type":"signed_in","name":"rewi","role":"ranger"}`,
+    ),
+  )
+  with_server(() => {
+    expect subscribe("slow", fields: `,"taxon":"tui"`) == ok
+    owed = publish_backlog()
+    expect send("volunteer", sighting("kea")) == ok
+    heard = send("slow", request)
+    expect heard.lines().size == owed.size + 1
+    expect heard == "{owed.join("\n")}\n{reply}"
+  })
+}
+
+test "requests that arrive together each affect only the sightings after them" with scenarios {
+  requests: List<Text> = [
+    sighting("kea"),
+    `{"type":"subscribe","id":"all"}`,
+    sighting("kea"),
+    `{"type":"unsubscribe","id":"all"}`,
+    sighting("kea"),
+    `{"type":"subscribe","id":"all"}`,
+  ]
+  with_server(() => {
+    _ = sign_in("a", "ann")
+    expect send("a", requests.join("\n")) == "{ok}\n{ok}\n{ok}\n{blurred_kea}\n{ok}\n{ok}\n{ok}"
+  })
+}
+
 test "a line that isn't JSON, or is too long, closes the connection" with scenarios {
   (line, code) = each(("hello", "not_json"), ("x".repeat(4097), "too_long"))
   with_server(() => {

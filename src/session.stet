@@ -3,7 +3,7 @@ import net
 import shared_state
 import time
 import ./access { Member, Roster }
-import ./feed { Post, Shared }
+import ./feed { Feed, Post, Shared }
 import ./policy { Policy }
 import ./protections { Occurrence }
 import ./protocol { Message, Publish, Refusal, SignedIn, Subscribe, TaxonList }
@@ -37,6 +37,8 @@ pub fn Session.new() -> Session { Session {} }
 pub fn Session.is_passing_by(self) -> Bool { @member is none and @wanted.all.is_empty() }
 
 pub fn Session.has_news(self) -> Bool {
+  claim if not @wanted.all.is_empty() { last Feed.end returned end and result == (@position < end) }
+
   not @wanted.all.is_empty() and @position < shared_state.read(Shared, state => state.end())
 }
 
@@ -61,6 +63,9 @@ pub fn Session.answer(edit self, line: [u8], socket: net.Conn, setup: Setup) -> 
   // A request that's refused has no effect.
   claim if fails { identical(self, old self) }
   claim if fails { shared_state.change never called }
+
+  // No request makes a subscriber skip a post, or read one again.
+  claim if not (old @wanted).all.is_empty() { @position == old @position }
 
   message = match protocol.parse_request(line) {
     :taxa => return :tree
@@ -89,6 +94,10 @@ fn Session.sign_in(edit self, token: Str, socket: net.Conn, roster: Roster) -> M
 }
 
 fn Session.subscribe(edit self, request: Subscribe, policy: Policy) -> Message {
+  claim if succeeds and (old @wanted).all.is_empty() {
+    last Feed.end returned end and @position == end
+  }
+
   taxon = request.taxon.map(name => look_up(policy, name))
   if @wanted.all.is_empty() { @position = shared_state.read(Shared, state => state.end()) }
   @wanted.put(Subscription { id: request.id, taxon, area: request.area }) catch _ {

@@ -19,6 +19,15 @@ pub const options: listener.Options = listener.Options {
 }
 
 pub fn handle_connection(edit connection: listener.Connection, setup: Setup) {
+  // A request is answered only once all the earlier sightings have been sent, so it can't affect
+  // them.
+  claim before Session.answer(_, _, _, _) { last Session.has_news returned false }
+  claim after Session.take_news(_) returned news { listener.Connection.send(_, news) called }
+
+  // A client that has missed a sighting gets no more of them, and no more answers.
+  claim before Session.take_news(_) { Session.take_news never failed }
+  claim before Session.answer(_, _, _, _) { Session.take_news never failed }
+
   var client = Session()
   loop {
     request = wait_for_request(edit connection, client)
