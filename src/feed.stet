@@ -62,6 +62,19 @@ pub proof fn blurring_never_hides_a_sighting_from_its_own_area(
   claim Post(sighting, all).delivery(audience, wanted) is not none
 }
 
+pub proof fn a_subscriber_gets_only_what_it_asked_for(
+  post: Post,
+  audience: Audience,
+  wanted: Subscriptions,
+) {
+  claim if post.delivery(audience, wanted) is some(view) {
+    any subscription in wanted.all {
+      (if subscription.taxon is some(group) { view.taxon.is_within(group) })
+        and (if subscription.area is some(area) { area.overlaps(view.area) })
+    }
+  }
+}
+
 pub shared port Shared = SharedState<Feed>
 
 // A post's position is the number of posts before it, counting those that have been dropped.
@@ -93,6 +106,13 @@ pub data FellBehind {}
 
 // What a subscriber is sent for the next few posts.
 pub fn Feed.read_from(self, position: Int, audience: Audience, wanted: Subscriptions) -> Batch {
+  claim fails == (position < @dropped)
+  claim if succeeds and position < @end() { position < result.next <= @end() }
+  claim if succeeds {
+    result.views
+      == range_list(position, result.next).flat_map(at => @deliveries(at, audience, wanted))
+  }
+
   if position < @dropped { fail FellBehind {} }
   next = min(position + max_batch_size, @end())
   var views = List<View>()
@@ -102,4 +122,15 @@ pub fn Feed.read_from(self, position: Int, audience: Audience, wanted: Subscript
   }
 
   Batch { views, next }
+}
+
+// What a subscriber is sent for the post at this position, which is one view or nothing.
+spec fn Feed.deliveries(self, position: Int, audience: Audience, wanted: Subscriptions) -> [View] {
+  if not (0 <= position - @dropped < @posts.size()) { return [] }
+  if @posts.get(position - @dropped) is some(post)
+      and post.delivery(audience, wanted) is some(view) {
+    [view]
+  } else {
+    []
+  }
 }

@@ -42,3 +42,42 @@ test "a reader gets each post that it wants once and in order, over several batc
 test "a reader whose next post has been dropped is told so" {
   expect feed_of(100, capacity: 91).read_from(8, :public, wanting_kea()) fails FellBehind {}
 }
+
+type Count = Int where 1 <= it <= 40
+type Step = add(Count) | read_batch
+type Steps = List<Step> where it.size <= 16
+
+// Queue has no claims that `add` could be proved from, so this is what checks it.
+test "the shared feed agrees with a list of every post" (capacity: Count, steps: Steps) {
+  tui = seen("tui")
+  var wanted = Subscriptions(), published = List<Text>(), position = 0
+  wanted.put(Subscription { id: "all" })
+  with Shared = new(capacity) {
+    for step in steps {
+      match step {
+        :add(count) => for _ in 0..count {
+          note = "{published.size}"
+          post = Post(Sighting { seen: tui, notes: Notes { public_note: note } }, [])
+          shared_state.change(Shared, (state, tx) => state.add(edit tx, post))
+          published.push(note)
+        }
+        :read_batch => {
+          if published.size - position > capacity {
+            expect read_shared(position, wanted) fails FellBehind {}
+            position = published.size - capacity  // Carry on from the oldest that's left.
+          }
+
+          batch = read_shared(position, wanted)
+          expect batch.next == min(position + 16, published.size)
+          expect batch.views.filter_map(view => view.notes.public_note)
+            == published[position..batch.next]
+          position = batch.next
+        }
+      }
+    }
+  }
+}
+
+fn read_shared(position: Int, wanted: Subscriptions) -> Batch {
+  shared_state.read(Shared, state => state.read_from(position, :public, wanted))
+}

@@ -23,18 +23,21 @@ data Options is cli.Cli {
 }
 
 // The exit code is 2 for a bad option or policy, and 1 for any other failure.
-fn main() {
+fn main() { run(feed_capacity, talk.options) }
+
+// Tests pass smaller limits, so that they can reach them.
+fn run(capacity: Size, listener_options: listener.Options) {
   options = cli.read<Options>("sightings")
   loaded_policy = policy.parse(io.read(options.policy.path())) catch policy.InvalidPolicy(e) {
     fail config.exit_error(2, "the policy is invalid: {e.reason}")
   }
 
   setup = Setup(loaded_policy, access.read_roster(options.tokens.path()))
-  with feed.Shared = feed.new(feed_capacity) {
+  with feed.Shared = feed.new(capacity) {
     has_listened = listener.serve(
       options.listen.host,
       options.listen.port,
-      talk.options,
+      listener_options,
       port => Console.line("listening on {options.listen.line_with_port(port)}"),
       connection => talk.handle_connection(edit connection, setup),
       talk.send_goodbye,

@@ -5,16 +5,22 @@ import ./samples { policy_file }
 
 const arguments = "--listen 127.0.0.1:8090 --policy policy.json --tokens tokens.txt"
 const tokens_file = "ann 1 token-of-ann-0123456789\nrewi 2 token-of-rewi-0123456789\n"
+const example_files: List<(Str, [u8])> = [("policy.json", policy_file), ("tokens.txt", tokens_file)]
 
 const ok = `{"type":"ok"}`
 
 fn with_server(scenario: fn()) {
-  scenarios.run(
-    main,
-    settings: arguments.words().list(),
-    files: [("policy.json", policy_file), ("tokens.txt", tokens_file)],
-    scenario,
-  )
+  scenarios.run(main, settings: arguments.words().list(), files: example_files, scenario)
+}
+
+fn small_main() -> u8 {
+  run(100, listener.Options { ..talk.options, max_connections: 4 }) catch _ { return 1 }
+  0
+}
+
+// Its feed holds 100 sightings, and it takes four connections.
+fn with_small_server(scenario: fn()) {
+  scenarios.run(small_main, settings: arguments.words().list(), files: example_files, scenario)
 }
 
 // Writes on the named connection, and returns what arrives within a second, followed by "[closed]"
@@ -269,6 +275,21 @@ test "a request doesn't affect the sightings that a slow client is still owed" w
     heard = send("slow", request)
     expect heard.lines().size == owed.size + 1
     expect heard == "{owed.join("\n")}\n{reply}"
+  })
+}
+
+test "a slow client gets everything, or else a run with no gaps and is disconnected"
+    with scenarios {
+  with_small_server(() => {
+    for name in ["slow", "slower"] { expect subscribe(name) == ok }
+    owed = publish_backlog()
+    expect receive("slow") == owed.join("\n")
+
+    _ = publish_backlog()
+    heard = send("slower", `{"type":"taxa"}`)
+    (sightings, last_line) = heard.cut_last('\n')
+    expect sightings == owed.first_items(sightings.lines().size).join("\n")
+    expect is_last_error(last_line else "", "fell_behind")
   })
 }
 

@@ -7,7 +7,7 @@ import ./feed { Feed, Post, Shared }
 import ./policy { Policy }
 import ./protections { Occurrence }
 import ./protocol { Message, Publish, Refusal, SignedIn, Subscribe, TaxonList }
-import ./sightings { Notes, Sighting }
+import ./sightings { Notes, Sighting, View }
 import ./subscriptions { Subscription, Subscriptions }
 import ./taxa { Taxon }
 
@@ -44,6 +44,17 @@ pub fn Session.has_news(self) -> Bool {
 
 // Moves on by a few posts, and returns the lines to send for them.
 pub fn Session.take_news(edit self) -> Text fails Refusal {
+  claim before Feed.read_from(_, position, _, wanted) {
+    position == old @position and identical(wanted, old @wanted)
+  }
+
+  claim fails == Feed.read_from failed _
+  claim if succeeds {
+    last Feed.read_from returned batch
+      and identical(self, Session { ..old self, position: batch.next })
+      and result == lines_for(batch.views)
+  }
+
   audience = access.audience_of(@member)
   batch = shared_state.read(
     Shared,
@@ -53,8 +64,10 @@ pub fn Session.take_news(edit self) -> Text fails Refusal {
   }
 
   @position = batch.next
-  batch.views.map(view => protocol.report(view).line()).join("")
+  lines_for(batch.views)
 }
+
+fn lines_for(views: [View]) -> Text { views.map(view => protocol.report(view).line()).join("") }
 
 // Take all the news first, so that a request affects only the sightings that are published after
 // it.

@@ -9,6 +9,7 @@ import unix
 import server/listener { Connection }
 
 const ok = `{"type":"ok"}`
+const max_behind = 10_000
 const sighting_count = 16_000  // enough to fill the feed and a stalled client's socket
 
 // 100,000 species in 100 groups, and 5,000 sites.
@@ -46,19 +47,19 @@ fn subscribe(socket: net.Conn, id: Int, taxon: Str) -> Text {
   ask(edit client, "\{\"type\":\"subscribe\",\"id\":\"{id}\",\"taxon\":\"{taxon}\"\}")
 }
 
-fn publish_all(socket: net.Conn) {
+fn publish_all(socket: net.Conn, start: Int, end: Int) {
   var client = listener.wrap_outgoing(socket.id(), 60s)
   _ = ask(edit client, `{"type":"sign_in","token":"token-of-ann-0123456789"}`)
   if not ask(edit client, `{"type":"taxa"}`).contains("species-99-999") { panic("no tree") }
-  for number in 0..sighting_count {
+  for number in start..end {
     if ask(edit client, largest_sighting(number)) != ok { panic("a sighting was refused") }
   }
 }
 
 // Reads sightings until it has them all, or else returns the first line that isn't the next one.
-fn follow(socket: net.Conn) -> Text? {
+fn follow(socket: net.Conn, count: Int = sighting_count) -> Text? {
   var client = listener.wrap_outgoing(socket.id(), 60s)
-  for number in 0..sighting_count {
+  for number in 0..count {
     line = next_line(edit client)
     if not line.contains("\"public_note\":\"{number} ") { return line }
   }
@@ -99,10 +100,22 @@ fn main() {
 
   follower = net.connect("127.0.0.1", port)
   stalled = net.connect("127.0.0.1", port)
+  late = net.connect("127.0.0.1", port)
   _ = subscribe(follower, 0, "group-7")
   _ = subscribe(stalled, 0, "group-7")
+  _ = subscribe(late, 0, "group-7")
   volunteer = net.connect("127.0.0.1", port)
-  (_, interruption) = tasks.all(() => publish_all(volunteer), () => follow(follower))
+  (_, interruption) = tasks.all(
+    () => {
+      publish_all(volunteer, 0, max_behind)
+      if follow(late, max_behind) is not none {
+        panic("a client within the limit missed a sighting")
+      }
+
+      publish_all(volunteer, max_behind, sighting_count)
+    },
+    () => follow(follower),
+  )
   if interruption is not none { panic("a client that kept up missed a sighting") }
   if not (follow(stalled) else "").contains("fell_behind") { panic("a stalled client wasn't told") }
 
