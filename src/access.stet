@@ -50,6 +50,13 @@ pub fn read_roster(file: Path) -> Roster {
 pub type SignInFailure = wrong_token | try_later
 
 pub fn Roster.sign_in(self, socket: net.Conn, token: Str) -> Member fails SignInFailure {
+  claim if succeeds {
+    last auth_throttle.verify_token_text(_, token, _) returned outcome
+      and outcome is :valid(name)
+      and result.name == name
+      and @roles.get(name) == result.role
+  }
+
   match auth_throttle.verify_token_text(socket, token, @tokens) {
     :valid(name) => Member { name, role: @roles.get(name) else panic("every name has a role") }
     :invalid => fail SignInFailure.wrong_token

@@ -84,6 +84,26 @@ test "a token gives its owner's role, and a wrong one closes the connection" wit
   })
 }
 
+test "only a whole token signs in, and a wrong one ends even a ranger's connection" with scenarios {
+  token = each(
+    "",
+    "rewi",
+    "token-of-rewi-012345678",
+    "token-of-rewi-01234567890",
+    "TOKEN-OF-REWI-0123456789",
+  )
+  with_server(() => {
+    if each(false, true) { _ = sign_in("a", "rewi") }
+    expect subscribe("public") == ok
+    attempt = `{"type":"sign_in","token":"` + token + `"}`
+    expect is_last_error(send("a", "{attempt}\n{sighting("kea")}"), "wrong_token")
+    expect receive("public") == ""
+
+    // This opens a new connection, which inherits nothing.
+    expect is_error(send("a", sighting("kea")), "not_signed_in")
+  })
+}
+
 test "volunteers and rangers can publish, and the public can't" with scenarios {
   with_server(() => {
     expect subscribe("public") == ok
@@ -328,6 +348,7 @@ test "the server doesn't start with an invalid policy or role" with scenarios {
     (`{"taxa": [], "season": []}`, "#\n", "the policy is invalid"),
     (`{"taxa": []}`, "ann 3 token-of-ann-0123456789\n", "has to be 1 or 2"),
     (`{"taxa": []}`, "ann 1 token-of-ann-0123456789\nann 2 another-0123456789\n", "two roles"),
+    (`{"taxa": []}`, "ann 1 token-of-ann-0123456789\nrewi 2 token-of-ann-0123456789\n", "token"),
   )
   files: List<(Str, [u8])> = [("policy.json", policy_text), ("tokens.txt", tokens_text)]
   scenarios.run(main, autostart: false, files: files, () => {

@@ -48,6 +48,10 @@ pub fn Session.take_news(edit self) -> Text fails Refusal {
     position == old @position and identical(wanted, old @wanted)
   }
 
+  claim before Feed.read_from(_, _, audience, _) {
+    (audience is :rangers) == (old @member is some(member) and member.role is :ranger)
+  }
+
   claim fails == Feed.read_from failed _
   claim if succeeds {
     last Feed.read_from returned batch
@@ -79,6 +83,15 @@ pub fn Session.answer(edit self, line: [u8], socket: net.Conn, setup: Setup) -> 
 
   // No request makes a subscriber skip a post, or read one again.
   claim if not (old @wanted).all.is_empty() { @position == old @position }
+
+  // Only a client that has signed in can publish, and only in its own name.
+  claim before shared_state.change(_, _) { old @member is not none }
+  claim before publish(observer, _, _) {
+    old @member is some(member) and identical(observer, member)
+  }
+
+  claim identical(@member, old @member)
+    or (last Roster.sign_in returned member and @member is some(its) and identical(its, member))
 
   message = match protocol.parse_request(line) {
     :taxa => return :tree
@@ -131,6 +144,21 @@ fn Session.unsubscribe(edit self, id: Str) -> Message {
 
 // The reply doesn't say who was reached, which would show where the rangers are watching.
 fn publish(observer: Member, request: Publish, policy: Policy) -> Message {
+  claim if succeeds { shared_state.change.calls.size == 1 and Feed.add called }
+  claim before Feed.add(_, _, added) {
+    last Post.new returned blurred and identical(added, blurred)
+  }
+
+  // It's the request that's blurred, under all of the protections, with each note in its own place.
+  claim before Post.new(given, all) {
+    all == policy.protections
+      and policy.tree.find(request.taxon) is some(taxon)
+      and given.seen == Occurrence { taxon, place: request.place, date: request.date }
+      and given.notes.public_note == request.public_note
+      and given.notes.ranger_note == request.ranger_note
+      and given.notes.observer == observer.name
+  }
+
   // A mistyped month could take a sighting out of its season. This catches those that it can.
   if request.date > time.date(Clock.now() + largest_utc_offset) {
     fail Refusal { code: :future_date, reason: "{request.date} hasn't begun in New Zealand" }
