@@ -1,4 +1,5 @@
 // Who a client is. A client that hasn't signed in is one of the public.
+import io
 import json { Json }
 import net
 import server/auth_throttle
@@ -38,13 +39,28 @@ pub fn read_roster(file: Path) -> Roster {
     }
   }
 
+  with_unknown_role = names_with_unknown_role(file)
   for name in tokens.names() {
-    if not roles.has(name) {
+    if not roles.has(name) or with_unknown_role.has(name) {
       fail config.exit_error(2, "the role of {name} has to be 1 or 2")
     }
   }
 
   Roster { tokens, roles }
+}
+
+// Tokens can't list its roles, so this reads the file's lines. Otherwise a token with an unknown
+// role would get the role of another line with the same name.
+fn names_with_unknown_role(file: Path) -> Set<Text> {
+  var names = Set<Text>()
+  if io.stat(file)?.kind is not :file { return names }  // A pipe can't be read a second time.
+  for line in io.read(file).utf8_lossy().lines() {
+    [name, number, ..] = line.words().list() else continue
+    if name.starts_with("#") { continue }
+    if not Role.all.any(role => number.to_int() == role.number) { names.add(name) }
+  }
+
+  names
 }
 
 pub type SignInFailure = wrong_token | try_later

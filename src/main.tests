@@ -348,6 +348,8 @@ test "the server doesn't start with an invalid policy or role" with scenarios {
     (`{"taxa": [], "season": []}`, "#\n", "the policy is invalid"),
     (`{"taxa": []}`, "ann 3 token-of-ann-0123456789\n", "has to be 1 or 2"),
     (`{"taxa": []}`, "ann 1 token-of-ann-0123456789\nann 2 another-0123456789\n", "two roles"),
+    (`{"taxa": []}`, "rewi 2 token-of-rewi-0123456789\nrewi 0 another-0123456789\n", "1 or 2"),
+    (`{"taxa": []}`, "ann\t7\tanother-0123456789\nann 1 token-of-ann-0123456789\n", "1 or 2"),
     (`{"taxa": []}`, "ann 1 token-of-ann-0123456789\nrewi 2 token-of-ann-0123456789\n", "token"),
   )
   files: List<(Str, [u8])> = [("policy.json", policy_text), ("tokens.txt", tokens_text)]
@@ -355,6 +357,18 @@ test "the server doesn't start with an invalid policy or role" with scenarios {
     outcome = run_command(arguments)
     expect outcome.exit_code == 2
     expect outcome.stderr.contains(complaint)
+  })
+}
+
+test "the tokens file can have comments, tabs and several tokens for a name" with scenarios {
+  text = "# our 3 tokens\r\n\r\n  # indented note\nann\t1\ttoken-of-ann-0123456789\r\n"
+    + "rewi  2  token-of-rewi-0123456789\n rewi 02 token-of-phone-0123456789\n"
+  files: List<(Str, [u8])> = [("policy.json", policy_file), ("tokens.txt", text)]
+  scenarios.run(main, settings: arguments.words().list(), files: files, () => {
+    expect sign_in("a", "ann") == `{"type":"signed_in","name":"ann","role":"volunteer"}`
+    for owner in ["rewi", "phone"] {
+      expect sign_in("a", owner) == `{"type":"signed_in","name":"rewi","role":"ranger"}`
+    }
   })
 }
 
