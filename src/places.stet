@@ -14,10 +14,18 @@ pub data Area is Json { south: Latitude, west: Longitude, north: Latitude, east:
   where south <= north, "can't have its south above its north"
 
 fn Area.spans_longitude(self, lon: Longitude) -> Bool {
+  if lon == -180 and @east == 180 { return true }  // They're the same meridian.
   if @west <= @east { @west <= lon <= @east } else { lon >= @west or lon <= @east }
 }
 
 pub fn Area.has(self, point: Point) -> Bool {
+  // Going east round the globe from the west edge, you reach the point no later than the east edge.
+  spec full_turn = 360_000_000
+  spec width = @east.units - @west.units + if @west > @east { full_turn } else { 0 }
+  claim result
+    == (@south <= point.lat <= @north
+      and (point.lon.units - @west.units).floor_mod(full_turn) <= width)
+
   @south <= point.lat <= @north and @spans_longitude(point.lon)
 }
 

@@ -21,11 +21,21 @@ test "an area can cross the 180th meridian" {
   expect not new_zealand.has(Point { lat: -42.88, lon: 147.33 })
 }
 
+test "an area with an edge on the 180th meridian includes it, however that edge is written" {
+  on_meridian = Point { lat: -30, lon: -180 }
+  edges: List<Longitude> = [-180, 180]
+  edge = each(edges)
+  line = Area { south: -31, west: edge, north: -29, east: edge }
+  area = each(line, Area { ..line, west: 179 }, Area { ..line, east: -179 })
+  expect area.has(on_meridian) and area.overlaps(each(Grid.all).cell(on_meridian))
+  expect not area.has(Point { lat: -30, lon: 0 })
+}
+
 test "two areas overlap exactly when they share a point" {
-  longitudes: List<Longitude> = [-180, -176, 171, 179.999999]
+  longitudes: List<Longitude> = [-180, -176, 171, 179.999999, 180]
   first = Area { south: -44, west: each(longitudes), north: -43, east: each(longitudes) }
   second = Area { south: -43, west: each(longitudes), north: -42, east: each(longitudes) }
-  edge = longitudes.map(lon => Point { lat: -43, lon })
+  edge = longitudes.filter(lon => lon < 180).map(lon => Point { lat: -43, lon })
   expect first.overlaps(second) == edge.any(point => first.has(point) and second.has(point))
 
   further_north = Area { ..second, south: -42.999999 }
