@@ -41,11 +41,15 @@ fn whole_months(year: time.Year, first: Month, last: Month) -> Period {
 pub data Season is Json { from: Month, to: Month }
 
 pub fn Season.has(self, month: Month) -> Bool {
+  // Counting on from its first month, you reach this one no later than its last.
+  claim result == ((month - @from).floor_mod(12) <= (@to - @from).floor_mod(12))
+
   if @from <= @to { @from <= month <= @to } else { month >= @from or month <= @to }
 }
 
 pub fn Season.overlaps(self, period: Period) -> Bool {
   claim result == any month in period.from.month..=period.to.month { @has(month) }
 
+  prove @has(@from)
   @has(period.from.month) or period.from.month <= @from <= period.to.month
 }

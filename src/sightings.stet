@@ -65,3 +65,32 @@ pub proof fn a_blurred_sighting_could_be_anywhere_in_its_cell(
 
   claim blur(other, all, audience) == view
 }
+
+// This doesn't go by the order of the levels. Every place and day that a protection should leave
+// possible is still possible in what's shown.
+pub proof fn nobody_sees_more_than_a_protection_allows(
+  sighting: Sighting,
+  all: [Protection],
+  audience: Audience,
+  protection: Protection,
+  other: Occurrence,
+) {
+  spec view = blur(sighting, all, audience)
+  spec level = if audience is :rangers { protection.blur.rangers } else { protection.blur.public }
+
+  require all.has(protection) and protection.covers(sighting.seen)
+
+  claim if level.grid.cell(sighting.seen.place).has(other.place) { view.area.has(other.place) }
+  claim if level.span.period(sighting.seen.date).has(other.date) { view.period.has(other.date) }
+}
+
+// So neither can reach the public under another name, or by changing anything else.
+pub proof fn the_public_version_ignores_the_rangers_note_and_the_observer(
+  sighting: Sighting,
+  other: Sighting,
+  all: [Protection],
+) {
+  require other.seen == sighting.seen and other.notes.public_note == sighting.notes.public_note
+
+  claim blur(other, all, :public) == blur(sighting, all, :public)
+}
