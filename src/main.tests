@@ -530,27 +530,39 @@ fn square(south: Int, west: Int, size: Int) -> Text {
     + "\"north\":{degrees(south + size - 1)},\"east\":{degrees(west + size - 1)}\}"
 }
 
-fn check_delivery(client: Client, interests: [Interest], kind: Kind, spot: Spot, day: Day) {
-  blur = model_blur(client, kind, spot, day)
-  (size, from) = match blur {
+fn share_a_cell(first: Spot, second: Spot, size: Int) -> Bool {
+  first.lat.floor_div(size) == second.lat.floor_div(size)
+    and first.lon.floor_div(size) == second.lon.floor_div(size)
+}
+
+// Returns the size of the cell, and the first day of the period.
+fn model_precision(blur: Str, day: Day) -> (Int, Text) {
+  match blur {
     "exact" => (1, day.date)
     "local" => (10_000, day.date)
     "district" => (100_000, day.month_start)
     else => (1_000_000, day.quarter_start)
   }
+}
 
-  south = spot.lat - spot.lat.floor_mod(size)
-  west = spot.lon - spot.lon.floor_mod(size)
+fn check_delivery(client: Client, interests: [Interest], kind: Kind, spot: Spot, day: Day) {
+  blur = model_blur(client, kind, spot, day)
+  (size, _) = model_precision(blur, day)
   is_wanted = interests.any(interest => {
     (kind.is_parrot or not interest.is_for_parrots)
-      and (interest.pinpoint is not some(pin)
-        or (0 <= pin.lat - south < size and 0 <= pin.lon - west < size))
+      and (interest.pinpoint is not some(pin) or share_a_cell(pin, spot, size))
   })
 
   heard = receive(client.name)
   expect heard.lines().size == if is_wanted { 1 } else { 0 }
-  if not is_wanted { return }
-  expect heard.contains("\"{kind.name}\",\"blur\":\"{blur}\",{square(south, west, size)}")
+  if is_wanted { check_version(heard, client, blur, kind.name, spot, day) }
+}
+
+fn check_version(heard: Str, client: Client, blur: Str, taxon: Str, spot: Spot, day: Day) {
+  (size, from) = model_precision(blur, day)
+  south = spot.lat - spot.lat.floor_mod(size)
+  west = spot.lon - spot.lon.floor_mod(size)
+  expect heard.contains("\"{taxon}\",\"blur\":\"{blur}\",{square(south, west, size)}")
   expect heard.contains("\"from\":\"{from}\"")
   expect heard.contains("by the hut") == (blur == "exact")
   for secret in ["nest 12", "ann"] {
@@ -603,4 +615,115 @@ test "the server agrees with the model on every kind, spot and day" with scenari
   }
 
   with_server(() => check_against_model(steps))
+}
+
+// ## A model of any policy
+// The policy's entries are generated here, over a deeper tree than the example's.
+
+const deep_tree = `[{"name":"birds","members":[{"name":"tui"},{"name":"parrots","members":[`
+  + `{"name":"nestor","members":[{"name":"kea"},`
+  + `{"name":"kaka","members":[{"name":"northern"},{"name":"southern"}]}]}]}]},{"name":"tuatara"}]`
+
+table DeepKind | path: Str {
+  birds        | "birds/"
+  tui          | "birds/tui/"
+  parrots      | "birds/parrots/"
+  nestor       | "birds/parrots/nestor/"
+  kea          | "birds/parrots/nestor/kea/"
+  kaka         | "birds/parrots/nestor/kaka/"
+  northern     | "birds/parrots/nestor/kaka/northern/"
+  southern     | "birds/parrots/nestor/kaka/southern/"
+  tuatara      | "tuatara/"
+}
+
+table Months | json: Str            | months: List<Int> {
+  may        | `{"from":5,"to":5}`  | [5]
+  winter     | `{"from":6,"to":8}`  | [6, 7, 8]
+  summer     | `{"from":12,"to":2}` | [12, 1, 2]
+  long       | `{"from":11,"to":4}` | [11, 12, 1, 2, 3, 4]
+}
+
+type Blur = exact | local | district | region
+type Scope = sensitive(DeepKind) | season(DeepKind, Months) | site(Spot, DeepKind?, Months?)
+data Entry { scope: Scope, public: Blur, rangers: Blur } where Int(rangers) <= Int(public)
+type Entries = List<Entry> where it.size <= 5
+
+fn policy_with(entries: [Entry]) -> Text {
+  var sensitive = List<Text>(), seasons = List<Text>(), sites = List<Text>()
+  for entry in entries {
+    var fields =
+      "\"blur\":\{\"public\":\"{entry.public.name}\",\"rangers\":\"{entry.rangers.name}\"\}"
+    (kind, months, site) = entry.scope.parts()
+    if kind is some(given) { fields.add(",\"taxon\":\"{given.name}\"") }
+    if months is some(given) { fields.add(",\"months\":{given.json}") }
+    if site is some(given) {
+      fields.add(",\"name\":\"\",{square(given.lat, given.lon, 1)}")
+    }
+
+    match entry.scope {
+      :sensitive(_) => sensitive.push("\{{fields}\}")
+      :season(_, _) => seasons.push("\{{fields}\}")
+      :site(_, _, _) => sites.push("\{{fields}\}")
+    }
+  }
+
+  "\{\"taxa\":{deep_tree},\"sensitive\":[{sensitive.join(",")}],"
+    + "\"seasons\":[{seasons.join(",")}],\"sites\":[{sites.join(",")}]\}"
+}
+
+fn Scope.parts(self) -> (DeepKind?, Months?, Spot?) {
+  match self {
+    :sensitive(kind) => (kind, none, none)
+    :season(kind, months) => (kind, months, none)
+    :site(spot, kind, months) => (kind, months, spot)
+  }
+}
+
+fn Entry.applies(self, blur: Blur, kind: DeepKind, spot: Spot, day: Day) -> Bool {
+  (size, _) = model_precision(blur.name, day)
+  month = day.date[5..7].to_int() else panic("that's a month")
+  period = if blur is :region { 3 } else { 1 }
+  (taxon, season, site) = @scope.parts()
+  (taxon is not some(other)
+      or kind.path.starts_with(other.path)
+      or other.path.starts_with(kind.path))
+    and (season is not some(given)
+      or given.months.any(it => (it - 1) / period == (month - 1) / period))
+    and (site is not some(nest) or share_a_cell(nest, spot, size))
+}
+
+fn strictest(entries: [Entry], client: Client, kind: DeepKind, spot: Spot, day: Day) -> Blur {
+  applying = entries.filter_map(entry => {
+    blur = if client is :ranger { entry.rangers } else { entry.public }
+    if entry.applies(blur, kind, spot, day) { blur } else { none }
+  })
+
+  applying.max_by(blur => Int(blur)) else :exact
+}
+
+test "the server agrees with the model on any policy" (entries: Entries, spot: Spot, day: Day)
+    with scenarios {
+  text = policy_with(entries)
+  files: List<(Str, [u8])> = [("policy.json", text), ("tokens.txt", tokens_file)]
+  scenarios.run(main, settings: arguments.words().list(), files: files, () => {
+    _ = sign_in("volunteer", "ann")
+    _ = sign_in("ranger", "rewi")
+    for client in Client.all { expect subscribe(client.name) == ok }
+    for kind in DeepKind.all {
+      expect send("volunteer", sighting(kind.name, degrees(spot.lat), degrees(spot.lon), day.date))
+        == ok
+      for client in Client.all {
+        heard = receive(client.name)
+        expect heard.lines().size == 1
+        check_version(
+          heard,
+          client,
+          strictest(entries, client, kind, spot, day).name,
+          kind.name,
+          spot,
+          day,
+        )
+      }
+    }
+  })
 }
