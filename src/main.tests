@@ -264,6 +264,19 @@ test "sightings that are published at once reach everyone once, in one order" wi
   })
 }
 
+test "changing a subscription while others publish loses and repeats nothing" with scenarios {
+  with_server(() => {
+    for name in ["0", "1"] { _ = sign_in(name, "ann") }
+    expect subscribe("2") == ok
+    changes = `{"type":"subscribe","id":"new"}` + "\n" + `{"type":"unsubscribe","id":"all"}`
+    requests = [sighting("kea"), sighting("kea"), changes]
+    replies = simulate(only: [], () => tasks.map_index(3, i => send("{i}", requests[i])))
+    expect replies[0] == ok and replies[1] == ok
+    heard = "{replies[2]}\n{receive("2")}"
+    expect heard.trim().lines().sorted() == [ok, ok, blurred_kea, blurred_kea]
+  })
+}
+
 // Publishes tui until the server can't send any more to a client that isn't reading, and then
 // several batches more. Returns the lines that the public is owed.
 fn publish_backlog() -> List<Text> {
@@ -340,6 +353,60 @@ test "a silent client is disconnected" with scenarios {
     _ = send("a", `{"type":"taxa"}`)
     wait(61s)
     expect is_last_error(receive("a"), "idle")
+  })
+}
+
+test "a visitor may be silent for a minute, and a member or a subscriber for ever" with scenarios {
+  with_server(() => {
+    tree = send("visitor", `{"type":"taxa"}`)
+    _ = sign_in("volunteer", "ann")
+    expect subscribe("subscriber") == ok
+    wait(58s)
+    expect send("visitor", `{"type":"taxa"}`) == tree
+    wait(48h)
+    expect send("volunteer", sighting("kea")) == ok
+    expect receive("subscriber") == blurred_kea
+
+    expect send("subscriber", `{"type":"unsubscribe","id":"all"}`) == ok
+    wait(61s)
+    expect is_last_error(receive("subscriber"), "idle")
+  })
+}
+
+test "a sighting can arrive partway through a request, but the rest has to follow" with scenarios {
+  with_server(() => {
+    _ = sign_in("a", "ann")
+    expect subscribe("b") == ok
+    expect exchange("b", `{"type":"unsubscribe",`) == ""
+    expect send("a", sighting("kea")) == ok
+    expect receive("b") == blurred_kea
+    if each(false, true) {
+      wait(55s)
+      expect send("b", `"id":"all"}`) == ok
+    } else {
+      wait(61s)
+      expect is_last_error(receive("b"), "idle")
+    }
+  })
+}
+
+test "a subscriber that reads nothing for a minute is disconnected" with scenarios {
+  with_server(() => {
+    expect subscribe("stalled") == ok
+    owed = publish_backlog().join("\n")
+    wait(61s)
+    heard = receive("stalled")
+    expect heard.ends_with("[closed]") and owed.starts_with(heard.trim_suffix("[closed]"))
+  })
+}
+
+test "a full server turns a newcomer away, and keeps its subscribers" with scenarios {
+  with_small_server(() => {
+    _ = sign_in("a", "ann")
+    for name in ["b", "c", "d"] { expect subscribe(name) == ok }
+    expect is_last_error(subscribe("e"), "full")
+    expect send("a", sighting("kea")) == ok
+    for name in ["b", "c", "d"] { expect receive(name) == blurred_kea }
   })
 }
 
