@@ -174,6 +174,26 @@ test "only rangers get the exact version of a breeding kea" with scenarios {
   })
 }
 
+test "a kakapo is blurred even for rangers, and found by an area across the meridian"
+    with scenarios {
+  with_server(() => {
+    new_zealand = `,"area":{"south":-53,"west":165,"north":-29,"east":-175}`
+    for name in ["public", "ranger"] { expect subscribe(name, fields: new_zealand) == ok }
+    expect subscribe("chathams", fields: new_zealand.replace("165", "179")) == ok
+    for name in ["a", "ranger"] { _ = sign_in(name, "rewi") }
+    expect send("a", sighting("kakapo")) == ok
+    expect receive("chathams") == ""
+    expect receive("public")
+      == `{"type":"sighting","taxon":"kakapo","blur":"region",`
+        + `"area":{"south":-43.000000,"west":171.000000,"north":-42.000001,"east":171.999999},`
+        + `"dates":{"from":"2026-10-01","to":"2026-12-31"}}`
+    expect receive("ranger")
+      == `{"type":"sighting","taxon":"kakapo","blur":"local",`
+        + `"area":{"south":-42.950000,"west":171.560000,"north":-42.940001,"east":171.569999},`
+        + `"dates":{"from":"2026-11-14","to":"2026-11-14"}}`
+  })
+}
+
 test "a tiny area on the nest hears the same as one elsewhere in the cell" with scenarios {
   with_server(() => {
     on_nest = `,"area":{"south":-42.945123,"west":171.565432,"north":-42.945123,"east":171.565432}`

@@ -40,6 +40,13 @@ pub data Report {
 }
 
 pub fn report(view: View) -> Message {
+  claim result is :sighting(sent)
+    and sent.taxon == view.taxon.name
+    and (sent.blur, sent.area, sent.dates) == (view.level, view.area, view.period)
+    and sent.public_note == view.notes.public_note
+    and sent.ranger_note == view.notes.ranger_note
+    and sent.observer == view.notes.observer
+
   :sighting(Report {
     taxon: view.taxon.name,
     blur: view.level,

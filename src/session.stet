@@ -6,10 +6,10 @@ import ./access { Member, Roster }
 import ./feed { Feed, Post, Shared }
 import ./policy { Policy }
 import ./protections { Occurrence }
-import ./protocol { Message, Publish, Refusal, SignedIn, Subscribe, TaxonList }
+import ./protocol { Message, Publish, Refusal, Request, SignedIn, Subscribe, TaxonList }
 import ./sightings { Notes, Sighting, View }
 import ./subscriptions { Subscription, Subscriptions }
-import ./taxa { Taxon }
+import ./taxa { Taxon, Tree }
 
 // The Chatham Islands are 13 hours and 45 minutes ahead of UTC in summer.
 const largest_utc_offset = 13h + 45m
@@ -19,6 +19,8 @@ const largest_utc_offset = 13h + 45m
 pub type Setup { policy: Policy, roster: Roster, pub readonly tree_line: Text }
 
 pub fn Setup.new(take policy: Policy, take roster: Roster) -> Setup {
+  claim identical(result.policy, old policy)
+
   tree_line = Message.taxa(TaxonList { taxa: policy.tree.roots }).line()
   Setup { policy, roster, tree_line }
 }
@@ -81,6 +83,13 @@ pub fn Session.answer(edit self, line: [u8], socket: net.Conn, setup: Setup) -> 
   claim if fails { identical(self, old self) }
   claim if fails { shared_state.change never called }
 
+  // One that's accepted does what it asks.
+  claim if succeeds {
+    last protocol.parse_request(line) returned request
+      and has_obeyed(request, old @wanted, @wanted, setup.policy.tree)
+      and (if request is :publish(given) { publish(_, given, setup.policy) returned _ })
+  }
+
   // No request makes a subscriber skip a post, or read one again.
   claim if not (old @wanted).all.is_empty() { @position == old @position }
 
@@ -100,11 +109,39 @@ pub fn Session.answer(edit self, line: [u8], socket: net.Conn, setup: Setup) -> 
       member = @member else fail Refusal { code: :not_signed_in, reason: "sign in to publish" }
       publish(member, request, setup.policy)
     }
-    :subscribe(request) => @subscribe(request, setup.policy)
+    :subscribe(request) => @subscribe(request, setup.policy.tree)
     :unsubscribe(request) => @unsubscribe(request.id)
   }
 
   :message(message)
+}
+
+// A request changes only the subscription that it names, and to just what it says.
+spec fn has_obeyed(
+  request: Request,
+  before: Subscriptions,
+  after: Subscriptions,
+  tree: Tree,
+) -> Bool {
+  match request {
+    :taxa | :sign_in(_) | :publish(_) => identical(after, before)
+    :unsubscribe(given) => every other: Subscription {
+      after.all.has(other) == (other.id != given.id and before.all.has(other))
+    }
+    :subscribe(given) => every other: Subscription {
+      after.all.has(other)
+        == if other.id == given.id {
+          other == asked_for(given, tree)
+        } else {
+          before.all.has(other)
+        }
+    }
+  }
+}
+
+spec fn asked_for(request: Subscribe, tree: Tree) -> Subscription {
+  taxon: Taxon? = if request.taxon is some(name) { tree.find(name) } else { none }
+  Subscription { id: request.id, taxon, area: request.area }
 }
 
 fn Session.sign_in(edit self, token: Str, socket: net.Conn, roster: Roster) -> Message {
@@ -119,12 +156,12 @@ fn Session.sign_in(edit self, token: Str, socket: net.Conn, roster: Roster) -> M
   :signed_in(SignedIn { name: member.name, role: member.role })
 }
 
-fn Session.subscribe(edit self, request: Subscribe, policy: Policy) -> Message {
+fn Session.subscribe(edit self, request: Subscribe, tree: Tree) -> Message {
   claim if succeeds and (old @wanted).all.is_empty() {
     last Feed.end returned end and @position == end
   }
 
-  taxon = request.taxon.map(name => look_up(policy, name))
+  taxon = request.taxon.map(name => look_up(tree, name))
   if @wanted.all.is_empty() { @position = shared_state.read(Shared, state => state.end()) }
   @wanted.put(Subscription { id: request.id, taxon, area: request.area }) catch _ {
     reason = "a connection is limited to {subscriptions.max_per_connection} subscriptions"
@@ -166,7 +203,7 @@ fn publish(observer: Member, request: Publish, policy: Policy) -> Message {
 
   sighting = Sighting {
     seen: Occurrence {
-      taxon: look_up(policy, request.taxon),
+      taxon: look_up(policy.tree, request.taxon),
       place: request.place,
       date: request.date,
     },
@@ -182,7 +219,7 @@ fn publish(observer: Member, request: Publish, policy: Policy) -> Message {
   :ok
 }
 
-fn look_up(policy: Policy, name: Str) -> Taxon {
-  policy.tree.find(name)
-    else fail Refusal { code: :unknown_taxon, reason: "{name} isn't in the tree" }
+// This isn't given the whole policy, so its refusal can't give away a site.
+fn look_up(tree: Tree, name: Str) -> Taxon {
+  tree.find(name) else fail Refusal { code: :unknown_taxon, reason: "{name} isn't in the tree" }
 }

@@ -6,7 +6,7 @@ fn publish_tui(note: Str) {
 }
 
 fn Session.subscribe_to_all(edit self, id: Str) {
-  _ = @subscribe(Subscribe { id, taxon: none, area: none }, example_policy())
+  _ = @subscribe(Subscribe { id, taxon: none, area: none }, example_policy().tree)
 }
 
 test "only a client's first subscription starts from the end of the feed"
