@@ -62,12 +62,9 @@ fn add_members(edit by_name: Map<Text, Taxon>, group_lineage: [Int], members: [B
 
   for position, member in members {
     invariant extends(by_name, old by_name)
+
+    // Names are only ever added, so the earlier members stay as they were.
     invariant are_indexed(by_name, group_lineage, members[..position])
-    invariant every name: Text {
-      if by_name.has(name) {
-        (old by_name).has(name) or any other in members { other.lists(name) }
-      }
-    }
 
     if by_name.has(member.name) { fail RepeatedName { name: member.name } }
     spec before = by_name

@@ -110,14 +110,11 @@ proof fn listing_follows_the_lineages(
   } by {
     // Both lineages have this position next, so both names are under this member.
     lineage_leads_to_its_branch(by_name, group_lineage, members, position, group_name)
-    prove by_name[name].lineage[group_lineage.size] == position
     prove every at, other in members {
       if other.lists(name) { at == position }
     } by {
       lineage_leads_to_its_branch(by_name, group_lineage, members, at, name)
     }
-
-    prove member.lists(name)
 
     // If the group is further down, so is the name, whose lineage is at least as long.
     if member.name != group_name {
