@@ -112,6 +112,7 @@ fn main() {
         panic("a client within the limit missed a sighting")
       }
 
+      _ = subscribe(late, 0, "group-8")  // It reads no more, and would hold up the shutdown.
       publish_all(volunteer, max_behind, sighting_count)
     },
     () => follow(follower),
