@@ -57,12 +57,41 @@ The feed is live, and nothing is saved. So the time at which a sighting arrives 
 
 ## What's proved
 
-These hold for any list of protections and any sighting, of the functions that blur and match:
+Each proof is about single calls of the functions concerned. That they add up to the whole server's behavior is tested.
+
+**The policy,** for any file that's accepted:
+- Each entry becomes one protection, with just the taxon, months, area and two levels that it gives.
+- A taxon is in just the groups that the file lists it under, at any depth.
+- So an entry protects its taxon, that taxon's members and the groups above it, for both audiences.
+
+These start from the decoded JSON. Decoding it, and which files are accepted or refused, are only tested.
+
+**Blurring and matching,** for any list of protections and any sighting:
 - A sighting is blurred at least as much as each protection that covers it asks, to a whole cell and period that contain it. The public's level is never less strict than the rangers'.
 - Two sightings with the same public version are delivered alike to any public subscriber, who is given that version and no other.
 - A blurred sighting looks just like any other of its taxon in that cell and period, whatever their notes.
 - A group is blurred at least as much as any of its members would be.
-- The public's version has no ranger's note and no observer, and a blurred version has no notes at all.
-- A subscription whose group and area contain a sighting always matches it.
+- The public's version has no ranger's note and no observer, and doesn't depend on either. A blurred version has no notes at all.
+- A subscription whose group and area contain a sighting always matches it. Nothing matches unless it's in the group and its blurred area overlaps.
+- An area includes its edges and a season its end months, even across the 180th meridian or the new year.
 
-The rest is only tested, partly against a hand-written model. That covers reading the policy, what it means to be in a group, a season or an area, that nothing is blurred or sent needlessly, signing in, who may publish, the JSON that's sent, and that each sighting arrives once and in order. A script runs the built server with 100,000 species, 5,000 sites, the longest requests and a stalled subscriber.
+The size of each level's cell and period, and that nothing is blurred needlessly, are only tested.
+
+**A connection:**
+- A refused request changes neither the client's role, its subscriptions nor its place in the feed, and publishes nothing.
+- An accepted request changes only the subscription that it names, and to just what it says.
+- Only a client that has signed in can publish. What's handed to the feed is its request, under its own name, blurred by the whole policy.
+- A client gets a role only from a token that the library has verified, and the feed is read as a ranger only for a ranger.
+- Each read of the feed goes on where the last one stopped, and gives each matching sighting once and in order. Its lines are all handed to the connection. Only a client with no subscriptions is moved to the end of the feed.
+- A request is answered only after the client has been found to have no sightings waiting.
+- Once a client's next sighting has been dropped from the feed, it gets no more sightings and no more answers.
+
+## What's only tested
+
+- That the feed keeps what's added to it and wakes the subscribers, and so that each sighting really arrives once and in order.
+- That valid requests are accepted, reading the tokens file, the JSON that's read and sent, the limits and the timeouts.
+- That no reply or refusal gives away a site, a blurred place or date, a hidden note, an observer or what rangers are watching. Two servers that differ in just those have to tell outsiders the same. Nothing checks what timing gives away.
+
+The server is compared with hand-written models, on the example policy and on generated ones. A script runs the built server with 100,000 species, 5,000 sites, the longest requests, and a late and a stalled subscriber. No test reaches `try_later`.
+
+Numbers, names and levels are checked against their types as they're read. It isn't proved that the server never panics.
