@@ -459,6 +459,20 @@ test "the tokens file can have comments, tabs and several tokens for a name" wit
   })
 }
 
+// The simulated disk has no pipes, but the server treats a device in the same way.
+fn with_piped_tokens(text: Str, scenario: fn()) {
+  files: List<(Str, [u8])> = [("policy.json", policy_file), ("/dev/tokens", text)]
+  piped_arguments = arguments.replace("tokens.txt", "/dev/tokens")
+  scenarios.run(main, settings: piped_arguments.words().list(), files: files, scenario)
+}
+
+test "a piped token with an unknown role doesn't sign in as its namesake" with scenarios {
+  with_piped_tokens("{tokens_file}rewi 0 token-of-phone-0123456789\n", () => {
+    expect sign_in("a", "rewi") == `{"type":"signed_in","name":"rewi","role":"ranger"}`
+    expect is_last_error(sign_in("b", "phone"), "wrong_token")
+  })
+}
+
 test "a shutdown doesn't wait for an idle client" with scenarios {
   with_server(() => {
     _ = send("a", `{"type":"taxa"}`)
