@@ -473,6 +473,47 @@ test "a piped token with an unknown role doesn't sign in as its namesake" with s
   })
 }
 
+type Owner = ann | rewi
+type RoleNumber = Int where 0 <= it <= 3
+data TokenLine { owner: Owner, role: RoleNumber }
+type TokenLines = List<TokenLine> where it.size <= 5
+
+fn model_accepts(lines: [TokenLine], is_piped: Bool) -> Bool {
+  valid = lines.filter(line => line.role is 1 | 2)
+  (is_piped or valid.size == lines.size) and lines.all(line => {
+    Set.of(valid.filter(other => other.owner == line.owner).map(other => other.role)).size == 1
+  })
+}
+
+test "a token gives just the name and the role on its own line" (lines: TokenLines, is_piped: Bool)
+    with scenarios {
+  var text = "#\n"
+  for at, line in lines {
+    text.add("{line.owner.name} {line.role} token-of-{at}-0123456789\n")
+  }
+
+  path = if is_piped { "/dev/tokens" } else { "tokens.txt" }
+  command = arguments.replace("tokens.txt", path)
+  files: List<(Str, [u8])> = [("policy.json", policy_file), (path, text)]
+  scenarios.run(main, autostart: false, files: files, () => {
+    if not model_accepts(lines, is_piped) {
+      expect run_command(command).exit_code == 2
+      return
+    }
+
+    scenarios.start(command.words().map(word => "{word}"))
+    for at, line in lines {
+      reply = sign_in("{at}", "{at}")
+      signed_in = `{"type":"signed_in","name":"` + line.owner.name
+      match line.role {
+        1 => expect reply == signed_in + `","role":"volunteer"}`
+        2 => expect reply == signed_in + `","role":"ranger"}`
+        else => expect is_last_error(reply, "wrong_token")
+      }
+    }
+  })
+}
+
 test "a shutdown doesn't wait for an idle client" with scenarios {
   with_server(() => {
     _ = send("a", `{"type":"taxa"}`)
