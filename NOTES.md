@@ -4,7 +4,6 @@
 - **Should a blurred sighting be held back?** The brief describes a feed, so sightings go out at once. But volunteers mostly publish soon after they see something, so the time of arrival hints at the day. And an exact sighting of a common bird, sent just before a blurred one, hints at the place. Until the charity decides on a delay, volunteers should publish a sensitive sighting later, and by itself.
 - **Should sightings be kept?** The brief doesn't ask for history, so nothing is saved, and there are no exact places on disk to steal. A subscriber misses whatever is published while it's away.
 - **Are rangers always trusted with the exact place?** The brief blurs "for each audience", so the policy decides: each protection gives a level for rangers too.
-- **Should `--tokens` refuse a pipe?** Checking every line's role takes a second read, which a pipe doesn't allow. Pipes still work, but there a line with a role other than 1 or 2 isn't noticed if its name also has a valid one, and its token gets that role.
 
 ## Rules that must always hold
 1. Nobody is shown a place or a date more precisely than a protection allows. When several apply, the strictest wins.
@@ -27,5 +26,5 @@
 - A request with an unknown field is refused, so a misspelled note isn't silently lost.
 - A client that has neither signed in nor subscribed is disconnected after 60 seconds of silence. So is any client that stops partway through a line, or reads nothing of what it's being sent, for that long.
 - A taxon's name is 1 to 100 lower-case ASCII letters, digits and hyphens, as in `black-robin`.
-- The server exits with 2 if the policy has an unknown field, an unknown or repeated taxon, or a level that's stricter for rangers than for the public. It does so too if a name in the tokens file has two roles, or one other than 1 or 2. (For a pipe, see the open questions.)
+- The server exits with 2 if the policy has an unknown field, an unknown or repeated taxon, or a level that's stricter for rangers than for the public. It does so too if a name in the tokens file has two roles, or one other than 1 or 2. If the tokens come through a pipe, and that name has a valid role too, the server starts, and the token with the other role gets `wrong_token`.
 - Clients can ask for the species tree, but not for the seasons or the sites.

@@ -2,8 +2,10 @@
 import io
 import json { Json }
 import net
+import server/auth
 import server/auth_throttle
 import server/config { Tokens }
+import server/credentials
 import ./protections { Audience }
 
 // `number` stands for the role in the tokens file.
@@ -26,14 +28,14 @@ pub fn audience_of(member: Member?) -> Audience {
   }
 }
 
-pub type Roster { tokens: Tokens, roles: Map<Text, Role> }
+pub type Roster { tokens: Tokens }
 
 pub fn read_roster(file: Path) -> Roster {
   tokens = config.tokens_from_file(file)
   var roles = Map<Text, Role>()
   for role in Role.all {
     for name in tokens.names_with(role.number) {
-      // A token leads only to a name, so a volunteer mustn't share one with a ranger.
+      // Otherwise a ranger who was made a volunteer could be left with a ranger's token.
       if (roles.get(name) else role) != role { fail config.exit_error(2, "{name} has two roles") }
       roles[name] = role
     }
@@ -46,11 +48,11 @@ pub fn read_roster(file: Path) -> Roster {
     }
   }
 
-  Roster { tokens, roles }
+  Roster { tokens }
 }
 
-// Tokens can't list its roles, so this reads the file's lines. Otherwise a token with an unknown
-// role would get the role of another line with the same name.
+// Such a token can't sign in, which it's best to learn at startup. Tokens can't list its roles, so
+// this reads the file's lines.
 fn names_with_unknown_role(file: Path) -> Set<Text> {
   var names = Set<Text>()
   if io.stat(file)?.kind is not :file { return names }  // A pipe can't be read a second time.
@@ -66,16 +68,36 @@ fn names_with_unknown_role(file: Path) -> Set<Text> {
 pub type SignInFailure = wrong_token | try_later
 
 pub fn Roster.sign_in(self, socket: net.Conn, token: Str) -> Member fails SignInFailure {
+  // The name and the role are those that the library holds for this very token.
   claim if succeeds {
     last auth_throttle.verify_token_text(_, token, _) returned outcome
       and outcome is :valid(name)
       and result.name == name
-      and @roles.get(name) == result.role
+      and last Roster.role_number(_, token) returned number
+      and result.role.number == number
   }
 
-  match auth_throttle.verify_token_text(socket, token, @tokens) {
-    :valid(name) => Member { name, role: @roles.get(name) else panic("every name has a role") }
+  claim before Roster.role_number(_, _) {
+    last auth_throttle.verify_token_text(_, token, _) returned :valid(_)
+  }
+
+  name = match auth_throttle.verify_token_text(socket, token, @tokens) {
+    :valid(owner) => owner
     :invalid => fail SignInFailure.wrong_token
     :try_later => fail SignInFailure.try_later
   }
+
+  number = @role_number(token)
+  role = Role.all.first_where(known => known.number == number) else fail SignInFailure.wrong_token
+  Member { name, role }
+}
+
+// This doesn't slow down guesses, so it's only for a token that has been verified.
+fn Roster.role_number(self, token: Str) -> Int {
+  claim before credentials.any_from_text(given) { given == token }
+  claim last auth.by_token returned outcome and outcome is :known(listed) and result == listed.role
+
+  :known(caller) =
+    auth.by_token(credentials.any_from_text(token), @tokens) else panic("the token was verified")
+  caller.role
 }
