@@ -65,6 +65,11 @@ test "a slip that could leave something unprotected is refused" {
     (`"sites"`, `"seasons"`, "seasons"),
     (`"from": 7`, `"from": 13`, "seasons[0].months.from"),
     (`"south": -44.36`, `"south": -44.3`, "south above its north"),
+    (
+      `"west": -176.19, "north": -44.33, "east": -176.16`,
+      `"west": -176.16, "north": -44.33, "east": -176.19`,
+      "west and east swapped",
+    ),
     (`"public": "region"`, `"public": "exact"`, "stricter for rangers"),
     (`, "rangers": "local"`, "", "sensitive[0].blur.rangers"),
   )
