@@ -1,4 +1,4 @@
-import ./places { Point }
+import ./places { Degrees, Point }
 import ./protections { Level, Occurrence }
 import ./samples { arthurs_pass, policy_file, seen }
 
@@ -74,4 +74,27 @@ test "a slip that could leave something unprotected is refused" {
     (`, "rangers": "local"`, "", "sensitive[0].blur.rangers"),
   )
   expect reason_after(from, to).contains(expected)
+}
+
+// These are in millionths of a degree.
+type West = Int where -180_000_000 <= it <= 180_000_000
+type Width = Int where 0 < it < 180_000_000
+
+fn accepts_site(west: Int, east: Int) -> Bool {
+  reason = reason_after(
+    `"west": -176.19, "north": -44.33, "east": -176.16`,
+    "\"west\": {Degrees.units(west)}, \"north\": -44.33, \"east\": {Degrees.units(east)}",
+  )
+  reason == "it was accepted"
+}
+
+test "a site is accepted only the right way round, wherever it is" (west: West, width: Width) {
+  east = west + width - if west + width > 180_000_000 { 360_000_000 } else { 0 }
+  expect accepts_site(west, east) and accepts_site(west, west)
+  expect not accepts_site(east, west)
+}
+
+test "a site can go all round the globe, but only the right way" {
+  expect accepts_site(-180_000_000, 180_000_000)
+  expect not accepts_site(180_000_000, -180_000_000)
 }
