@@ -27,4 +27,5 @@
 - A client that has neither signed in nor subscribed is disconnected after 60 seconds of silence. So is any client that stops partway through a line, or reads nothing of what it's being sent, for that long.
 - A taxon's name is 1 to 100 lower-case ASCII letters, digits and hyphens, as in `black-robin`.
 - The server exits with 2 if the policy has an unknown field, an unknown or repeated taxon, or a level that's stricter for rangers than for the public. It does so too if a name in the tokens file has two roles, or one other than 1 or 2. If the tokens come through a pipe, and that name has a valid role too, the server starts, and the token with the other role gets `wrong_token`.
+- The server also exits with 2 if a site is 180° wide or more, since one with its west and east swapped would protect everything but itself. Write such a site in parts, or from -180 to 180 to go all round the globe. From 180 to -180 is refused.
 - Clients can ask for the species tree, but not for the seasons or the sites.

@@ -47,6 +47,13 @@ pub fn Area.overlaps(self, other: Area) -> Bool {
     and (@spans_longitude(other.west) or other.spans_longitude(@west))
 }
 
+// True if the other way from one edge to the other is no longer, as it is when a small area's west
+// and east have been swapped. From -180 to 180 is the right way to go all round the globe.
+pub fn Area.goes_the_long_way(self) -> Bool {
+  gap = @east - @west
+  180 <= gap < 360 or -180 <= gap < 0 or gap == -360
+}
+
 // Fixed grids, so that many sightings at one nest can't be averaged to find it, as they could with
 // random offsets. Each grid's cells divide those of the next. `step` is in millionths of a degree.
 pub table Grid | step: Int {

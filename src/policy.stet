@@ -17,6 +17,8 @@ data SeasonEntry { taxon: Text, months: Season, blur: Levels }
 
 // The name is only for whoever edits the file.
 data SiteEntry { name: Text, area: Area, taxon: Text?, months: Season?, blur: Levels }
+  where not area.goes_the_long_way(),
+    "goes halfway round the globe or more, so it may have its west and east swapped"
 
 pub type Policy { pub readonly tree: Tree, pub readonly protections: List<Protection> }
 
