@@ -125,6 +125,8 @@ test "a faulty sighting is refused and reaches nobody, and the connection carrie
     (sighting("kea", date: "2027-03-02"), "future_date"),
     (sighting("kea", date: "9999-12-31"), "future_date"),
     (sighting("kea").replace("ranger_note", "note"), "bad_request"),
+    (sighting("kea").replace(`"place"`, `"taxon":"tui","place"`), "bad_request"),
+    (sighting("kea").replace(`"lon"`, `"lat":-41,"lon"`), "bad_request"),
     (`{"type":"shout"}`, "bad_request"),
   )
   with_server(() => {
@@ -232,6 +234,9 @@ test "a refused request leaves the subscriptions and the role as they were" with
     (`{"type":"subscribe","id":"` + "x".repeat(65) + `"}`, "bad_request"),
     (`{"type":"unsubscribe","id":"al"}`, "unknown_subscription"),
     (`{"type":"unsubscribe","id":"all","taxon":"kea"}`, "bad_request"),
+    (`{"type":"subscribe","id":"all","taxon":"kea","taxon":"tui"}`, "bad_request"),
+    (`{"type":"subscribe","id":"all","type":"unsubscribe"}`, "bad_request"),
+    (`{"type":"taxa","type":"taxa"}`, "bad_request"),
     (`{"type":"sign_in"}`, "bad_request"),
     (sighting("moa"), "unknown_taxon"),
   )
