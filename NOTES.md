@@ -23,7 +23,7 @@
 - A sighting that's published twice is sent twice. Sightings have no ids.
 - A date is refused until it has begun at UTC+13:45, which is summer time in the Chatham Islands. The season is that of the sighting's date, and not of the day that it's published.
 - A place can't have a `lat` of 90, and the 180th meridian is written as a `lon` of -180. An area's edge there can be 180 or -180, and includes such a place either way.
-- A request with an unknown field is refused, so a misspelled note isn't silently lost.
+- A request with an unknown or repeated field is a `bad_request`, so a misspelled note isn't silently lost.
 - A client that has neither signed in nor subscribed is disconnected after 60 seconds of silence. So is any client that stops partway through a line, or reads nothing of what it's being sent, for that long.
 - A taxon's name is 1 to 100 lower-case ASCII letters, digits and hyphens, as in `black-robin`.
 - The server exits with 2 if the policy has an unknown field, an unknown or repeated taxon, or a level that's stricter for rangers than for the public. It does so too if a name in the tokens file has two roles, or one other than 1 or 2. If the tokens come through a pipe, and that name has a valid role too, the server starts, and the token with the other role gets `wrong_token`.

@@ -78,7 +78,8 @@ pub table Code           | ends_connection: Bool {
 }
 
 pub fn parse_request(line: [u8]) -> Request fails Refusal {
-  _ = json.parse(line) catch e { fail Refusal { code: :not_json, reason: "{e}" } }
+  syntax_only = json.Options { allow_duplicates: true, keep_deeper_raw: true }
+  _ = json.parse_with(line, syntax_only) catch e { fail Refusal { code: :not_json, reason: "{e}" } }
   json.decode_strict<Request>(line) catch e { fail Refusal { code: :bad_request, reason: "{e}" } }
 }
 
