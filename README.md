@@ -80,7 +80,7 @@ The size of each level's cell and period, and that nothing is blurred needlessly
 **A connection:**
 - A refused request changes neither the client's role, its subscriptions nor its place in the feed, and publishes nothing.
 - An accepted request changes only the subscription that it names, and to just what it says.
-- Only a client that has signed in can publish. What's handed to the feed is its request, under its own name, blurred by the whole policy.
+- Only a client that has signed in can publish. Its request is handed to the feed once, under its own name, blurred by the whole policy. Nothing else is handed to the feed.
 - A client gets a role only from a token that the library has verified, and it's that token's own role. The feed is read as a ranger only for a ranger.
 - Each read of the feed goes on where the last one stopped, and gives each matching sighting once and in order. Its lines are all handed to the connection. Only a client with no subscriptions is moved to the end of the feed.
 - A request is answered only after the client has been found to have no sightings waiting.

@@ -14,9 +14,10 @@ import ./policy
 import ./session { Setup }
 import ./talk
 
-// The claims on these two say who may publish and who gets which version, so nothing may go round
-// them.
-claim never uses feed.Feed.add except [session.Session.answer]
+// The claims on these functions say who may publish, how it's blurred and who gets which version,
+// so nothing may go round them.
+claim never uses session.publish except [session.Session.answer]
+claim never uses feed.Feed.add except [session.publish]
 claim never uses feed.Feed.read_from except [session.Session.take_news]
 
 const feed_capacity = 10_000  // A subscriber that falls further behind than this is disconnected.

@@ -99,6 +99,15 @@ pub fn Session.answer(edit self, line: [u8], socket: net.Conn, setup: Setup) -> 
     old @member is some(member) and identical(observer, member)
   }
 
+  // A request is published just once, under the server's policy.
+  claim publish.calls.size <= 1
+  claim before publish(_, given, its_policy) {
+    identical(its_policy, setup.policy)
+      and last protocol.parse_request(line) returned request
+      and request is :publish(asked)
+      and given == asked
+  }
+
   claim identical(@member, old @member)
     or (last Roster.sign_in returned member and @member is some(its) and identical(its, member))
 
@@ -182,6 +191,7 @@ fn Session.unsubscribe(edit self, id: Str) -> Message {
 // The reply doesn't say who was reached, which would show where the rangers are watching.
 fn publish(observer: Member, request: Publish, policy: Policy) -> Message {
   claim if succeeds { shared_state.change.calls.size == 1 and Feed.add called }
+
   claim before Feed.add(_, _, added) {
     last Post.new returned blurred and identical(added, blurred)
   }
@@ -215,7 +225,12 @@ fn publish(observer: Member, request: Publish, policy: Policy) -> Message {
   }
 
   post = Post(sighting, policy.protections)
-  shared_state.change(Shared, (state, tx) => state.add(edit tx, post))
+  shared_state.change(Shared, (state, tx) => {
+    claim Feed.add.calls.size == 1  // This is for each draft, since a change may be run again.
+
+    state.add(edit tx, post)
+  })
+
   :ok
 }
 
