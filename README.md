@@ -71,7 +71,7 @@ These start from the decoded JSON. Decoding it, and which files are accepted or 
 - Two sightings with the same public version are delivered alike to any public subscriber, who is given that version and no other.
 - A blurred sighting looks just like any other of its taxon in that cell and period, whatever their notes.
 - A group is blurred at least as much as any of its members would be.
-- The public's version has no ranger's note and no observer, and doesn't depend on either. A blurred version has no notes at all.
+- The public's version has no ranger's note and no observer, and doesn't depend on either. A blurred version has no notes at all, and an exact one has all those that its audience may see.
 - A subscription whose group and area contain a sighting always matches it. Nothing matches unless it's in the group and its blurred area overlaps.
 - An area includes its edges and a season its end months, even across the 180th meridian or the new year.
 
@@ -81,8 +81,8 @@ The size of each level's cell and period, and that nothing is blurred needlessly
 - A refused request changes neither the client's role, its subscriptions nor its place in the feed, and publishes nothing.
 - An accepted request changes only the subscription that it names, and to just what it says.
 - Only a client that has signed in can publish. Its request is handed to the feed once, under its own name, blurred by the whole policy. Nothing else is handed to the feed.
-- A client gets a role only from a token that the library has verified, and it's that token's own role. The feed is read as a ranger only for a ranger.
-- Each read of the feed goes on where the last one stopped, and gives each matching sighting once and in order. Its lines are all handed to the connection. Only a client with no subscriptions is moved to the end of the feed.
+- A client gets a role only from a token that the library has verified, and it's that token's own role. An accepted `sign_in` always replaces the role. The feed is read as a ranger only for a ranger.
+- Each read of the feed goes on where the last one stopped, and gives each matching sighting once and in order. Each becomes one message, and they're all handed to the connection. Only a client with no subscriptions is moved to the end of the feed.
 - A request is answered only after the client has been found to have no sightings waiting.
 - Once a client's next sighting has been dropped from the feed, it gets no more sightings and no more answers.
 

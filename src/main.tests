@@ -351,6 +351,17 @@ test "a slow client gets everything, or else a run with no gaps and is disconnec
   })
 }
 
+test "newcomers are served once the feed has begun to drop sightings" with scenarios {
+  with_small_server(() => {
+    _ = sign_in("a", "ann")
+    for _ in 0..101 { expect send("a", sighting("kea")) == ok }
+    expect sign_in("b", "ann") == `{"type":"signed_in","name":"ann","role":"volunteer"}`
+    expect subscribe("c") == ok
+    expect send("b", sighting("kea")) == ok
+    expect receive("c") == blurred_kea
+  })
+}
+
 test "requests that arrive together each affect only the sightings after them" with scenarios {
   requests: List<Text> = [
     sighting("kea"),

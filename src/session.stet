@@ -40,6 +40,7 @@ pub fn Session.is_passing_by(self) -> Bool { @member is none and @wanted.all.is_
 
 pub fn Session.has_news(self) -> Bool {
   claim if not @wanted.all.is_empty() { last Feed.end returned end and result == (@position < end) }
+  claim if @wanted.all.is_empty() { not result }  // So only a subscriber can fall behind.
 
   not @wanted.all.is_empty() and @position < shared_state.read(Shared, state => state.end())
 }
@@ -73,7 +74,11 @@ pub fn Session.take_news(edit self) -> Text fails Refusal {
   lines_for(batch.views)
 }
 
-fn lines_for(views: [View]) -> Text { views.map(view => protocol.report(view).line()).join("") }
+fn lines_for(views: [View]) -> Text {
+  claim result.bytes == views.flat_map(view => protocol.report(view).line().bytes)
+
+  views.map(view => protocol.report(view).line()).join("")
+}
 
 // Take all the news first, so that a request affects only the sightings that are published after
 // it.
@@ -108,8 +113,17 @@ pub fn Session.answer(edit self, line: [u8], socket: net.Conn, setup: Setup) -> 
       and given == asked
   }
 
-  claim identical(@member, old @member)
-    or (last Roster.sign_in returned member and @member is some(its) and identical(its, member))
+  // Signing in always takes effect, even if it lowers the role, and nothing else changes that.
+  claim if succeeds {
+    last protocol.parse_request(line) returned request
+      and if request is :sign_in(given) {
+        last Roster.sign_in(_, _, given.token) returned member
+          and @member is some(its)
+          and identical(its, member)
+      } else {
+        identical(@member, old @member)
+      }
+  }
 
   message = match protocol.parse_request(line) {
     :taxa => return :tree

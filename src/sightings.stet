@@ -30,6 +30,12 @@ pub fn blur(sighting: Sighting, all: [Protection], audience: Audience) -> View {
     result.notes.ranger_note is none and result.notes.observer is none
   }
 
+  // An exact version loses none of the notes that its audience may see.
+  claim if result.level is :exact {
+    result.notes.public_note == sighting.notes.public_note
+      and (if audience is :rangers { result.notes == sighting.notes })
+  }
+
   seen = sighting.seen
   level = level_for(all, seen, audience)
   View {
