@@ -85,6 +85,7 @@ The size of each level's cell and period, and that nothing is blurred needlessly
 - Each read of the feed goes on where the last one stopped, and gives each matching sighting once and in order. Each becomes one message, and they're all handed to the connection. Only a client with no subscriptions is moved to the end of the feed.
 - A request is answered only after the client has been found to have no sightings waiting.
 - Once a client's next sighting has been dropped from the feed, it gets no more sightings and no more answers.
+- This program's code logs and prints nothing about a connection. What its libraries log is only tested.
 
 ## What's only tested
 

@@ -575,7 +575,8 @@ const second_world = Secrets {
   watched_by_ranger: "tui",
 }
 
-// Restarts the server, and returns all that it tells a visitor and a volunteer who probe it.
+// Restarts the server, and returns all that it tells a visitor and a volunteer who probe it. It
+// has to log and print nothing.
 fn outsiders_hear(secrets: Secrets) -> List<Text> {
   scenarios.write_file(
     "policy.json",
@@ -585,6 +586,7 @@ fn outsiders_hear(secrets: Secrets) -> List<Text> {
       + `}]}`,
   )
   scenarios.start([])
+  since = checkpoint()
   _ = sign_in("observer", secrets.observer)
   _ = sign_in("ranger", "rewi")
   expect subscribe("ranger", "secret", ",\"taxon\":\"{secrets.watched_by_ranger}\"") == ok
@@ -615,6 +617,8 @@ fn outsiders_hear(secrets: Secrets) -> List<Text> {
   }
 
   for name in ["ranger", "observer"] { scenarios.close(name) }
+  wait(1s)
+  expect since.log_lines() == [] and since.output() == ""
   heard
 }
 

@@ -1,6 +1,8 @@
 // Handles one connection: it reads requests, and sends replies and sightings.
 import net
+import shared_state
 import tasks
+import server/auth_throttle
 import server/listener
 import ./feed
 import ./protocol { Message, Refusal }
@@ -27,6 +29,16 @@ pub fn handle_connection(edit connection: listener.Connection, setup: Setup) {
   // A client that has missed a sighting gets no more of them, and no more answers.
   claim before Session.take_news(_) { Session.take_news never failed }
   claim before Session.answer(_, _, _, _) { Session.take_news never failed }
+
+  // Only these libraries log anything, so none of our code can put a place or a token on disk.
+  claim never uses Console
+  claim never uses Stdout
+  claim never uses Stderr
+  claim never uses Log except [
+    listener.Connection.send,
+    auth_throttle.verify_token_text,
+    shared_state.change,
+  ]
 
   var client = Session()
   loop {
