@@ -93,6 +93,6 @@ The size of each level's cell and period, and that nothing is blurred needlessly
 - That valid requests are accepted, reading the tokens file, the JSON that's read and sent, the limits and the timeouts.
 - That no reply or refusal gives away a site, a blurred place or date, a hidden note, an observer or what rangers are watching. Two servers that differ in just those have to tell outsiders the same. Nothing checks what timing gives away.
 
-The server is compared with hand-written models, on the example policy and on generated ones. A script runs the built server with 100,000 species, 5,000 sites, the longest requests, and a late and a stalled subscriber. No test reaches `try_later`.
+The server is compared with hand-written models, on the example policy and on generated ones. A script runs the built server with 100,000 species, 5,000 sites, the longest requests, and a late and a stalled subscriber.
 
 Numbers, names and levels are checked against their types as they're read. It isn't proved that the server never panics.

@@ -1,4 +1,6 @@
 // These tests run the real main on a simulated network and clock.
+import fake_net
+import net
 import tasks
 import server/scenarios { checkpoint, move_clock, run_command, send_sigterm, wait, write_bytes }
 import ./samples { policy_file }
@@ -101,6 +103,29 @@ test "only a whole token signs in, and a wrong one ends even a ranger's connecti
 
     // This opens a new connection, which inherits nothing.
     expect is_error(send("a", sighting("kea")), "not_signed_in")
+  })
+}
+
+// Only addresses on the Internet are limited in their guesses.
+fn sign_in_from_afar(token: Str) -> Text {
+  fake_net.at(fake_net.nth_address(1))
+  socket = net.connect("127.0.0.1", 8090) catch _ { panic("the server is listening") }
+  var client = listener.wrap_outgoing(socket.id(), 1s)
+  {
+    client.send(`{"type":"sign_in","token":"` + token + "\"\}\n")
+    client.read_line(4096).utf8_lossy()
+  } catch _ {
+    panic("every request gets a reply")
+  }
+}
+
+test "a guesser is told to try later, which doesn't shut out a ranger at that address"
+    with scenarios {
+  with_server(() => {
+    for _ in 0..30 { expect is_error(sign_in_from_afar("guess"), "wrong_token") }
+    expect is_error(sign_in_from_afar("guess"), "try_later")
+    expect sign_in_from_afar("token-of-rewi-0123456789")
+      == `{"type":"signed_in","name":"rewi","role":"ranger"}`
   })
 }
 
