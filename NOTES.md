@@ -1,14 +1,17 @@
 # Notes
 
 ## Open questions
-- **Should a blurred sighting be held back?** The brief describes a feed, so sightings go out at once. But volunteers mostly publish soon after they see something, so the time of arrival hints at the day. And an exact sighting of a common bird, sent just before a blurred one, hints at the place. Until the charity decides on a delay, volunteers should publish a sensitive sighting later, and by itself.
+- **Should a blurred sighting be held back?** The brief describes a feed, so sightings go out at once. But volunteers mostly publish soon after they see something, so the time of arrival hints at the day. It also rules out the rest of the period, so a kakapo that arrives on 1 January, dated January to March, was seen that day. And an exact sighting of a common bird, sent just before a blurred one, hints at the place. Until the charity decides on a delay, volunteers should publish a sensitive sighting later, and by itself.
+- **Should a place outside New Zealand be refused?** Any place is accepted. So a sighting on Rangatira that loses a minus sign is outside the site, and goes out exact, with its public note, for anyone to put the sign back. Refusing it needs a boundary from the charity, which would catch the same slip in a site.
+- **Should connections be kept back for volunteers and rangers?** Everyone shares them, and a subscriber may stay for ever, so the public can fill the server and stop anyone from connecting to publish. An Internet address can hold half, but one on a private network, or a tunnel, can hold them all. The alternative is a cap on the public, which would turn real subscribers away sooner.
+- **Should a small site on a grid line be refused?** It blurs every cell that it touches. So four blurred cells round a corner suggest a colony at that corner, to someone who expects just one. For now, whoever writes the policy should give such a site a stricter level, or widen it by whole cells to one side.
 - **Should sightings be kept?** The brief doesn't ask for history, so nothing is saved, and there are no exact places on disk to steal. A subscriber misses whatever is published while it's away.
 - **Are rangers always trusted with the exact place?** The brief blurs "for each audience", so the policy decides: each protection gives a level for rangers too.
 
 ## Rules that must always hold
 1. Nobody is shown a place or a date more precisely than a protection allows. When several apply, the strictest wins.
 2. Two sightings with the same blurred version reach the same public subscribers, however small their areas.
-3. A blurred sighting gives away nothing but its taxon, its cell and its period. Even the amount of blur doesn't say where in the cell, or when in the period, it was.
+3. Apart from when it arrives, a blurred sighting gives away nothing but its taxon, its cell and its period. Even the amount of blur doesn't say where in the cell, or when in the period, it was.
 4. A sighting that's identified only to a group is protected at least as well as any member of that group would be.
 5. The public never sees a note for rangers, or who made a sighting. Nobody sees a note on a sighting that's blurred for them.
 6. Only volunteers and rangers can publish, and only rangers get the rangers' version.
@@ -25,6 +28,8 @@
 - A place can't have a `lat` of 90, and the 180th meridian is written as a `lon` of -180. An area's edge there can be 180 or -180, and includes such a place either way.
 - A request with an unknown or repeated field is a `bad_request`, so a misspelled note isn't silently lost.
 - A client that has neither signed in nor subscribed is disconnected after 60 seconds of silence. So is any client that stops partway through a line, or reads nothing of what it's being sent, for that long.
+- A request needs its line break, and a blank line is `not_json`. A client that closes its sending side is disconnected, even if it has subscribed.
+- A token under 16 bytes is accepted, with a warning at startup. Guesses at one are slowed (`try_later`) only if they come straight from the Internet, and not through a tunnel or a VPN.
 - A taxon's name is 1 to 100 lower-case ASCII letters, digits and hyphens, as in `black-robin`.
 - The server exits with 2 if the policy has an unknown field, an unknown or repeated taxon, or a level that's stricter for rangers than for the public. It does so too if a name in the tokens file has two roles, or one other than 1 or 2. If the tokens come through a pipe, and that name has a valid role too, the server starts, and the token with the other role gets `wrong_token`.
 - The server also exits with 2 if a site is 180° wide or more, since one with its west and east swapped would protect everything but itself. Write such a site in parts, or from -180 to 180 to go all round the globe. From 180 to -180 is refused.
