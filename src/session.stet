@@ -205,7 +205,6 @@ fn Session.unsubscribe(edit self, id: Str) -> Message {
 // The reply doesn't say who was reached, which would show where the rangers are watching.
 fn publish(observer: Member, request: Publish, policy: Policy) -> Message {
   claim if succeeds { shared_state.change.calls.size == 1 and Feed.add called }
-
   claim before Feed.add(_, _, added) {
     last Post.new returned blurred and identical(added, blurred)
   }

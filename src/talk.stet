@@ -34,6 +34,7 @@ pub fn handle_connection(edit connection: listener.Connection, setup: Setup) {
   claim never uses Console
   claim never uses Stdout
   claim never uses Stderr
+  claim never uses shared_state.Tx.log_after_commit
   claim never uses Log except [
     listener.Connection.send,
     auth_throttle.verify_token_text,
@@ -78,7 +79,7 @@ fn wait_for_request(edit connection: listener.Connection, client: Session) -> Li
 }
 
 // The listener calls this whenever a connection ends, unless handle_connection returned normally.
-pub fn send_goodbye(socket: net.Conn, reason: listener.EndReason) {
+pub fn send_goodbye(socket: net.Conn, reason: listener.EndReason) uses Net {
   refusal = match reason {
     :full => Refusal { code: :full, reason: "there are too many connections" }
     :idle => Refusal { code: :idle, reason: "the connection was idle" }
