@@ -1,17 +1,14 @@
 # Notes
 
 ## Open questions
-- **Should a blurred sighting be held back?** The brief describes a feed, so sightings go out at once. But volunteers mostly publish soon after they see something, so the time of arrival hints at the day. It also rules out the rest of the period, so a kakapo that arrives on 1 January, dated January to March, was seen that day. And an exact sighting of a common bird, sent just before a blurred one, hints at the place. Until the charity decides on a delay, volunteers should publish a sensitive sighting later, and by itself.
 - **Should a place outside New Zealand be refused?** Any place is accepted. So a sighting on Rangatira that loses a minus sign is outside the site, and goes out exact, with its public note, for anyone to put the sign back. Refusing it needs a boundary from the charity, which would catch the same slip in a site.
 - **Should connections be kept back for volunteers and rangers?** Everyone shares them, and a subscriber may stay for ever, so the public can fill the server and stop anyone from connecting to publish. An Internet address can hold half, but one on a private network, or a tunnel, can hold them all. The alternative is a cap on the public, which would turn real subscribers away sooner.
-- **Should a small site on a grid line be refused?** It blurs every cell that it touches. So four blurred cells round a corner suggest a colony at that corner, to someone who expects just one. For now, whoever writes the policy should give such a site a stricter level, or widen it by whole cells to one side.
-- **Should sightings be kept?** The brief doesn't ask for history, so nothing is saved, and there are no exact places on disk to steal. A subscriber misses whatever is published while it's away.
-- **Are rangers always trusted with the exact place?** The brief blurs "for each audience", so the policy decides: each protection gives a level for rangers too.
 
 ## Rules that must always hold
 1. Nobody is shown a place or a date more precisely than a protection allows. When several apply, the strictest wins.
 2. Two sightings with the same blurred version reach the same public subscribers, however small their areas.
-3. Apart from when it arrives, a blurred sighting gives away nothing but its taxon, its cell and its period. Even the amount of blur doesn't say where in the cell, or when in the period, it was.
+3. A blurred sighting gives away nothing but its taxon, its cell and its period. Even the amount of blur doesn't say where in the cell, or when in the period, it was.
+   - **Known shortfall:** a sighting goes out at once, and its arrival gives away more. Volunteers mostly publish soon after they see something, so it hints at the day. It also rules out the rest of the period, so a kakapo that arrives on 1 January, dated January to March, was seen that day. And an exact sighting of a common bird, sent just before a blurred one, hints at the place. Holding sightings back, and keeping them, are for a later ticket. Until then, volunteers should publish a sensitive sighting later, and by itself.
 4. A sighting that's identified only to a group is protected at least as well as any member of that group would be.
 5. The public never sees a note for rangers, or who made a sighting. Nobody sees a note on a sighting that's blurred for them.
 6. Only volunteers and rangers can publish, and only rangers get the rangers' version.

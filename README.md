@@ -36,6 +36,8 @@ The last line is:
 
 The strictest protection wins, and with none a sighting is `exact`. A group's protection covers its members, and a member's covers a sighting that's identified only to a group above it. A site covers every cell of its level that it touches, and a season every period. Otherwise the blur itself would show that a sighting was inside the site.
 
+A small site on a grid line is allowed, but four blurred cells round a corner suggest a colony at that corner, to someone who expects just one. Give such a site a stricter level, or widen it by whole cells to one side.
+
 ## The protocol
 
 Each message is a JSON object on one line, with a `type`. Every request gets one reply, in order, and sightings arrive between the replies. A field marked `?` is optional.
@@ -53,7 +55,7 @@ Each message is a JSON object on one line, with a `type`. Every request gets one
 - An `error` has a `code` and a `reason`. The connection stays open after `bad_request`, `not_signed_in`, `unknown_taxon`, `future_date`, `unknown_subscription` and `too_many_subscriptions`. It's closed after `not_json`, `wrong_token`, `try_later`, `fell_behind`, `too_long`, `idle` and `full`.
 - A request is limited to 4,096 bytes, an `id` to 64 bytes and a connection to 100 subscriptions. A subscriber that falls more than 10,000 sightings behind the whole feed is disconnected.
 
-The feed is live, and nothing is saved. So the time at which a sighting arrives isn't blurred, which [NOTES.md](NOTES.md) raises as an open question.
+The feed is live, and nothing is saved. So the time at which a sighting arrives isn't blurred, which [NOTES.md](NOTES.md) records as a known shortfall against its rule 3.
 
 ## What's proved
 
