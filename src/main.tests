@@ -165,6 +165,28 @@ test "a faulty sighting is refused and reaches nobody, and the connection carrie
   })
 }
 
+// Signs in "volunteer", and subscribes "public" and "ranger" to everything.
+fn gather_audience() {
+  _ = sign_in("volunteer", "ann")
+  _ = sign_in("ranger", "rewi")
+  for name in ["public", "ranger"] { expect subscribe(name) == ok }
+}
+
+test "a black robin that has lost a minus sign is refused, and reaches nobody" with scenarios {
+  with_server(() => {
+    gather_audience()
+    for (lat, lon) in [("-44.345", "176.175"), ("44.345", "-176.175")] {
+      reply = send("volunteer", sighting("black-robin", lat, lon))
+      for name in ["public", "ranger"] { expect receive(name) == "" }
+      expect is_error(reply, "out_of_bounds")
+    }
+
+    expect send("volunteer", sighting("black-robin", "-44.345", "-176.175")) == ok
+    expect receive("public").contains(`"taxon":"black-robin","blur":"district"`)
+    expect receive("ranger").contains(`"taxon":"black-robin","blur":"exact"`)
+  })
+}
+
 // A test's clock starts just after 09:00 UTC on 2027-03-01.
 test "a date is accepted once it has begun in the Chatham Islands" with scenarios {
   with_server(() => {
