@@ -826,6 +826,57 @@ test "the server agrees with the model on every kind, spot and day" with scenari
   with_server(() => check_against_model(steps))
 }
 
+// The example's bounds, as south, west, north and east.
+const model_bounds: List<(Int, Int, Int, Int)> = [
+  (-41_700_000, 172_000_000, -34_000_000, 178_700_000),
+  (-48_100_000, 166_300_000, -40_400_000, 174_500_000),
+  (-44_500_000, -177_000_000, -43_500_000, -175_700_000),
+]
+
+fn is_in_model_bounds(lat: Int, lon: Int) -> Bool {
+  model_bounds.any(((south, west, north, east)) => south <= lat <= north and west <= lon <= east)
+}
+
+type Percent = Int where -100 <= it <= 115
+type Along = before_start | start | part_way(Percent) | end | after_end
+
+fn Along.between(self, start: Int, end: Int) -> Int {
+  match self {
+    :before_start => start - 1
+    :start => start
+    :part_way(percent) => start + (end - start) * percent / 100
+    :end => end
+    :after_end => end + 1
+  }
+}
+
+test "a sighting is heard only from within the bounds, whatever its signs" (
+  kind: Kind,
+  northward: Along,
+  eastward: Along,
+) with scenarios {
+  with_server(() => {
+    gather_audience()
+    for (south, west, north, east) in model_bounds {
+      for (lat_sign, lon_sign) in [(1, 1), (1, -1), (-1, 1), (-1, -1)] {
+        lat = lat_sign * northward.between(south, north)
+        lon = lon_sign * eastward.between(west, east)
+        reply = send("volunteer", sighting(kind.name, degrees(lat), degrees(lon)))
+        heard = ["public", "ranger"].map(name => receive(name).lines().size)
+        if is_in_model_bounds(lat, lon) {
+          expect (lat_sign, lon_sign) == (1, 1)
+          expect reply == ok and heard == [1, 1]
+        } else {
+          expect heard == [0, 0]
+          expect reply
+            == `{"type":"error","code":"out_of_bounds",`
+              + `"reason":"that place is out of bounds, so check its minus signs"}`
+        }
+      }
+    }
+  })
+}
+
 // ## A model of any policy
 // The policy's entries are generated here, over a deeper tree than the example's.
 
