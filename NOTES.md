@@ -1,7 +1,6 @@
 # Notes
 
 ## Open questions
-- **Should a place outside New Zealand be refused?** Any place is accepted. So a sighting on Rangatira that loses a minus sign is outside the site, and goes out exact, with its public note, for anyone to put the sign back. Refusing it needs a boundary from the charity, which would catch the same slip in a site.
 - **Should connections be kept back for volunteers and rangers?** Everyone shares them, and a subscriber may stay for ever, so the public can fill the server and stop anyone from connecting to publish. An Internet address can hold half, but one on a private network, or a tunnel, can hold them all. The alternative is a cap on the public, which would turn real subscribers away sooner.
 
 ## Rules that must always hold
@@ -14,6 +13,7 @@
 6. Only volunteers and rangers can publish, and only rangers get the rangers' version.
 7. A subscriber gets every sighting of its group that was in its area, once and in order, or else is disconnected.
 8. A request affects only the sightings that are published after it. One that's refused has no effect, except that some refusals close the connection.
+9. Nobody is sent anything about a place that's out of bounds.
 
 ## Other rules
 - A volunteer who subscribes gets the public's version, even of their own sightings.
@@ -22,6 +22,7 @@
 - A sighting of "parrots" isn't sent to a subscription to "kea".
 - A sighting that's published twice is sent twice. Sightings have no ids.
 - A date is refused until it has begun at UTC+13:45, which is summer time in the Chatham Islands. The season is that of the sighting's date, and not of the day that it's published.
+- A sighting gets `out_of_bounds` only if there's no other reason to refuse it.
 - A place can't have a `lat` of 90, and the 180th meridian is written as a `lon` of -180. An area's edge there can be 180 or -180, and includes such a place either way.
 - A request with an unknown or repeated field is a `bad_request`, so a misspelled note isn't silently lost.
 - A client that has neither signed in nor subscribed is disconnected after 60 seconds of silence. So is any client that stops partway through a line, or reads nothing of what it's being sent, for that long.
@@ -30,4 +31,5 @@
 - A taxon's name is 1 to 100 lower-case ASCII letters, digits and hyphens, as in `black-robin`.
 - The server exits with 2 if the policy has an unknown field, an unknown or repeated taxon, or a level that's stricter for rangers than for the public. It does so too if a name in the tokens file has two roles, or one other than 1 or 2. If the tokens come through a pipe, and that name has a valid role too, the server starts, and the token with the other role gets `wrong_token`.
 - The server also exits with 2 if a site is 180° wide or more, since one with its west and east swapped would protect everything but itself. Write such a site in parts, or from -180 to 180 to go all round the globe. From 180 to -180 is refused.
-- Clients can ask for the species tree, but not for the seasons or the sites.
+- It exits with 2 if `bounds` is empty or null, if one of its areas would be refused as a site's, or if a site overlaps none of them, and then it names that site.
+- Clients can ask for the species tree, but not for the bounds, the seasons or the sites.

@@ -38,6 +38,10 @@ The strictest protection wins, and with none a sighting is `exact`. A group's pr
 
 A small site on a grid line is allowed, but four blurred cells round a corner suggest a colony at that corner, to someone who expects just one. Give such a site a stricter level, or widen it by whole cells to one side.
 
+`bounds` is an optional list of areas. A sighting that's in none of them is refused with `out_of_bounds`, since a place that has lost a minus sign would miss its site, and go out exact. Without `bounds`, any place is accepted. Bounds don't limit subscriptions, or trim a blurred cell.
+
+Give each group of islands its own area, as the example does. One box round the whole country misses this slip, because it holds 176.175 as well as Rangatira's -176.175. And a slip that stays within bounds isn't caught.
+
 ## The protocol
 
 Each message is a JSON object on one line, with a `type`. Every request gets one reply, in order, and sightings arrive between the replies. A field marked `?` is optional.
@@ -52,7 +56,7 @@ Each message is a JSON object on one line, with a `type`. Every request gets one
 
 - A `place` has `lat` and `lon` in WGS 84 degrees, with up to six decimal places. An `area` has `south`, `west`, `north` and `east`, and includes its edges. If `west` is greater than `east`, it crosses the 180th meridian, as one that takes in the Chatham Islands does.
 - A `sighting` is sent if its taxon is within a subscription's, and its blurred area overlaps the subscription's. An exact one also has its `public_note`, and for rangers its `ranger_note` and `observer`.
-- An `error` has a `code` and a `reason`. The connection stays open after `bad_request`, `not_signed_in`, `unknown_taxon`, `future_date`, `unknown_subscription` and `too_many_subscriptions`. It's closed after `not_json`, `wrong_token`, `try_later`, `fell_behind`, `too_long`, `idle` and `full`.
+- An `error` has a `code` and a `reason`. The connection stays open after `bad_request`, `not_signed_in`, `unknown_taxon`, `future_date`, `out_of_bounds`, `unknown_subscription` and `too_many_subscriptions`. It's closed after `not_json`, `wrong_token`, `try_later`, `fell_behind`, `too_long`, `idle` and `full`.
 - A request is limited to 4,096 bytes, an `id` to 64 bytes and a connection to 100 subscriptions. A subscriber that falls more than 10,000 sightings behind the whole feed is disconnected.
 
 The feed is live, and nothing is saved. So the time at which a sighting arrives isn't blurred, which [NOTES.md](NOTES.md) records as a known shortfall against its rule 3.

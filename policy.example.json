@@ -7,6 +7,11 @@
     ]},
     {"name": "reptiles", "members": [{"name": "tuatara"}, {"name": "jewelled-gecko"}]}
   ],
+  "bounds": [
+    {"south": -41.7, "west": 172.0, "north": -34.0, "east": 178.7},
+    {"south": -48.1, "west": 166.3, "north": -40.4, "east": 174.5},
+    {"south": -44.5, "west": -177.0, "north": -43.5, "east": -175.7}
+  ],
   "sensitive": [
     {"taxon": "kakapo", "blur": {"public": "region", "rangers": "local"}},
     {"taxon": "reptiles", "blur": {"public": "district", "rangers": "exact"}}

@@ -74,7 +74,7 @@ test "anyone can ask for the species tree" with scenarios {
   with_server(() => {
     reply = send("a", `{"type":"taxa"}`)
     expect reply.starts_with(`{"type":"taxa","taxa":[{"name":"birds","members":[{"name":"parrots",`)
-    expect not reply.contains("Rangatira")
+    expect not reply.contains("Rangatira") and not reply.contains("south")
   })
 }
 
@@ -184,6 +184,45 @@ test "a black robin that has lost a minus sign is refused, and reaches nobody" w
     expect send("volunteer", sighting("black-robin", "-44.345", "-176.175")) == ok
     expect receive("public").contains(`"taxon":"black-robin","blur":"district"`)
     expect receive("ranger").contains(`"taxon":"black-robin","blur":"exact"`)
+  })
+}
+
+test "bounds include their edges, and don't trim a cell" with scenarios {
+  with_server(() => {
+    gather_audience()
+    for (lat, lon) in [("-33.999999", "178.7"), ("-34.0", "178.700001")] {
+      expect is_error(send("volunteer", sighting("kakapo", lat, lon)), "out_of_bounds")
+    }
+
+    expect send("volunteer", sighting("kakapo", "-34.0", "178.7")) == ok
+    expect receive("public")
+      == `{"type":"sighting","taxon":"kakapo","blur":"region",`
+        + `"area":{"south":-34.000000,"west":178.000000,"north":-33.000001,"east":178.999999},`
+        + `"dates":{"from":"2026-10-01","to":"2026-12-31"}}`
+  })
+}
+
+test "the other refusals come before out_of_bounds, and a subscription can be anywhere"
+    with scenarios {
+  with_server(() => {
+    gather_audience()
+    expect is_error(send("volunteer", sighting("moa", "0", "0")), "unknown_taxon")
+    expect is_error(send("volunteer", sighting("tui", "0", "0", "2999-01-01")), "future_date")
+    expect is_error(send("public", sighting("tui", "0", "0")), "not_signed_in")
+    expect subscribe("public", "far", `,"area":{"south":-1,"west":-1,"north":1,"east":1}`) == ok
+    expect receive("ranger") == ""
+  })
+}
+
+test "without bounds, any place is accepted" with scenarios {
+  text = samples.policy_file_without_bounds()
+  files: List<(Str, [u8])> = [("policy.json", text), ("tokens.txt", tokens_file)]
+  scenarios.run(main, settings: arguments.words().list(), files: files, () => {
+    gather_audience()
+    expect send("volunteer", sighting("tui", "0", "0")) == ok
+    for name in ["public", "ranger"] {
+      expect receive(name).contains(`"blur":"exact",` + square(0, 0, 1))
+    }
   })
 }
 
@@ -503,6 +542,28 @@ test "the server doesn't start with an invalid policy or role" with scenarios {
     (`{"taxa": []}`, "ann 1 token-of-ann-0123456789\nrewi 2 token-of-ann-0123456789\n", "token"),
   )
   files: List<(Str, [u8])> = [("policy.json", policy_text), ("tokens.txt", tokens_text)]
+  scenarios.run(main, autostart: false, files: files, () => {
+    outcome = run_command(arguments)
+    expect outcome.exit_code == 2
+    expect outcome.stderr.contains(complaint)
+  })
+}
+
+test "the server doesn't start with faulty bounds, or a site outside them" with scenarios {
+  example = policy_file.utf8_lossy()
+  faults: List<(Text, Str)> = [
+    (`{"taxa": [], "bounds": []}`, "can't be empty"),
+    (
+      example.replace(
+        `-177.0, "north": -43.5, "east": -175.7`,
+        `-175.7, "north": -43.5, "east": -177.0`,
+      ),
+      "west and east swapped",
+    ),
+    (example.replace("-176.19", "176.16").replace("-176.16", "176.19"), "Rangatira Island"),
+  ]
+  (text, complaint) = each(faults)
+  files: List<(Str, [u8])> = [("policy.json", text), ("tokens.txt", tokens_file)]
   scenarios.run(main, autostart: false, files: files, () => {
     outcome = run_command(arguments)
     expect outcome.exit_code == 2

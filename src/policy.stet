@@ -1,32 +1,49 @@
-// Reads the charity's policy file. Its three lists all become protections.
+// Reads the charity's policy file. Its sensitive taxa, seasons and sites all become protections.
 import json { Json }
 import ./dates { Season }
-import ./places { Area }
+import ./places { Area, Point }
 import ./protections { Levels, Occurrence, Protection, level_for }
 import ./taxa { Branch, Taxon, Tree }
 
-data PolicyFile is Json {
+data PolicyFile {
   taxa: List<Branch>,
+  bounds: Bounds?,
   sensitive: List<SensitiveEntry> = [],
   seasons: List<SeasonEntry> = [],
   sites: List<SiteEntry> = [],
 }
 
+PolicyFile is Json { null_is_none = false }  // A null mustn't turn the bounds off.
+
+pub type PolicyArea = Area
+  where not it.goes_the_long_way(),
+    "goes halfway round the globe or more, so it may have its west and east swapped"
+
+pub type Bounds = List<PolicyArea> where not it.is_empty(), "can't be empty"
+
 data SensitiveEntry { taxon: Text, blur: Levels }
 data SeasonEntry { taxon: Text, months: Season, blur: Levels }
 
 // The name is only for whoever edits the file.
-data SiteEntry { name: Text, area: Area, taxon: Text?, months: Season?, blur: Levels }
-  where not area.goes_the_long_way(),
-    "goes halfway round the globe or more, so it may have its west and east swapped"
+data SiteEntry { name: Text, area: PolicyArea, taxon: Text?, months: Season?, blur: Levels }
 
-pub type Policy { pub readonly tree: Tree, pub readonly protections: List<Protection> }
+pub type Policy {
+  pub readonly tree: Tree,
+  pub readonly bounds: Bounds?,
+  pub readonly protections: List<Protection>,
+}
 
-// It has the file's tree, and one protection for each entry, which says just what that entry does.
+pub fn Policy.is_in_bounds(self, place: Point) -> Bool {
+  @bounds is not some(areas) or areas.any(area => area.has(place))
+}
+
+// It has the file's tree and bounds, and one protection for each entry, which says just what that
+// entry does.
 spec fn Policy.follows(self, file: PolicyFile) -> Bool {
   first_season = file.sensitive.size
   first_site = first_season + file.seasons.size
   @tree.roots == file.taxa
+    and @bounds == file.bounds
     and @protections.size == first_site + file.sites.size
     and (every at, entry in file.sensitive {
       says(@protections[at], @tree, entry.blur, entry.taxon, none, none)
@@ -72,6 +89,11 @@ pub fn parse(text: [u8]) -> Policy fails InvalidPolicy {
 
 fn from_file(file: PolicyFile) -> Policy fails InvalidPolicy {
   claim if succeeds { result.follows(file) }
+  claim if succeeds and file.bounds is some(areas) {
+    every site in file.sites {
+      any area in areas { area.overlaps(site.area) }
+    }
+  }
 
   tree = Tree.new(file.taxa) catch e {
     fail InvalidPolicy { reason: "{e.name} is in the tree twice" }
@@ -95,7 +117,13 @@ fn from_file(file: PolicyFile) -> Policy fails InvalidPolicy {
     all.push(Protection { blur: entry.blur, taxon, season: entry.months, site: entry.area })
   }
 
-  Policy { tree, protections: all }
+  if file.bounds is some(areas)
+      and file.sites.first_where(site => not areas.any(area => area.overlaps(site.area)))
+        is some(stray) {
+    fail InvalidPolicy { reason: "the site {stray.name} is out of bounds" }
+  }
+
+  Policy { tree, bounds: file.bounds, protections: all }
 }
 
 fn look_up(tree: Tree, name: Str) -> Taxon {

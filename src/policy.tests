@@ -1,4 +1,4 @@
-import ./places { Degrees, Point }
+import ./places { Degrees }
 import ./protections { Level, Occurrence }
 import ./samples { arthurs_pass, policy_file, seen }
 
@@ -50,8 +50,8 @@ test "each list keeps its level for each audience, unless rangers would see less
 }
 
 // Why the example is refused once `from` is replaced by `to`.
-fn reason_after(from: Str, to: Str) -> Text {
-  _ = parse(policy_file.replace(from, to)) catch e { return e.reason }
+fn reason_after(from: Str, to: Str, file: [u8] = policy_file) -> Text {
+  _ = parse(file.replace(from, to)) catch e { return e.reason }
   "it was accepted"
 }
 
@@ -70,6 +70,13 @@ test "a slip that could leave something unprotected is refused" {
       `"west": -176.16, "north": -44.33, "east": -176.19`,
       "west and east swapped",
     ),
+    (`"south": -48.1`, `"south": -40.3`, "south above its north"),
+    (`"west": 166.3`, `"west": -166.3`, "west and east swapped"),
+    (
+      `"south": -45.872, "west": 170.731, "north": -45.871`,
+      `"south": 45.871, "west": 170.731, "north": 45.872`,
+      "An invented hoiho colony is out of bounds",
+    ),
     (`"public": "region"`, `"public": "exact"`, "stricter for rangers"),
     (`, "rangers": "local"`, "", "sensitive[0].blur.rangers"),
   )
@@ -84,6 +91,7 @@ fn accepts_site(west: Int, east: Int) -> Bool {
   reason = reason_after(
     `"west": -176.19, "north": -44.33, "east": -176.16`,
     "\"west\": {Degrees.units(west)}, \"north\": -44.33, \"east\": {Degrees.units(east)}",
+    samples.policy_file_without_bounds(),
   )
   reason == "it was accepted"
 }
@@ -97,4 +105,31 @@ test "a site is accepted only the right way round, wherever it is" (west: West, 
 test "a site can go all round the globe, but only the right way" {
   expect accepts_site(-180_000_000, 180_000_000)
   expect not accepts_site(180_000_000, -180_000_000)
+}
+
+test "an area of the bounds is accepted just when it would be as a site's" (
+  west: West,
+  east: West,
+) {
+  area = "\{\"south\":0,\"west\":{Degrees.units(west)},\"north\":1,\"east\":{Degrees.units(east)}\}"
+  reason = reason_after(`"bounds": [`, `"bounds": [` + area + ",")
+  expect (reason == "it was accepted") == accepts_site(west, east)
+}
+
+test "a site only has to touch the bounds" {
+  from = `"west": -176.19, "north": -44.33, "east": -176.16`
+  expect reason_after(from, `"west": -175.7, "north": -44.33, "east": -175`) == "it was accepted"
+  expect reason_after(from, `"west": -175.699999, "north": -44.33, "east": -175`)
+    == "the site Rangatira Island is out of bounds"
+}
+
+test "one box round the whole country can cross the meridian, and misses a lost minus sign" {
+  parsed = parse(`{"taxa":[],"bounds":[{"south":-53,"west":165,"north":-29,"east":-175}]}`)
+  expect parsed.is_in_bounds(each(arthurs_pass, rangatira, Point { ..rangatira, lon: 176.175 }))
+  expect not parsed.is_in_bounds(Point { ..rangatira, lon: 0 })
+}
+
+test "bounds can't be null, though a site's taxon can" {
+  expect parse(`{"taxa":[],"bounds":null}`) fails InvalidPolicy { .. }
+  expect reason_after(`"taxon": "hoiho"`, `"taxon": null`) == "it was accepted"
 }

@@ -66,6 +66,7 @@ pub table Code           | ends_connection: Bool {
   not_signed_in          | false
   unknown_taxon          | false
   future_date            | false
+  out_of_bounds          | false
   unknown_subscription   | false
   too_many_subscriptions | false
   not_json               | true  // The client may be speaking some other protocol.

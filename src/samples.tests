@@ -9,6 +9,12 @@ pub const policy_file: [u8] = embed "../policy.example.json"
 
 pub const arthurs_pass = Point { lat: -42.945123, lon: 171.565432 }
 
+pub fn policy_file_without_bounds() -> Text {
+  (start, rest) = policy_file.utf8_lossy().cut_text(`"bounds"`)
+  end = rest?.cut_text("],").1 else panic("the example has bounds")
+  start + end
+}
+
 pub fn example_policy() -> Policy {
   policy.parse(policy_file) catch e { panic("the example is invalid: {e.reason}") }
 }

@@ -219,17 +219,27 @@ fn publish(observer: Member, request: Publish, policy: Policy) -> Message {
       and given.notes.observer == observer.name
   }
 
+  // Nothing from outside the bounds reaches the feed, and nothing inside is refused for its place.
+  spec is_in_bounds = if policy.bounds is some(areas) {
+    any area in areas { area.has(request.place) }
+  }
+
+  claim before shared_state.change(_, _) { is_in_bounds }
+  claim if fails Refusal { code: :out_of_bounds, .. } { not is_in_bounds }
+
   // A mistyped month could take a sighting out of its season. This catches those that it can.
   if request.date > time.date(Clock.now() + largest_utc_offset) {
     fail Refusal { code: :future_date, reason: "{request.date} hasn't begun in New Zealand" }
   }
 
+  taxon = look_up(policy.tree, request.taxon)
+  if not policy.is_in_bounds(request.place) {
+    reason = "that place is out of bounds, so check its minus signs"
+    fail Refusal { code: :out_of_bounds, reason }
+  }
+
   sighting = Sighting {
-    seen: Occurrence {
-      taxon: look_up(policy.tree, request.taxon),
-      place: request.place,
-      date: request.date,
-    },
+    seen: Occurrence { taxon, place: request.place, date: request.date },
     notes: Notes {
       public_note: request.public_note,
       ranger_note: request.ranger_note,
