@@ -1,6 +1,8 @@
 // These tests run the real main on a simulated network and clock.
+import codec
 import fake_net
 import net
+import sha256
 import tasks
 import server/scenarios { checkpoint, move_clock, run_command, send_sigterm, wait, write_bytes }
 import ./samples { policy_file }
@@ -594,6 +596,48 @@ test "a piped token with an unknown role doesn't sign in as its namesake" with s
   with_piped_tokens("{tokens_file}rewi 0 token-of-phone-0123456789\n", () => {
     expect sign_in("a", "rewi") == `{"type":"signed_in","name":"rewi","role":"ranger"}`
     expect is_last_error(sign_in("b", "phone"), "wrong_token")
+  })
+}
+
+test "the server doesn't start with a 15-byte token, and names only its owner" with scenarios {
+  text = each("", "\u{feff}", "ann 1 token-of-ann-0123456789\n")
+    + each("rewi 2 abcdefghijklmno", " rewi\t2\tabcdefghijklmno ")
+    + each("\n", "\r\n", "")
+  files: List<(Str, [u8])> = [("policy.json", policy_file), ("tokens.txt", text)]
+  scenarios.run(main, autostart: false, files: files, () => {
+    outcome = run_command(arguments)
+    expect outcome.exit_code == 2
+    expect outcome.stderr.contains("rewi") and not outcome.stderr.contains("abcdefghijklmno")
+  })
+}
+
+fn try_token(token: Str) -> Text { send("a", `{"type":"sign_in","token":"` + token + `"}`) }
+
+test "a piped token under 16 bytes doesn't sign in, even if it's padded" with scenarios {
+  token = each("4821", "abcdefghijklmno")
+  padding = each("", " ", `\n`, `\u0000`).repeat(12)
+  with_piped_tokens("rewi 2 {token}\n", () => {
+    expect is_last_error(try_token(token + padding), "wrong_token")
+    expect is_last_error(try_token(padding + token), "wrong_token")
+  })
+}
+
+test "a short token doesn't sign in when the file has only its hash" with scenarios {
+  text = "rewi 2 sha256:{codec.hex(sha256.sha256("4821"))}\n"
+  files: List<(Str, [u8])> = [("policy.json", policy_file), ("tokens.txt", text)]
+  scenarios.run(main, settings: arguments.words().list(), files: files, () => {
+    expect is_last_error(try_token("4821"), "wrong_token")
+  })
+}
+
+test "a token of 16 bytes signs in, from a file or a pipe" with scenarios {
+  token = each("abcdefghijklmnop", "ō".repeat(8))
+  text = "\u{feff}# 1 token\nrewi 2 {token}\n"
+  path = each("tokens.txt", "/dev/tokens")
+  command = arguments.replace("tokens.txt", path)
+  files: List<(Str, [u8])> = [("policy.json", policy_file), (path, text)]
+  scenarios.run(main, settings: command.words().list(), files: files, () => {
+    expect try_token(token) == `{"type":"signed_in","name":"rewi","role":"ranger"}`
   })
 }
 
