@@ -68,6 +68,8 @@ fn names_with_unknown_role(file: Path) -> Set<Text> {
 pub type SignInFailure = wrong_token | try_later
 
 pub fn Roster.sign_in(self, socket: net.Conn, token: Str) -> Member fails SignInFailure {
+  claim if succeeds { token.size >= 16 }  // A shorter one could have been guessed.
+
   // The name and the role are those that the library holds for this very token.
   claim if succeeds {
     last auth_throttle.verify_token_text(_, token, _) returned outcome
