@@ -14,6 +14,7 @@
 7. A subscriber gets every sighting of its group that was in its area, once and in order, or else is disconnected.
 8. A request affects only the sightings that are published after it. One that's refused has no effect, except that some refusals close the connection.
 9. Nobody is sent anything about a place that's out of bounds.
+10. No token under 16 bytes ever signs in.
 
 ## Other rules
 - A volunteer who subscribes gets the public's version, even of their own sightings.
@@ -27,7 +28,8 @@
 - A request with an unknown or repeated field is a `bad_request`, so a misspelled note isn't silently lost.
 - A client that has neither signed in nor subscribed is disconnected after 60 seconds of silence. So is any client that stops partway through a line, or reads nothing of what it's being sent, for that long.
 - A request needs its line break, and a blank line is `not_json`. A client that closes its sending side is disconnected, even if it has subscribed.
-- A token under 16 bytes is accepted, with a warning at startup. Guesses at one are slowed (`try_later`) only if they come straight from the Internet, and not through a tunnel or a VPN.
+- If a plain tokens file has a token under 16 bytes, the server exits with 2, naming its owner and not the token. If it comes through a pipe, or is listed only by its `sha256:` hash, the server starts, and it's treated as a wrong token.
+- Wrong tokens are slowed (`try_later`) only if they come straight from the Internet, and not through a tunnel or a VPN.
 - A taxon's name is 1 to 100 lower-case ASCII letters, digits and hyphens, as in `black-robin`.
 - The server exits with 2 if the policy has an unknown field, an unknown or repeated taxon, or a level that's stricter for rangers than for the public. It does so too if a name in the tokens file has two roles, or one other than 1 or 2. If the tokens come through a pipe, and that name has a valid role too, the server starts, and the token with the other role gets `wrong_token`.
 - The server also exits with 2 if a site is 180° wide or more, since one with its west and east swapped would protect everything but itself. Write such a site in parts, or from -180 to 180 to go all round the globe. From 180 to -180 is refused.

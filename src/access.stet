@@ -8,6 +8,8 @@ import server/config { Tokens }
 import server/credentials
 import ./protections { Audience }
 
+const min_token_size = 16  // in bytes
+
 // `number` stands for the role in the tokens file.
 pub table Role | number: Int {
   volunteer    | 1
@@ -15,6 +17,8 @@ pub table Role | number: Int {
 }
 
 pub Role is Json
+
+fn Role.with_number(number: Int) -> Role? { Role.all.first_where(role => role.number == number) }
 
 // Only `sign_in` makes one.
 pub type Member { pub readonly name: Text, pub readonly role: Role }
@@ -31,6 +35,12 @@ pub fn audience_of(member: Member?) -> Audience {
 pub type Roster { tokens: Tokens }
 
 pub fn read_roster(file: Path) -> Roster {
+  // This comes first, since the library names no owner when a file ends in a short token.
+  lines = plain_file_lines(file) catch e { fail config.exit_error(2, "{e}") }
+  if lines.first_where(line => line.token_size < min_token_size) is some(short) {
+    fail config.exit_error(2, "a token of {short.name} is under {min_token_size} bytes")
+  }
+
   tokens = config.tokens_from_file(file)
   var roles = Map<Text, Role>()
   for role in Role.all {
@@ -41,7 +51,7 @@ pub fn read_roster(file: Path) -> Roster {
     }
   }
 
-  with_unknown_role = names_with_unknown_role(file)
+  with_unknown_role = Set.of(lines.filter(line => line.role is none).map(line => line.name))
   for name in tokens.names() {
     if not roles.has(name) or with_unknown_role.has(name) {
       fail config.exit_error(2, "the role of {name} has to be 1 or 2")
@@ -51,18 +61,21 @@ pub fn read_roster(file: Path) -> Roster {
   Roster { tokens }
 }
 
-// Such a token can't sign in, which it's best to learn at startup. Tokens can't list its roles, so
-// this reads the file's lines.
-fn names_with_unknown_role(file: Path) -> Set<Text> {
-  var names = Set<Text>()
-  if io.stat(file)?.kind is not :file { return names }  // A pipe can't be read a second time.
-  for line in io.read(file).utf8_lossy().lines() {
-    [name, number, ..] = line.words().list() else continue
+data Line { name: Text, role: Role?, token_size: Size }
+
+// It's best to learn at startup that a token can't sign in. Tokens can't list its roles or its
+// sizes, so this reads the file's lines. It leaves malformed ones for the library to refuse.
+fn plain_file_lines(file: Path) -> List<Line> {
+  var lines = List<Line>()
+  if io.stat(file)?.kind is not :file { return lines }  // A pipe can't be read a second time.
+  for line in io.read(file).utf8_lossy().trim_prefix("\u{feff}").lines() {
+    [name, digits, token] = line.words().list() else continue
+    number = digits.to_int() else continue
     if name.starts_with("#") { continue }
-    if not Role.all.any(role => number.to_int() == role.number) { names.add(name) }
+    lines.push(Line { name, role: Role.with_number(number), token_size: token.size })
   }
 
-  names
+  lines
 }
 
 pub type SignInFailure = wrong_token | try_later
@@ -89,8 +102,9 @@ pub fn Roster.sign_in(self, socket: net.Conn, token: Str) -> Member fails SignIn
     :try_later => fail SignInFailure.try_later
   }
 
-  number = @role_number(token)
-  role = Role.all.first_where(known => known.number == number) else fail SignInFailure.wrong_token
+  // A pipe or a hash can list a short token. This follows the check, so that short guesses count.
+  if token.size < min_token_size { fail SignInFailure.wrong_token }
+  role = Role.with_number(@role_number(token)) else fail SignInFailure.wrong_token
   Member { name, role }
 }
 

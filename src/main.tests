@@ -573,6 +573,12 @@ test "the server doesn't start with faulty bounds, or a site outside them" with 
   })
 }
 
+test "the server doesn't start without its tokens file" with scenarios {
+  scenarios.run(main, autostart: false, files: example_files, () => {
+    expect run_command(arguments.replace("tokens.txt", "missing.txt")).exit_code == 2
+  })
+}
+
 test "the tokens file can have comments, tabs and several tokens for a name" with scenarios {
   text = "# our 3 tokens\r\n\r\n  # indented note\nann\t1\ttoken-of-ann-0123456789\r\n"
     + "rewi  2  token-of-rewi-0123456789\n rewi 02 token-of-phone-0123456789\n"
