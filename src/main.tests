@@ -17,15 +17,22 @@ fn with_server(scenario: fn()) {
   scenarios.run(main, settings: arguments.words().list(), files: example_files, scenario)
 }
 
-fn small_main() -> u8 {
-  run(100, listener.Options { ..talk.options, max_connections: 4 }) catch _ { return 1 }
+fn small_main(max_connections: Int) -> u8 {
+  run(100, listener.Options { ..talk.options, max_connections }) catch _ { return 1 }
   0
 }
 
-// Its feed holds 100 sightings, and it takes four connections.
-fn with_small_server(scenario: fn()) {
-  scenarios.run(small_main, settings: arguments.words().list(), files: example_files, scenario)
+// Its feed holds 100 sightings.
+fn with_server_for(max_connections: Int, scenario: fn()) {
+  scenarios.run(
+    () => small_main(max_connections),
+    settings: arguments.words().list(),
+    files: example_files,
+    scenario,
+  )
 }
+
+fn with_small_server(scenario: fn()) { with_server_for(4, scenario) }
 
 // Writes on the named connection, and returns what arrives within a second, followed by "[closed]"
 // if the server then closes it.
@@ -696,6 +703,29 @@ test "a shutdown doesn't wait for an idle client" with scenarios {
     expect since.exit_codes() == [0]
     elapsed_ms = checkpoint().at - since.at
     expect elapsed_ms < 1000
+  })
+}
+
+// ## The public's share
+
+test "the public gets 240 of 320 connections, and gets back each that it gives up" with scenarios {
+  with_server_for(320, () => {
+    for i in 0..240 { expect subscribe("{i}") == ok }
+    for request in [`{"type":"subscribe","id":"all"}`, `{"type":"taxa"}`, `{"type":"shout"}`] {
+      expect is_last_error(send("next", request), "full")
+    }
+
+    expect sign_in("ranger", "rewi") == `{"type":"signed_in","name":"rewi","role":"ranger"}`
+    expect send("ranger", sighting("tui", "-41.29", "174.75")) == ok
+    for i in 0..240 {
+      expect receive("{i}").contains(square(-41_290_000, 174_750_000, 1))
+    }
+
+    expect sign_in("0", "ann") == `{"type":"signed_in","name":"ann","role":"volunteer"}`
+    scenarios.close("1")
+    expect is_last_error(send("2", "x".repeat(4097)), "too_long")
+    for name in ["a", "b", "c"] { expect subscribe(name) == ok }
+    expect is_last_error(subscribe("d"), "full")
   })
 }
 
