@@ -729,6 +729,116 @@ test "the public gets 240 of 320 connections, and gets back each that it gives u
   })
 }
 
+table Act     | line: Text                                    | closes_with: Str? {
+  subscribe   | `{"type":"subscribe","id":"a","taxon":"tui"}` | none
+  unsubscribe | `{"type":"unsubscribe","id":"a"}`             | none
+  taxa        | `{"type":"taxa"}`                             | none
+  bad_request | `{"type":"sign_in"}`                          | none
+  publish     | sighting("kea")                               | none
+  sign_in     | `{"type":"sign_in","token":"token-of-ann-0123456789"}` | none
+  guess       | `{"type":"sign_in","token":"guess"}`          | "wrong_token"
+  not_json    | "hello"                                       | "not_json"
+  too_long    | "x".repeat(4097)                              | "too_long"
+}
+
+type Caller = Int where 0 <= it < 8
+type Capacity = Int where 1 <= it <= 9
+type Visit = act(Caller, Act) | hang_up(Caller)
+type Visits = List<Visit> where it.size <= 40
+
+// Fills the public's share, and checks that there was just that much room.
+fn expect_room_for(count: Int) {
+  for i in 0..count { expect subscribe("newcomer {i}") == ok }
+  expect is_last_error(subscribe("one too many"), "full")
+}
+
+test "the public holds just its share, whatever its clients do" (capacity: Capacity, visits: Visits)
+    with scenarios {
+  share = [0, 1, 2, 3, 3, 4, 5, 6, 6][capacity - 1]
+  with_server_for(capacity, () => {
+    var public = Set<Int>(), members = Set<Int>()
+    for visit in visits {
+      match visit {
+        :hang_up(caller) => {
+          if public.swap_remove(caller) or members.swap_remove(caller) {
+            scenarios.close("{caller}")
+          }
+
+          wait(10ms)
+        }
+        :act(caller, act) => {
+          public.swap_remove(caller)
+          is_member = members.swap_remove(caller) or act is :sign_in
+          reply = send("{caller}", act.line)
+          if public.size + members.size == capacity {
+            expect is_last_error(reply, "full")
+          } else if act.closes_with is some(code) {
+            expect is_last_error(reply, code)
+          } else if not is_member and public.size == share {
+            expect is_last_error(reply, "full")
+          } else {
+            expect reply.ends_with("\}") and not is_error(reply, "full")
+            if is_member { members.add(caller) } else { public.add(caller) }
+          }
+        }
+      }
+    }
+
+    for caller in members { scenarios.close("{caller}") }
+    wait(10ms)
+    expect_room_for(share - public.size)
+    expect sign_in("ranger", "rewi") == `{"type":"signed_in","name":"rewi","role":"ranger"}`
+    for caller in public { expect subscribe("{caller}") == ok }
+  })
+}
+
+test "clients that race for the public's last connection don't both get it" with scenarios {
+  with_server_for(12, () => {
+    for i in 0..8 { expect subscribe("early {i}") == ok }
+    replies = simulate(only: [], () => tasks.map_index(3, i => subscribe("{i}")))
+    expect replies.count(reply => reply == ok) == 1
+    expect replies.count(reply => is_last_error(reply, "full")) == 2
+  })
+}
+
+test "the public gets back a connection that was idle, stalled or too far behind" with scenarios {
+  with_server_for(8, () => {
+    _ = send("idle", `{"type":"taxa"}`)
+    for name in ["stalled", "behind"] { expect subscribe(name) == ok }
+    for _ in 0..2 { _ = publish_backlog() }
+    expect receive("behind").contains("fell_behind")
+    wait(65s)
+    expect_room_for(5)  // "keeping up" is still there.
+  })
+}
+
+test "a subscriber whose request is slow to arrive isn't dropped to make room" with scenarios {
+  with_small_server(() => {
+    _ = sign_in("a", "ann")
+    for name in ["b", "c", "d"] { expect subscribe(name) == ok }
+    for part in [`{"type":`, `"subscribe",`, `"id":`] {
+      expect exchange("b", part) == ""
+      wait(40s)
+    }
+
+    expect is_last_error(subscribe("e"), "full")
+    expect send("b", `"all"}`) == ok
+  })
+}
+
+test "a connection still counts while its last replies are unread" with scenarios {
+  with_small_server(() => {
+    ending = each(Act.guess, Act.not_json, Act.too_long)
+    socket = net.connect("127.0.0.1", 8090) catch _ { panic("the server is listening") }
+    _ = Net.write(socket, "{Act.taxa.line}\n".repeat(200) + "{ending.line}\nmore\n")
+    wait(30s)
+    expect_room_for(2)
+    _ = take socket
+    wait(1s)
+    expect subscribe("next") == ok
+  })
+}
+
 // ## Two worlds
 // They differ only in what's secret. `two_worlds` doesn't compare raw connections, so this does.
 
