@@ -1,7 +1,7 @@
 # Notes
 
 ## Open questions
-- **Should connections be kept back for volunteers and rangers?** Everyone shares them, and a subscriber may stay for ever, so the public can fill the server and stop anyone from connecting to publish. An Internet address can hold half, but one on a private network, or a tunnel, can hold them all. The alternative is a cap on the public, which would turn real subscribers away sooner.
+None.
 
 ## Rules that must always hold
 1. Nobody is shown a place or a date more precisely than a protection allows. When several apply, the strictest wins.
@@ -15,6 +15,7 @@
 8. A request affects only the sightings that are published after it. One that's refused has no effect, except that some refusals close the connection.
 9. Nobody is sent anything about a place that's out of bounds.
 10. No token under 16 bytes ever signs in.
+11. The public never holds more than its share of connections, and gets back each one that closes or signs in.
 
 ## Other rules
 - A volunteer who subscribes gets the public's version, even of their own sightings.
@@ -27,6 +28,9 @@
 - A place can't have a `lat` of 90, and the 180th meridian is written as a `lon` of -180. An area's edge there can be 180 or -180, and includes such a place either way.
 - A request with an unknown or repeated field is a `bad_request`, so a misspelled note isn't silently lost.
 - A client that has neither signed in nor subscribed is disconnected after 60 seconds of silence. So is any client that stops partway through a line, or reads nothing of what it's being sent, for that long.
+- When the public has its whole share, a request that closes its connection anyway still gets its own error, such as `wrong_token` or `not_json`, and not `full`.
+- A connection that the server ends stops counting as the public's once its replies have been written, though its socket may linger for a few seconds.
+- A full server may drop a client that's slow to send a request, to make room for a newcomer, but never one that has subscribed or signed in.
 - A request needs its line break, and a blank line is `not_json`. A client that closes its sending side is disconnected, even if it has subscribed.
 - If a plain tokens file has a token under 16 bytes, the server exits with 2, naming its owner and not the token. If it comes through a pipe, or is listed only by its `sha256:` hash, the server starts, and it's treated as a wrong token.
 - Wrong tokens are slowed (`try_later`) only if they come straight from the Internet, and not through a tunnel or a VPN.

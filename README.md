@@ -58,6 +58,9 @@ Each message is a JSON object on one line, with a `type`. Every request gets one
 - A `sighting` is sent if its taxon is within a subscription's, and its blurred area overlaps the subscription's. An exact one also has its `public_note`, and for rangers its `ranger_note` and `observer`.
 - An `error` has a `code` and a `reason`. The connection stays open after `bad_request`, `not_signed_in`, `unknown_taxon`, `future_date`, `out_of_bounds`, `unknown_subscription` and `too_many_subscriptions`. It's closed after `not_json`, `wrong_token`, `try_later`, `fell_behind`, `too_long`, `idle` and `full`.
 - A request is limited to 4,096 bytes, an `id` to 64 bytes and a connection to 100 subscriptions. A subscriber that falls more than 10,000 sightings behind the whole feed is disconnected.
+- The public may hold three quarters of the connections that the server can, rounded down. A connection counts as the public's once it's been answered, and left open, without having signed in, and until it signs in or closes. A request that would add one more gets `full`, and has no other effect. No subscriber is dropped to make room.
+
+**Volunteers and rangers should sign in first,** before any other request, since a good `sign_in` is never refused for the public's share. The share doesn't stop a flood of new connections, which can still fill the server before they're answered.
 
 The feed is live, and nothing is saved. So the time at which a sighting arrives isn't blurred, which [NOTES.md](NOTES.md) records as a known shortfall against its rule 3.
 

@@ -11,6 +11,7 @@ import server/listener
 import ./access
 import ./feed
 import ./policy
+import ./seats
 import ./session { Setup }
 import ./talk
 
@@ -39,7 +40,8 @@ fn run(capacity: Size, listener_options: listener.Options) {
   }
 
   setup = Setup(loaded_policy, access.read_roster(options.tokens.path()))
-  with feed.Shared = feed.new(capacity) {
+  share = seats.Share(listener_options.effective_max_connections())
+  with feed.Shared = feed.new(capacity), seats.Public = take share {
     has_listened = listener.serve(
       options.listen.host,
       options.listen.port,

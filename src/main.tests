@@ -829,8 +829,14 @@ test "a subscriber whose request is slow to arrive isn't dropped to make room" w
 test "a connection still counts while its last replies are unread" with scenarios {
   with_small_server(() => {
     ending = each(Act.guess, Act.not_json, Act.too_long)
+    padding = " ".repeat(each(0, 60, 150, 300))  // This changes what the server reads at once.
     socket = net.connect("127.0.0.1", 8090) catch _ { panic("the server is listening") }
-    _ = Net.write(socket, "{Act.taxa.line}\n".repeat(200) + "{ending.line}\nmore\n")
+
+    // The replies to one batch fit in the socket, and those to the second are left with the server.
+    batch = "{Act.taxa.line}{padding}\n".repeat(100)
+    _ = Net.write(socket, batch)
+    wait(1s)
+    _ = Net.write(socket, "{batch}{ending.line}\nmore\n")
     wait(30s)
     expect_room_for(2)
     _ = take socket

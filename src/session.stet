@@ -35,6 +35,8 @@ pub type Session {
 
 pub fn Session.new() -> Session { Session {} }
 
+pub fn Session.has_signed_in(self) -> Bool { @member is not none }
+
 // True if the client has neither signed in nor subscribed.
 pub fn Session.is_passing_by(self) -> Bool { @member is none and @wanted.all.is_empty() }
 

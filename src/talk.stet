@@ -6,7 +6,8 @@ import server/auth_throttle
 import server/listener
 import ./feed
 import ./protocol { Message, Refusal }
-import ./session { Session, Setup }
+import ./seats { Seat }
+import ./session { Reply, Session, Setup }
 
 const max_line_size = 4096
 const max_silence = 60s
@@ -30,6 +31,9 @@ pub fn handle_connection(edit connection: listener.Connection, setup: Setup) {
   claim before Session.take_news(_) { Session.take_news never failed }
   claim before Session.answer(_, _, _, _) { Session.take_news never failed }
 
+  // The public's share is never held against a client that has signed in.
+  claim before seats.reserve() { last Session.has_signed_in returned false }
+
   // Only these libraries log anything, so none of our code can put a place or a token on disk.
   claim never uses Console
   claim never uses Stdout
@@ -42,21 +46,28 @@ pub fn handle_connection(edit connection: listener.Connection, setup: Setup) {
   ]
 
   var client = Session()
+  var seat: Seat? = none
   loop {
+    // A connection counts as the public's just when it's been answered without signing in.
+    invariant (seat is not none) == (Session.answer called and not client.has_signed_in())
+
     request = wait_for_request(edit connection, client)
     while client.has_news() {
-      news = client.take_news() catch refusal {
-        return connection.send(Message.error(refusal).line())
-      }
-
+      news = client.take_news() catch refusal { return send_last(edit connection, refusal) }
       connection.send(news)
     }
 
     line = request else continue
     reply = client.answer(line, connection.socket, setup) catch refusal {
-      connection.send(Message.error(refusal).line())
-      if refusal.code.ends_connection { return }
-      continue
+      if refusal.code.ends_connection { return send_last(edit connection, refusal) }
+      Reply.message(:error(refusal))
+    }
+
+    // The public can change only its own session, so ending that leaves the request with no effect.
+    if client.has_signed_in() {
+      seat = none
+    } else if seat is none {
+      seat = seats.reserve() else fail listener.EndReason.full
     }
 
     match reply {
@@ -66,15 +77,24 @@ pub fn handle_connection(edit connection: listener.Connection, setup: Setup) {
   }
 }
 
+// The listener would flush too, but only once the seat had been given up, so a client that didn't
+// read could keep its connection without being counted.
+fn send_last(edit connection: listener.Connection, refusal: Refusal) {
+  connection.send(Message.error(refusal).line())
+  connection.flush()
+}
+
 // Returns none if there's news for the client first.
 fn wait_for_request(edit connection: listener.Connection, client: Session) -> List<u8>? {
   connection.mark_idle()  // A shutdown doesn't wait for a connection that is between requests.
   if client.is_passing_by() {
     connection.idle_timeout = max_silence
+    connection.evict_when_full = options.evict_when_full
     return connection.read_line(max_line_size)
   }
 
   connection.idle_timeout = forever  // TCP keepalive drops a dead client.
+  connection.evict_when_full = :never
   connection.read_line_or(max_line_size, feed.post_added, () => client.has_news())
 }
 
