@@ -12,7 +12,7 @@ const ok = `{"type":"ok"}`
 const max_behind = 10_000
 const sighting_count = 16_000  // enough to fill the feed and a stalled client's socket
 
-// 100,000 species in 100 groups, and 5,000 sites.
+// 100,000 species in 100 groups, 5,000 sites, and 1,000 bounds, of which only the last holds any.
 fn large_policy() -> Text {
   groups = List.filled_by(100, group => {
     members = List.filled_by(1000, i => "\{\"name\":\"species-{group}-{i}\"\}")
@@ -25,7 +25,9 @@ fn large_policy() -> Text {
     `{"name":"","blur":{"public":"district","rangers":"local"},"area":` + area + "\}"
   })
 
-  "\{\"taxa\":[{groups.join(",")}],\"sites\":[{sites.join(",")}]\}"
+  bounds = `{"south":-50,"west":-177,"north":-40,"east":-176},`.repeat(999)
+    + `{"south":-50,"west":166,"north":-40,"east":175}`
+  "\{\"taxa\":[{groups.join(",")}],\"bounds\":[{bounds}],\"sites\":[{sites.join(",")}]\}"
 }
 
 // A request of the greatest length, whose note begins with its number.
