@@ -72,6 +72,7 @@ Each proof is about single calls of the functions concerned. That they add up to
 - Each entry becomes one protection, with just the taxon, months, area and two levels that it gives.
 - A taxon is in just the groups that the file lists it under, at any depth.
 - So an entry protects its taxon, that taxon's members and the groups above it, for both audiences.
+- The bounds are the file's, and every site overlaps one of them.
 
 These start from the decoded JSON. Decoding it, and which files are accepted or refused, are only tested.
 
@@ -87,14 +88,22 @@ These start from the decoded JSON. Decoding it, and which files are accepted or 
 The size of each level's cell and period, and that nothing is blurred needlessly, are only tested.
 
 **A connection:**
-- A refused request changes neither the client's role, its subscriptions nor its place in the feed, and publishes nothing.
+- A refused request changes neither the client's role, its subscriptions nor its place in the feed, and publishes nothing. (One that gets `full` ends its connection, and any subscription with it.)
 - An accepted request changes only the subscription that it names, and to just what it says.
 - Only a client that has signed in can publish. Its request is handed to the feed once, under its own name, blurred by the whole policy. Nothing else is handed to the feed.
+- A place that's out of bounds is never handed to the feed, and one within them is never refused as `out_of_bounds`.
+- A token under 16 bytes never signs in.
 - A client gets a role only from a token that the library has verified, and it's that token's own role. An accepted `sign_in` always replaces the role. The feed is read as a ranger only for a ranger.
 - Each read of the feed goes on where the last one stopped, and gives each matching sighting once and in order. Each becomes one message, and they're all handed to the connection. Only a client with no subscriptions is moved to the end of the feed.
 - A request is answered only after the client has been found to have no sightings waiting.
 - Once a client's next sighting has been dropped from the feed, it gets no more sightings and no more answers.
 - This program's code logs and prints nothing about a connection. What its libraries log is only tested.
+
+**The public's share:**
+- No more than three quarters of the connections are counted as the public's, and one more is refused only if it would pass that. Giving one back frees that one and no other.
+- Whenever a connection waits for a request, it holds one of the public's places just if it's been answered and hasn't signed in. A client that has signed in is never refused for the share.
+
+That the share is worked out from the number that the server can really hold, that every way of closing gives a connection back, and that no subscriber is dropped to make room, are only tested.
 
 ## What's only tested
 
@@ -102,6 +111,6 @@ The size of each level's cell and period, and that nothing is blurred needlessly
 - That valid requests are accepted, reading the tokens file, the JSON that's read and sent, the limits and the timeouts.
 - That no reply or refusal gives away a site, a blurred place or date, a hidden note, an observer or what rangers are watching. Two servers that differ in just those have to tell outsiders the same. Nothing checks what timing gives away.
 
-The server is compared with hand-written models, on the example policy and on generated ones. A script runs the built server with 100,000 species, 5,000 sites, the longest requests, and a late and a stalled subscriber.
+The server is compared with hand-written models, on the example policy and on generated ones. A script runs the built server with 100,000 species, 5,000 sites, 1,000 bounds, the longest requests, and a late and a stalled subscriber. Another fills a server that's limited to 512 open files.
 
 Numbers, names and levels are checked against their types as they're read. It isn't proved that the server never panics.
