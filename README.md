@@ -88,7 +88,7 @@ These start from the decoded JSON. Decoding it, and which files are accepted or 
 The size of each level's cell and period, and that nothing is blurred needlessly, are only tested.
 
 **A connection:**
-- A refused request changes neither the client's role, its subscriptions nor its place in the feed, and publishes nothing. (One that gets `full` ends its connection, and any subscription with it.)
+- A refused request changes neither the client's role, its subscriptions nor its place in the feed, and publishes nothing. That one which gets `full` has no effect is only tested.
 - An accepted request changes only the subscription that it names, and to just what it says.
 - Only a client that has signed in can publish. Its request is handed to the feed once, under its own name, blurred by the whole policy. Nothing else is handed to the feed.
 - A place that's out of bounds is never handed to the feed, and one within them is never refused as `out_of_bounds`.
@@ -101,7 +101,7 @@ The size of each level's cell and period, and that nothing is blurred needlessly
 
 **The public's share:**
 - No more than three quarters of the connections are counted as the public's, and one more is refused only if it would pass that. Giving one back frees that one and no other.
-- Whenever a connection waits for a request, it holds one of the public's places just if it's been answered and hasn't signed in. A client that has signed in is never refused for the share.
+- Whenever a connection waits for a request, it's counted as the public's just if it's been answered and hasn't signed in. A client that has signed in is never refused for the share.
 
 That the share is worked out from the number that the server can really hold, that every way of closing gives a connection back, and that no subscriber is dropped to make room, are only tested.
 
