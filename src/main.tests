@@ -1115,13 +1115,14 @@ test "a sighting is heard only from within the bounds, whatever its signs" (
   with_server(() => {
     gather_audience()
     for (south, west, north, east) in model_bounds {
+      var accepted = 0
       for (lat_sign, lon_sign) in [(1, 1), (1, -1), (-1, 1), (-1, -1)] {
         lat = lat_sign * northward.between(south, north)
         lon = lon_sign * eastward.between(west, east)
         reply = send("volunteer", sighting(kind.name, degrees(lat), degrees(lon)))
         heard = ["public", "ranger"].map(name => receive(name).lines().size)
         if is_in_model_bounds(lat, lon) {
-          expect (lat_sign, lon_sign) == (1, 1)
+          accepted += 1
           expect reply == ok and heard == [1, 1]
         } else {
           expect heard == [0, 0]
@@ -1130,6 +1131,8 @@ test "a sighting is heard only from within the bounds, whatever its signs" (
               + `"reason":"that place is out of bounds, so check its minus signs"}`
         }
       }
+
+      expect accepted <= 1  // So a wrong sign always takes a place out of these bounds.
     }
   })
 }
