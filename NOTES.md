@@ -7,15 +7,18 @@ None.
 1. Nobody is shown a place or a date more precisely than a protection allows. When several apply, the strictest wins.
 2. Two sightings with the same blurred version reach the same public subscribers, however small their areas.
 3. A blurred sighting gives away nothing but its taxon, its cell and its period. Even the amount of blur doesn't say where in the cell, or when in the period, it was.
-   - **Known shortfall:** a sighting goes out at once, and its arrival gives away more. Volunteers mostly publish soon after they see something, so it hints at the day. It also rules out the rest of the period, so a kakapo that arrives on 1 January, dated January to March, was seen that day. And an exact sighting of a common bird, sent just before a blurred one, hints at the place. Holding sightings back, and keeping them, are for a later ticket. Until then, volunteers should publish a sensitive sighting later, and by itself.
+   - It's held back so that its arrival says no more. README.md lists what still gives hints.
 4. A sighting that's identified only to a group is protected at least as well as any member of that group would be.
 5. The public never sees a note for rangers, or who made a sighting. Nobody sees a note on a sighting that's blurred for them.
 6. Only volunteers and rangers can publish, and only rangers get the rangers' version.
-7. A subscriber gets every sighting of its group that was in its area, once and in order, or else is disconnected.
+7. A subscriber gets every sighting of its group that was in its area, once and in order, or else is disconnected. For the public and volunteers, this rule and the next count a held sighting as published at its release.
 8. A request affects only the sightings that are published after it. One that's refused has no effect, except that some refusals close the connection.
 9. Nobody is sent anything about a place that's out of bounds.
 10. No token under 16 bytes ever signs in.
 11. The public never holds more than its share of connections, and gets back each one that closes or signs in.
+12. Until its release, a held sighting makes no difference to what the public is sent. A release is the same in whatever order its sightings were published.
+13. Every held sighting that got `ok` is in exactly one release, and never an early one, whatever crashes or restarts come between.
+14. No note, no observer, and no place finer than the public's is ever written to disk.
 
 ## Other rules
 - A volunteer who subscribes gets the public's version, even of their own sightings.
@@ -39,3 +42,9 @@ None.
 - The server also exits with 2 if a site is 180° wide or more, since one with its west and east swapped would protect everything but itself. Write such a site in parts, or from -180 to 180 to go all round the globe. From 180 to -180 is refused.
 - It exits with 2 if `bounds` is empty or null, if one of its areas would be refused as a site's, or if a site overlaps none of them, and then it names that site.
 - Clients can ask for the species tree, but not for the bounds, the seasons or the sites.
+- A sighting whose connection was closed without a reply isn't sent to rangers. If it was saved after all, it's still released.
+- A release is saved before it's sent. After a crash between the two, only `replay` has it.
+- A release that can't be saved is skipped, and its sightings wait for the next. If the server can't tell, it sends the release once that turns out to be saved.
+- If the clock jumps past some releases while the server runs, the last of them happens at once. `replay` goes by the date on which it really happened.
+- A held sighting is still released if the bounds no longer include it. A policy that came and went while it was held has no effect on it.
+- A `replay` gives what was kept when it was asked for, however slowly it's read. New sightings wait until its `ok`.
