@@ -17,7 +17,7 @@ pub fn Post.new(sighting: Sighting, all: [Protection]) -> Post {
 }
 
 // What a subscriber is sent for this post, if anything.
-fn Post.delivery(self, audience: Audience, wanted: Subscriptions) -> View? {
+spec fn Post.delivery(self, audience: Audience, wanted: Subscriptions) -> View? {
   view = match audience {
     :public => @for_public
     :rangers => @for_rangers
@@ -77,26 +77,49 @@ pub proof fn a_subscriber_gets_only_what_it_asked_for(
 
 pub shared port Shared = SharedState<Feed>
 
-// A post's position is the number of posts before it, counting those that have been dropped.
-pub type Feed { capacity: Size, posts: Queue<Post> = Queue(), dropped: Int = 0 }
+// Each audience has its own lane, so nobody falls behind because of what only others may hear.
+pub type Feed { public: Lane, rangers: Lane }
 
-fn Feed.visit_tables(edit self, edit visitor: Visitor) { @posts.visit(edit visitor) }
+// A view's position is the number of views before it, counting those that have been dropped.
+type Lane { capacity: Size, views: Queue<View> = Queue(), dropped: Int = 0 }
 
-pub fn new(capacity: Size) -> SharedState<Feed> {
-  shared_state.new(Feed { capacity }, Feed.visit_tables)
+fn Feed.visit_tables(edit self, edit visitor: Visitor) {
+  @public.views.visit(edit visitor)
+  @rangers.views.visit(edit visitor)
 }
 
-// The position that the next post will have.
-pub fn Feed.end(self) -> Int { @dropped + @posts.size() }
+pub fn new(capacity: Size) -> SharedState<Feed> {
+  shared_state.new(
+    Feed { public: Lane { capacity }, rangers: Lane { capacity } },
+    Feed.visit_tables,
+  )
+}
+
+fn Feed.lane(self, audience: Audience) -> read Lane {
+  match audience {
+    :public => @public
+    :rangers => @rangers
+  }
+}
+
+// The position that this audience's next view will have.
+pub fn Feed.end(self, audience: Audience) -> Int {
+  lane = @lane(audience)
+  lane.dropped + lane.views.size()
+}
 
 pub fn Feed.add(edit self, edit tx: Tx, take post: Post) {
-  @posts.push_back(post)
-  if @posts.size() > @capacity {
-    @posts.pop_front()
+  @public.add(post.for_public)
+  @rangers.add(post.for_rangers)
+  tx.wake_all(post_added)
+}
+
+fn Lane.add(edit self, take view: View) {
+  @views.push_back(view)
+  if @views.size() > @capacity {
+    @views.pop_front()
     @dropped += 1
   }
-
-  tx.wake_all(post_added)
 }
 
 // `next` is the position to read from after this.
@@ -104,33 +127,29 @@ pub data Batch { views: List<View>, next: Int }
 
 pub data FellBehind {}
 
-// What a subscriber is sent for the next few posts.
+// What a subscriber is sent for the next few positions in its audience's lane.
 pub fn Feed.read_from(self, position: Int, audience: Audience, wanted: Subscriptions) -> Batch {
-  claim fails == (position < @dropped)
-  claim if succeeds and position < @end() { position < result.next <= @end() }
+  spec own = if audience is :rangers { @rangers } else { @public }
+  claim fails == (position < own.dropped)
+  claim if succeeds and position < @end(audience) { position < result.next <= @end(audience) }
   claim if succeeds {
-    result.views
-      == range_list(position, result.next).flat_map(at => @deliveries(at, audience, wanted))
+    result.views == range_list(position, result.next).flat_map(at => own.deliveries(at, wanted))
   }
 
-  if position < @dropped { fail FellBehind {} }
-  next = min(position + max_batch_size, @end())
+  lane = @lane(audience)
+  if position < lane.dropped { fail FellBehind {} }
+  next = min(position + max_batch_size, @end(audience))
   var views = List<View>()
   for at in position..next {
-    post = @posts.get(at - @dropped) else panic("the feed has every post up to its end")
-    if post.delivery(audience, wanted) is some(view) { views.push(view) }
+    view = lane.views.get(at - lane.dropped) else panic("a lane has every view up to its end")
+    if wanted.want(view) { views.push(view) }
   }
 
   Batch { views, next }
 }
 
-// What a subscriber is sent for the post at this position, which is one view or nothing.
-spec fn Feed.deliveries(self, position: Int, audience: Audience, wanted: Subscriptions) -> [View] {
-  if not (0 <= position - @dropped < @posts.size()) { return [] }
-  if @posts.get(position - @dropped) is some(post)
-      and post.delivery(audience, wanted) is some(view) {
-    [view]
-  } else {
-    []
-  }
+// What a subscriber is sent for this position, which is one view or nothing.
+spec fn Lane.deliveries(self, position: Int, wanted: Subscriptions) -> [View] {
+  if not (0 <= position - @dropped < @views.size()) { return [] }
+  if @views.get(position - @dropped) is some(view) and wanted.want(view) { [view] } else { [] }
 }

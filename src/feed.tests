@@ -4,7 +4,7 @@ import ./subscriptions { Subscription }
 
 // Every third post is a kea, and the rest are tui. Each has its position as its note.
 fn feed_of(count: Int, capacity: Size) -> Feed {
-  var feed = Feed { capacity }, tx = Tx.for_test()
+  var feed = Feed { public: Lane { capacity }, rangers: Lane { capacity } }, tx = Tx.for_test()
   all = example_policy().protections
   kea = seen("kea")
   tui = seen("tui")
@@ -29,7 +29,7 @@ fn wanting_kea() -> Subscriptions {
 test "a reader gets each post that it wants once and in order, over several batches" {
   feed = feed_of(100, capacity: 91)
   var position = 9, notes = List<Text>()
-  while position < feed.end() {
+  while position < feed.end(:rangers) {
     batch = feed.read_from(position, :rangers, wanting_kea())
     notes.append(batch.views.filter_map(view => view.notes.ranger_note))
     position = batch.next

@@ -30,7 +30,7 @@ pub type Reply = tree | message(Message)
 pub type Session {
   member: Member? = none,
   wanted: Subscriptions = Subscriptions(),
-  position: Int = 0,  // in the feed
+  position: Int = 0,  // in its audience's lane of the feed
 }
 
 pub fn Session.new() -> Session { Session {} }
@@ -41,10 +41,18 @@ pub fn Session.has_signed_in(self) -> Bool { @member is not none }
 pub fn Session.is_passing_by(self) -> Bool { @member is none and @wanted.all.is_empty() }
 
 pub fn Session.has_news(self) -> Bool {
-  claim if not @wanted.all.is_empty() { last Feed.end returned end and result == (@position < end) }
+  claim if not @wanted.all.is_empty() {
+    last Feed.end(_, access.audience_of(@member)) returned end and result == (@position < end)
+  }
+
   claim if @wanted.all.is_empty() { not result }  // So only a subscriber can fall behind.
 
-  not @wanted.all.is_empty() and @position < shared_state.read(Shared, state => state.end())
+  not @wanted.all.is_empty() and @position < @end_of_feed()
+}
+
+fn Session.end_of_feed(self) -> Int {
+  audience = access.audience_of(@member)
+  shared_state.read(Shared, state => state.end(audience))
 }
 
 // Moves on by a few posts, and returns the lines to send for them.
@@ -97,8 +105,13 @@ pub fn Session.answer(edit self, line: [u8], socket: net.Conn, setup: Setup) -> 
       and (if request is :publish(given) { publish(_, given, setup.policy) returned _ })
   }
 
-  // No request makes a subscriber skip a post, or read one again.
-  claim if not (old @wanted).all.is_empty() { @position == old @position }
+  // No request makes a subscriber skip a post, or read one again. It has read all of its lane, so
+  // if its audience changes, it goes on from the end of the other.
+  claim if access.audience_of(@member) != access.audience_of(old @member) {
+    last Feed.end(_, access.audience_of(@member)) returned end and @position == end
+  } else if not (old @wanted).all.is_empty() {
+    @position == old @position
+  }
 
   // Only a client that has signed in can publish, and only in its own name.
   claim before shared_state.change(_, _) { old @member is not none }
@@ -177,7 +190,9 @@ fn Session.sign_in(edit self, token: Str, socket: net.Conn, roster: Roster) -> M
     }
   }
 
+  changes_audience = access.audience_of(member) != access.audience_of(@member)
   @member = member
+  if changes_audience { @position = @end_of_feed() }
   :signed_in(SignedIn { name: member.name, role: member.role })
 }
 
@@ -187,7 +202,7 @@ fn Session.subscribe(edit self, request: Subscribe, tree: Tree) -> Message {
   }
 
   taxon = request.taxon.map(name => look_up(tree, name))
-  if @wanted.all.is_empty() { @position = shared_state.read(Shared, state => state.end()) }
+  if @wanted.all.is_empty() { @position = @end_of_feed() }
   @wanted.put(Subscription { id: request.id, taxon, area: request.area }) catch _ {
     reason = "a connection is limited to {subscriptions.max_per_connection} subscriptions"
     fail Refusal { code: :too_many_subscriptions, reason }
