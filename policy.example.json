@@ -12,6 +12,7 @@
     {"south": -48.1, "west": 166.3, "north": -40.4, "east": 174.5},
     {"south": -44.5, "west": -177.0, "north": -43.5, "east": -175.7}
   ],
+  "hold": {"days": 7, "every_seconds": 86400},
   "sensitive": [
     {"taxon": "kakapo", "blur": {"public": "region", "rangers": "local"}},
     {"taxon": "reptiles", "blur": {"public": "district", "rangers": "exact"}}

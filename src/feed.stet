@@ -10,7 +10,7 @@ const max_batch_size = 16  // This bounds a connection's memory while it catches
 
 pub const post_added = tasks.Notify.new()
 
-pub type Post { for_public: View, for_rangers: View }
+pub type Post { pub readonly for_public: View, for_rangers: View }
 
 pub fn Post.new(sighting: Sighting, all: [Protection]) -> Post {
   Post { for_public: blur(sighting, all, :public), for_rangers: blur(sighting, all, :rangers) }
@@ -108,8 +108,10 @@ pub fn Feed.end(self, audience: Audience) -> Int {
   lane.dropped + lane.views.size()
 }
 
-pub fn Feed.add(edit self, edit tx: Tx, take post: Post) {
-  @public.add(post.for_public)
+pub fn Feed.add(edit self, edit tx: Tx, take post: Post, is_held: Bool) {
+  claim if is_held { identical(@public, old @public) }
+
+  if not is_held { @public.add(post.for_public) }
   @rangers.add(post.for_rangers)
   tx.wake_all(post_added)
 }

@@ -14,7 +14,7 @@ fn feed_of(count: Int, capacity: Size) -> Feed {
       notes: Notes { ranger_note: "{i}" },
     }
 
-    feed.add(edit tx, Post(sighting, all))
+    feed.add(edit tx, Post(sighting, all), is_held: false)
   }
 
   feed
@@ -58,7 +58,7 @@ test "the shared feed agrees with a list of every post" (capacity: Count, steps:
         :add(count) => for _ in 0..count {
           note = "{published.size}"
           post = Post(Sighting { seen: tui, notes: Notes { public_note: note } }, [])
-          shared_state.change(Shared, (state, tx) => state.add(edit tx, post))
+          shared_state.change(Shared, (state, tx) => state.add(edit tx, post, is_held: false))
           published.push(note)
         }
         :read_batch => {

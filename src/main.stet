@@ -1,4 +1,4 @@
-// sightings --listen HOST:PORT --policy FILE --tokens FILE
+// sightings --listen HOST:PORT --policy FILE --tokens FILE [--data DIR]
 //
 // A broker that shares wildlife sightings, blurred for each audience. README.md has the protocol.
 
@@ -8,12 +8,14 @@ import net
 import tasks
 import server/config
 import server/listener
+import server/saved_state
 import ./access
 import ./feed
 import ./policy
 import ./seats
 import ./session { Setup }
 import ./talk
+import ./vault { Vault, database }
 
 // The claims on these functions say who may publish, how it's blurred and who gets which version,
 // so nothing may go round them.
@@ -22,31 +24,48 @@ claim never uses feed.Feed.add except [session.publish]
 claim never uses feed.Feed.read_from except [session.Session.take_news]
 
 const feed_capacity = 10_000  // A subscriber that falls further behind than this is disconnected.
+const ledger_capacity = 100_000  // This many sightings can be held.
 
 data Options is cli.Cli {
   listen: net.Address,  // where clients connect
   policy: cli.File,     // the species tree, breeding seasons and protected sites, as JSON
   tokens: cli.File,     // a line for each volunteer and ranger
+  data: cli.File?,      // the folder for held sightings, if the policy has a hold
 }
 
 // The exit code is 2 for a bad option or policy, and 1 for any other failure.
-fn main() { run(feed_capacity, talk.options) }
+fn main() { run(feed_capacity, ledger_capacity, talk.options) }
 
 // Tests pass smaller limits, so that they can reach them.
-fn run(capacity: Size, listener_options: listener.Options) {
+fn run(capacity: Size, max_held: Size, listener_options: listener.Options) {
   options = cli.read<Options>("sightings")
   loaded_policy = policy.parse(io.read(options.policy.path())) catch policy.InvalidPolicy(e) {
     fail config.exit_error(2, "the policy is invalid: {e.reason}")
   }
 
   setup = Setup(loaded_policy, access.read_roster(options.tokens.path()))
+  match (loaded_policy.hold, options.data) {
+    (none, none) => with Vault = vault.Absent {}, feed.Shared = feed.new(capacity) {
+      serve(options.listen, listener_options, setup)
+    }
+    (some(_), some(folder)) => with saved_state.Store = database.open_in(folder.path()) {
+      with Vault = vault.OnDisk { max_held }, feed.Shared = feed.new(capacity) {
+        database.upkeep().run(() => serve(options.listen, listener_options, setup))
+      }
+    }
+    (some(_), none) => fail config.exit_error(2, "the policy has a hold, so --data is needed")
+    (none, some(_)) => fail config.exit_error(2, "--data needs a policy that has a hold")
+  }
+}
+
+fn serve(address: net.Address, listener_options: listener.Options, setup: Setup) {
   share = seats.Share(listener_options.effective_max_connections())
-  with feed.Shared = feed.new(capacity), seats.Public = take share {
+  with seats.Public = take share {
     has_listened = listener.serve(
-      options.listen.host,
-      options.listen.port,
+      address.host,
+      address.port,
       listener_options,
-      port => Console.line("listening on {options.listen.line_with_port(port)}"),
+      port => Console.line("listening on {address.line_with_port(port)}"),
       connection => talk.handle_connection(edit connection, setup),
       talk.send_goodbye,
     )

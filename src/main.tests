@@ -5,7 +5,7 @@ import net
 import sha256
 import tasks
 import server/scenarios { checkpoint, move_clock, run_command, send_sigterm, wait, write_bytes }
-import ./samples { policy_file }
+import ./samples { example_hold, holding_policy_file, policy_file }
 
 const arguments = "--listen 127.0.0.1:8090 --policy policy.json --tokens tokens.txt"
 const tokens_file = "ann 1 token-of-ann-0123456789\nrewi 2 token-of-rewi-0123456789\n"
@@ -18,11 +18,11 @@ fn with_server(scenario: fn()) {
 }
 
 fn small_main(max_connections: Int) -> u8 {
-  run(100, listener.Options { ..talk.options, max_connections }) catch _ { return 1 }
+  run(100, 300, listener.Options { ..talk.options, max_connections }) catch _ { return 1 }
   0
 }
 
-// Its feed holds 100 sightings.
+// Its feed has room for 100 sightings, and its ledger for 300.
 fn with_server_for(max_connections: Int, scenario: fn()) {
   scenarios.run(
     () => small_main(max_connections),
@@ -1245,5 +1245,126 @@ test "the server agrees with the model on any policy" (entries: Entries, spot: S
         )
       }
     }
+  })
+}
+
+// ## Holding
+
+const holding_arguments = "{arguments} --data saved/here"
+const holding_policy = holding_policy_file.utf8_lossy()
+
+// The audience is already gathered.
+fn with_holding_server(policy_text: Str = holding_policy, scenario: fn()) {
+  files: List<(Str, [u8])> = [("policy.json", policy_text), ("tokens.txt", tokens_file)]
+  scenarios.run(
+    () => small_main(20),
+    settings: holding_arguments.words().list(),
+    files: files,
+    () => {
+      gather_audience()
+      scenario()
+    },
+  )
+}
+
+fn publish(request: Str) { expect send("volunteer", request) == ok }
+
+fn publish_many(count: Int, request: Str) {
+  for _ in 0..count { publish(request) }
+}
+
+// The taxon of each line, or else the whole line.
+fn taxa_in(heard: Str) -> List<Text> {
+  heard.lines().map(line => "{line.cut_text(`"taxon":"`).1?.cut('"').0 else line}")
+}
+
+fn publish_walk() {
+  publish(sighting("tui", "-42.9455", "171.565"))
+  publish(sighting("kea"))
+  publish(sighting("kaka", "-42.9448", "171.5658"))
+}
+
+test "rangers hear a whole walk at once, and the public only its exact sightings" with scenarios {
+  with_holding_server(() => {
+    publish_walk()
+    heard = receive("ranger")
+    expect taxa_in(heard) == ["tui", "kea", "kaka"] and heard.lines()[1] == exact_kea
+    expect taxa_in(receive("public")) == ["tui", "kaka"]
+  })
+}
+
+test "with neither a hold nor a folder, the public hears a whole walk at once" with scenarios {
+  with_server(() => {
+    gather_audience()
+    publish_walk()
+    expect taxa_in(receive("public")) == ["tui", "kea", "kaka"]
+  })
+}
+
+test "the server doesn't start with a faulty hold, or just one of a hold and a folder"
+    with scenarios {
+  faults: List<(Text, Str, Str)> = [
+    (holding_policy, arguments, "--data is needed"),
+    (policy_file.utf8_lossy(), holding_arguments, "--data needs"),
+    (holding_policy.replace(example_hold, "null"), holding_arguments, "hold"),
+    (holding_policy.replace(`"days": 7`, `"days": 366`), holding_arguments, "hold.days"),
+    (holding_policy.replace("86400", "0"), holding_arguments, "hold.every_seconds"),
+  ]
+  (text, command, complaint) = each(faults)
+  files: List<(Str, [u8])> = [("policy.json", text), ("tokens.txt", tokens_file)]
+  scenarios.run(main, autostart: false, files: files, () => {
+    outcome = run_command(command)
+    expect outcome.exit_code == 2
+    expect outcome.stderr.contains(complaint)
+  })
+}
+
+test "only the public's version of a held sighting is written to disk" with scenarios {
+  with_holding_server(() => {
+    _ = sign_in("volunteer", "rewi")
+    publish_walk()
+    publish(sighting("kakapo"))
+
+    // Those days are 2026-11-01 and 2026-10-01.
+    expect scenarios.stored_rows("held").map(row => row.value) == [
+      `{"corner":{"lat":-43,"lon":171.5},"first_day":20758,"taxon":"kea","level":"district"}`,
+      `{"corner":{"lat":-43,"lon":171},"first_day":20727,"taxon":"kakapo","level":"region"}`,
+    ]
+    expect scenarios.count_writes_containing("kakapo") > 0
+    for secret in ["by the hut", "nest 12", "rewi", "tui"] {
+      expect scenarios.count_writes_containing(secret) == 0
+    }
+  })
+}
+
+test "with a full disk, nobody hears a sighting that should be held" with scenarios {
+  with_holding_server(() => {
+    scenarios.set_disk_fault(:full)
+    expect is_error(send("volunteer", sighting("kea")), "not_saved")
+    publish(sighting("tui"))
+    for name in ["public", "ranger"] { expect taxa_in(receive(name)) == ["tui"] }
+
+    scenarios.set_disk_fault(:ok)
+    wait(10s)
+    publish(sighting("kea"))
+    expect scenarios.stored_rows("held").size == 1
+  })
+}
+
+test "a sighting that may have been saved gets no reply, though earlier requests do"
+    with scenarios {
+  with_holding_server(() => {
+    scenarios.set_disk_fault(:error)
+    requests = ["tui", "kea", "kaka"].map(taxon => sighting(taxon))
+    expect send("volunteer", requests.join("\n")) == "{ok}[closed]"
+    for name in ["public", "ranger"] { expect taxa_in(receive(name)) == ["tui"] }
+  })
+}
+
+test "held sightings don't put a slow client of the public any further behind" with scenarios {
+  with_holding_server(() => {
+    owed = publish_backlog()
+    publish_many(101, sighting("kea"))
+    expect receive("public") == owed.join("\n")
   })
 }

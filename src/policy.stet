@@ -3,17 +3,19 @@ import json { Json }
 import ./dates { Season }
 import ./places { Area, Point }
 import ./protections { Levels, Occurrence, Protection, level_for }
+import ./schedule { Hold }
 import ./taxa { Branch, Taxon, Tree }
 
 data PolicyFile {
   taxa: List<Branch>,
   bounds: Bounds?,
+  hold: Hold?,
   sensitive: List<SensitiveEntry> = [],
   seasons: List<SeasonEntry> = [],
   sites: List<SiteEntry> = [],
 }
 
-PolicyFile is Json { null_is_none = false }  // A null mustn't turn the bounds off.
+PolicyFile is Json { null_is_none = false }  // A null mustn't turn the bounds or the hold off.
 
 pub type PolicyArea = Area
   where not it.goes_the_long_way(),
@@ -30,6 +32,7 @@ data SiteEntry { name: Text, area: PolicyArea, taxon: Text?, months: Season?, bl
 pub type Policy {
   pub readonly tree: Tree,
   pub readonly bounds: Bounds?,
+  pub readonly hold: Hold?,
   pub readonly protections: List<Protection>,
 }
 
@@ -37,13 +40,14 @@ pub fn Policy.is_in_bounds(self, place: Point) -> Bool {
   @bounds is not some(areas) or areas.any(area => area.has(place))
 }
 
-// It has the file's tree and bounds, and one protection for each entry, which says just what that
-// entry does.
+// It has the file's tree, bounds and hold, and one protection for each entry, which says just what
+// that entry does.
 spec fn Policy.follows(self, file: PolicyFile) -> Bool {
   first_season = file.sensitive.size
   first_site = first_season + file.seasons.size
   @tree.roots == file.taxa
     and @bounds == file.bounds
+    and @hold == file.hold
     and @protections.size == first_site + file.sites.size
     and (every at, entry in file.sensitive {
       says(@protections[at], @tree, entry.blur, entry.taxon, none, none)
@@ -123,7 +127,7 @@ fn from_file(file: PolicyFile) -> Policy fails InvalidPolicy {
     fail InvalidPolicy { reason: "the site {stray.name} is out of bounds" }
   }
 
-  Policy { tree, bounds: file.bounds, protections: all }
+  Policy { tree, bounds: file.bounds, hold: file.hold, protections: all }
 }
 
 fn look_up(tree: Tree, name: Str) -> Taxon {

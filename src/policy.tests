@@ -133,3 +133,24 @@ test "bounds can't be null, though a site's taxon can" {
   expect parse(`{"taxa":[],"bounds":null}`) fails InvalidPolicy { .. }
   expect reason_after(`"taxon": "hoiho"`, `"taxon": null`) == "it was accepted"
 }
+
+fn accepts_hold(hold: Str) -> Bool {
+  parsed = parse(`{"taxa":[],"hold":` + hold + `}`) catch _ { return false }
+  expect parsed.hold is not none
+  true
+}
+
+test accepts_hold {
+  `{"days":0,"every_seconds":1}`           => true
+  `{"days":365,"every_seconds":604800}`    => true
+  `{"days":-1,"every_seconds":1}`          => false
+  `{"days":366,"every_seconds":1}`         => false
+  `{"days":7,"every_seconds":0}`           => false
+  `{"days":7,"every_seconds":604801}`      => false
+  `{"days":7.5,"every_seconds":1}`         => false
+  `{"days":"7","every_seconds":1}`         => false
+  `{"days":7}`                             => false
+  `{"every_seconds":1}`                    => false
+  `{"days":7,"every_seconds":1,"hours":1}` => false
+  `null`                                   => false
+}

@@ -67,6 +67,7 @@ pub table Code           | ends_connection: Bool {
   unknown_taxon          | false
   future_date            | false
   out_of_bounds          | false
+  not_saved              | false
   unknown_subscription   | false
   too_many_subscriptions | false
   not_json               | true  // The client may be speaking some other protocol.

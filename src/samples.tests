@@ -5,7 +5,11 @@ import ./policy { Policy }
 import ./protections { Occurrence }
 import ./taxa { Taxon }
 
-pub const policy_file: [u8] = embed "../policy.example.json"
+pub const holding_policy_file: [u8] = embed "../policy.example.json"
+pub const example_hold = `{"days": 7, "every_seconds": 86400}`
+
+// The example without its hold, so that every sighting goes out at once.
+pub const policy_file: List<u8> = holding_policy_file.replace("\"hold\": {example_hold},", "")
 
 pub const arthurs_pass = Point { lat: -42.945123, lon: 171.565432 }
 

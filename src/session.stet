@@ -1,4 +1,5 @@
-// Answers one client's requests, and works out which sightings it's sent. Nothing here waits.
+// Answers one client's requests, and works out which sightings it's sent. Nothing here waits,
+// except to save a held sighting.
 import net
 import shared_state
 import time
@@ -7,9 +8,11 @@ import ./feed { Feed, Post, Shared }
 import ./policy { Policy }
 import ./protections { Occurrence }
 import ./protocol { Message, Publish, Refusal, Request, SignedIn, Subscribe, TaxonList }
+import ./records { Record, record_of }
 import ./sightings { Notes, Sighting, View }
 import ./subscriptions { Subscription, Subscriptions }
 import ./taxa { Taxon, Tree }
+import ./vault { Vault }
 
 // The Chatham Islands are 13 hours and 45 minutes ahead of UTC in summer.
 const largest_utc_offset = 13h + 45m
@@ -26,6 +29,9 @@ pub fn Setup.new(take policy: Policy, take roster: Roster) -> Setup {
 }
 
 pub type Reply = tree | message(Message)
+
+// A sighting may or may not have been saved, so no reply would be true.
+pub data InDoubt {}
 
 pub type Session {
   member: Member? = none,
@@ -93,7 +99,7 @@ fn lines_for(views: [View]) -> Text {
 // Take all the news first, so that a request affects only the sightings that are published after
 // it.
 pub fn Session.answer(edit self, line: [u8], socket: net.Conn, setup: Setup) -> Reply
-    fails Refusal {
+    fails Refusal | InDoubt {
   // A request that's refused has no effect.
   claim if fails { identical(self, old self) }
   claim if fails { shared_state.change never called }
@@ -222,7 +228,7 @@ fn Session.unsubscribe(edit self, id: Str) -> Message {
 // The reply doesn't say who was reached, which would show where the rangers are watching.
 fn publish(observer: Member, request: Publish, policy: Policy) -> Message {
   claim if succeeds { shared_state.change.calls.size == 1 and Feed.add called }
-  claim before Feed.add(_, _, added) {
+  claim before Feed.add(_, _, added, _) {
     last Post.new returned blurred and identical(added, blurred)
   }
 
@@ -265,13 +271,23 @@ fn publish(observer: Member, request: Publish, policy: Policy) -> Message {
   }
 
   post = Post(sighting, policy.protections)
+  to_hold = if policy.hold is none { none } else { record_of(post.for_public) }
+  if to_hold is some(record) { hold(record) }
   shared_state.change(Shared, (state, tx) => {
     claim Feed.add.calls.size == 1  // This is for each draft, since a change may be run again.
 
-    state.add(edit tx, post)
+    state.add(edit tx, post, is_held: to_hold is not none)
   })
 
   :ok
+}
+
+fn hold(record: Record) {
+  match Vault.hold(record) {
+    :saved => {}
+    :not_saved => fail Refusal { code: :not_saved, reason: "it can't be held now, so try later" }
+    :unknown | :timed_out | :canceled | :malformed => fail InDoubt {}
+  }
 }
 
 // This isn't given the whole policy, so its refusal can't give away a site.

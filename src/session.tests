@@ -2,7 +2,7 @@ import ./samples { example_policy, seen }
 
 fn publish_tui(note: Str) {
   post = Post(Sighting { seen: seen("tui"), notes: Notes { public_note: note } }, [])
-  shared_state.change(Shared, (state, tx) => state.add(edit tx, post))
+  shared_state.change(Shared, (state, tx) => state.add(edit tx, post, is_held: false))
 }
 
 fn Session.subscribe_to_all(edit self, id: Str) {

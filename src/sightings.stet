@@ -8,7 +8,7 @@ pub data Notes { public_note: Text? = none, ranger_note: Text? = none, observer:
 
 pub data Sighting { seen: Occurrence, notes: Notes }
 
-// Only `blur` makes one. It has no id or serial number, which would tell two equal ones apart.
+// Only this module makes one. It has no id or serial number, which would tell two equal ones apart.
 pub type View {
   pub readonly taxon: Taxon,
   pub readonly level: Level,
@@ -36,14 +36,18 @@ pub fn blur(sighting: Sighting, all: [Protection], audience: Audience) -> View {
       and (if audience is :rangers { result.notes == sighting.notes })
   }
 
-  seen = sighting.seen
-  level = level_for(all, seen, audience)
+  level = level_for(all, sighting.seen, audience)
+  View { ..blur_to(sighting.seen, level), notes: visible_notes(sighting.notes, level, audience) }
+}
+
+// The version at a level that has already been decided, with no notes.
+pub fn blur_to(seen: Occurrence, level: Level) -> View {
   View {
     taxon: seen.taxon,
     level,
     area: level.grid.cell(seen.place),
     period: level.span.period(seen.date),
-    notes: visible_notes(sighting.notes, level, audience),
+    notes: Notes {},
   }
 }
 

@@ -4,6 +4,7 @@ import shared_state
 import tasks
 import server/auth_throttle
 import server/listener
+import server/saved_state
 import ./feed
 import ./protocol { Message, Refusal }
 import ./seats { Seat }
@@ -43,6 +44,7 @@ pub fn handle_connection(edit connection: listener.Connection, setup: Setup) {
     listener.Connection.send,
     auth_throttle.verify_token_text,
     shared_state.change,
+    saved_state.Database.change,
   ]
 
   var client = Session()
@@ -58,7 +60,8 @@ pub fn handle_connection(edit connection: listener.Connection, setup: Setup) {
     }
 
     line = request else continue
-    reply = client.answer(line, connection.socket, setup) catch refusal {
+    reply = client.answer(line, connection.socket, setup) catch e {
+      Refusal(refusal) = e else return connection.flush()
       if refusal.code.ends_connection { return send_last(edit connection, refusal) }
       Reply.message(:error(refusal))
     }
