@@ -78,21 +78,33 @@ pub proof fn a_subscriber_gets_only_what_it_asked_for(
 pub shared port Shared = SharedState<Feed>
 
 // Each audience has its own lane, so nobody falls behind because of what only others may hear.
-pub type Feed { public: Lane, rangers: Lane }
-
-// A view's position is the number of views before it, counting those that have been dropped.
-type Lane { capacity: Size, views: Queue<View> = Queue(), dropped: Int = 0 }
-
-fn Feed.visit_tables(edit self, edit visitor: Visitor) {
-  @public.views.visit(edit visitor)
-  @rangers.views.visit(edit visitor)
+pub type Feed {
+  public: Lane,
+  rangers: Lane,
+  pub readonly ever_released: Int = 0,  // how many of the ledger's released sightings have gone out
 }
 
-pub fn new(capacity: Size) -> SharedState<Feed> {
-  shared_state.new(
-    Feed { public: Lane { capacity }, rangers: Lane { capacity } },
-    Feed.visit_tables,
-  )
+// An entry's position is the number of entries before it, counting those that have been dropped. A
+// lane keeps `capacity` live entries, and has room for the largest release as well.
+type Lane {
+  capacity: Size,
+  max_release: Size = 0,
+  entries: Queue<Entry> = Queue(),
+  live_count: Int = 0,
+  dropped: Int = 0,
+}
+
+// It's live if it went out as soon as it was published.
+data Entry { view: View, is_live: Bool }
+
+fn Feed.visit_tables(edit self, edit visitor: Visitor) {
+  @public.entries.visit(edit visitor)
+  @rangers.entries.visit(edit visitor)
+}
+
+pub fn new(capacity: Size, max_release: Size = 0, ever_released: Int = 0) -> SharedState<Feed> {
+  feed = Feed { public: Lane { capacity, max_release }, rangers: Lane { capacity }, ever_released }
+  shared_state.new(feed, Feed.visit_tables)
 }
 
 fn Feed.lane(self, audience: Audience) -> read Lane {
@@ -105,21 +117,31 @@ fn Feed.lane(self, audience: Audience) -> read Lane {
 // The position that this audience's next view will have.
 pub fn Feed.end(self, audience: Audience) -> Int {
   lane = @lane(audience)
-  lane.dropped + lane.views.size()
+  lane.dropped + lane.entries.size()
 }
 
 pub fn Feed.add(edit self, edit tx: Tx, take post: Post, is_held: Bool) {
   claim if is_held { identical(@public, old @public) }
 
-  if not is_held { @public.add(post.for_public) }
-  @rangers.add(post.for_rangers)
+  if not is_held { @public.add(Entry { view: post.for_public, is_live: true }) }
+  @rangers.add(Entry { view: post.for_rangers, is_live: true })
   tx.wake_all(post_added)
 }
 
-fn Lane.add(edit self, take view: View) {
-  @views.push_back(view)
-  if @views.size() > @capacity {
-    @views.pop_front()
+pub fn Feed.add_release(edit self, edit tx: Tx, views: [View]) {
+  claim identical(@rangers, old @rangers)
+
+  for view in views { @public.add(Entry { view, is_live: false }) }
+  @ever_released += views.size
+  tx.wake_all(post_added)
+}
+
+fn Lane.add(edit self, take entry: Entry) {
+  if entry.is_live { @live_count += 1 }
+  @entries.push_back(entry)
+  while @live_count > @capacity or @entries.size() > @capacity + @max_release {
+    if @entries.first()?.is_live == true { @live_count -= 1 }
+    @entries.pop_front()
     @dropped += 1
   }
 }
@@ -143,8 +165,8 @@ pub fn Feed.read_from(self, position: Int, audience: Audience, wanted: Subscript
   next = min(position + max_batch_size, @end(audience))
   var views = List<View>()
   for at in position..next {
-    view = lane.views.get(at - lane.dropped) else panic("a lane has every view up to its end")
-    if wanted.want(view) { views.push(view) }
+    entry = lane.entries.get(at - lane.dropped) else panic("a lane has every entry up to its end")
+    if wanted.want(entry.view) { views.push(entry.view) }
   }
 
   Batch { views, next }
@@ -152,6 +174,10 @@ pub fn Feed.read_from(self, position: Int, audience: Audience, wanted: Subscript
 
 // What a subscriber is sent for this position, which is one view or nothing.
 spec fn Lane.deliveries(self, position: Int, wanted: Subscriptions) -> [View] {
-  if not (0 <= position - @dropped < @views.size()) { return [] }
-  if @views.get(position - @dropped) is some(view) and wanted.want(view) { [view] } else { [] }
+  if not (0 <= position - @dropped < @entries.size()) { return [] }
+  if @entries.get(position - @dropped) is some(entry) and wanted.want(entry.view) {
+    [entry.view]
+  } else {
+    []
+  }
 }

@@ -1,10 +1,19 @@
-// What's saved: the sightings that are held.
+// What's saved: the sightings that are held, and the latest that have been released.
+import time { Date }
 import server/saved_state
 import server/store
 import ./records { Record }
+import ./schedule { Hold }
+
+pub data Released { record: Record, on: Date }
 
 // A row's key is the number of rows that its table was given before it.
-pub type Ledger { held: store.Table<Int, Record> = store.Table(), ever_held: Int = 0 }
+pub type Ledger {
+  held: store.Table<Int, Record> = store.Table(),
+  ever_held: Int = 0,
+  released: store.Table<Int, Released> = store.Table(),
+  pub readonly ever_released: Int = 0,
+}
 
 pub Ledger is store.Tables
 
@@ -18,4 +27,33 @@ pub fn Ledger.hold(edit self, record: Record, max_held: Size) -> Bool {
   @held.insert(@ever_held, record)
   @ever_held += 1
   true
+}
+
+// Moves every sighting that's due. It's all one change, so a crash can't split a release.
+pub fn Ledger.release(edit self, hold: Hold, release: Moment, today: Date) {
+  for record in records.in_release_order(@take_due(hold, release)) {
+    @released.insert(@ever_released, Released { record, on: today })
+    @ever_released += 1
+  }
+}
+
+fn Ledger.take_due(edit self, hold: Hold, release: Moment) -> List<Record> {
+  var due = List<Record>()
+  for (key, record) in @held.all().to_list() {
+    if hold.is_due(record.period(), release) {
+      due.push(record)
+      @held.remove(key)
+    }
+  }
+
+  due
+}
+
+pub fn Ledger.forget_before(edit self, first_kept: Int) {
+  _ = @released.remove_range(:before(first_kept))
+}
+
+// Those that are still kept, in the order released.
+pub fn Ledger.released_between(self, start: Int, end: Int) -> List<Released> {
+  @released.all().from(start).before(end).values()
 }

@@ -12,6 +12,7 @@ import server/saved_state
 import ./access
 import ./feed
 import ./policy
+import ./releases
 import ./seats
 import ./session { Setup }
 import ./talk
@@ -21,10 +22,11 @@ import ./vault { Vault, database }
 // so nothing may go round them.
 claim never uses session.publish except [session.Session.answer]
 claim never uses feed.Feed.add except [session.publish]
+claim never uses feed.Feed.add_release except [releases.announce]
 claim never uses feed.Feed.read_from except [session.Session.take_news]
 
 const feed_capacity = 10_000  // A subscriber that falls further behind than this is disconnected.
-const ledger_capacity = 100_000  // This many sightings can be held.
+const ledger_capacity = 100_000  // This many sightings can be held, and as many kept once released.
 
 data Options is cli.Cli {
   listen: net.Address,  // where clients connect
@@ -46,11 +48,15 @@ fn run(capacity: Size, max_held: Size, listener_options: listener.Options) {
   setup = Setup(loaded_policy, access.read_roster(options.tokens.path()))
   match (loaded_policy.hold, options.data) {
     (none, none) => with Vault = vault.Absent {}, feed.Shared = feed.new(capacity) {
-      serve(options.listen, listener_options, setup)
+      serve(options.listen, listener_options, setup, listener.no_background)
     }
-    (some(_), some(folder)) => with saved_state.Store = database.open_in(folder.path()) {
-      with Vault = vault.OnDisk { max_held }, feed.Shared = feed.new(capacity) {
-        database.upkeep().run(() => serve(options.listen, listener_options, setup))
+    (some(hold), some(folder)) => with saved_state.Store = database.open_in(folder.path()) {
+      ever_released = database.state().ever_released
+      with Vault = vault.OnDisk { max_held },
+          feed.Shared = feed.new(capacity, max_held, ever_released) {
+        database.upkeep().run(() => serve(options.listen, listener_options, setup, () => {
+          releases.run(hold, loaded_policy.tree, max_held)
+        }))
       }
     }
     (some(_), none) => fail config.exit_error(2, "the policy has a hold, so --data is needed")
@@ -58,7 +64,12 @@ fn run(capacity: Size, max_held: Size, listener_options: listener.Options) {
   }
 }
 
-fn serve(address: net.Address, listener_options: listener.Options, setup: Setup) {
+fn serve(
+  address: net.Address,
+  listener_options: listener.Options,
+  setup: Setup,
+  background: concurrent fn(),
+) {
   share = seats.Share(listener_options.effective_max_connections())
   with seats.Public = take share {
     has_listened = listener.serve(
@@ -68,6 +79,7 @@ fn serve(address: net.Address, listener_options: listener.Options, setup: Setup)
       port => Console.line("listening on {address.line_with_port(port)}"),
       connection => talk.handle_connection(edit connection, setup),
       talk.send_goodbye,
+      background,
     )
     if not has_listened { tasks.quit(1) }
   }

@@ -4,6 +4,7 @@ import fake_net
 import net
 import sha256
 import tasks
+import time
 import server/scenarios { checkpoint, move_clock, run_command, send_sigterm, wait, write_bytes }
 import ./samples { example_hold, holding_policy_file, policy_file }
 
@@ -1366,5 +1367,174 @@ test "held sightings don't put a slow client of the public any further behind" w
     owed = publish_backlog()
     publish_many(101, sighting("kea"))
     expect receive("public") == owed.join("\n")
+  })
+}
+
+// ## Releasing
+
+// Sets the clock, and gives the server time to notice.
+fn jump_to(date: Str, time_of_day: Str) {
+  moment = time.parse("{date}T{time_of_day}Z") else panic("that's a time")
+  move_clock(moment - Moment.from_ms(checkpoint().at) - 3s)
+  wait(3s)
+}
+
+// What the public hears as this date begins. It has to have heard nothing until then.
+fn release_of(date: Str) -> Text {
+  eve = time.Date.read(date)?.plus_days(-1) else panic("that's a date")
+  jump_to("{eve}", "23:59:58.5")
+  expect receive("public") == ""
+  receive("public")
+}
+
+test "a release goes by the roles and subscriptions at that moment, and not to rangers"
+    with scenarios {
+  with_holding_server(() => {
+    _ = sign_in("demoted", "rewi")
+    for name in ["promoted", "demoted", "gone"] { expect subscribe(name) == ok }
+    publish_walk()
+    for name in ["public", "ranger"] { _ = receive(name) }
+
+    jump_to("2027-03-01", "23:00:00")
+    expect subscribe("volunteer") == ok
+    _ = sign_in("promoted", "rewi")
+    _ = sign_in("demoted", "ann")
+    _ = subscribe("gone", fields: `,"taxon":"tui"`)
+    expect release_of("2027-03-02") == blurred_kea
+    for name in ["volunteer", "demoted"] { expect receive(name) == blurred_kea }
+    for name in ["ranger", "promoted", "gone"] { expect receive(name) == "" }
+    expect subscribe("late") == ok
+  })
+}
+
+fn publish_in_wellington() {
+  for taxon in ["tuatara", "korora", "kakapo"] {
+    publish(sighting(taxon, "-41.29", "174.75", "2027-03-01"))
+  }
+}
+
+test "a sighting is released once its period and the hold's days have ended" with scenarios {
+  (days, first, second) = each((7, "2027-03-09", "2027-04-08"), (0, "2027-03-02", "2027-04-01"))
+  with_holding_server(holding_policy.replace(`"days": 7`, "\"days\": {days}"), () => {
+    publish_in_wellington()
+    expect taxa_in(release_of(first)) == ["korora"]
+    expect taxa_in(release_of(second)) == ["kakapo", "tuatara"]
+  })
+}
+
+test "a release is the same in whatever order it was published" with scenarios {
+  requests: List<Text> = [
+    sighting("tuatara", "-41.29", "174.75"),
+    sighting("kea", "-42.85", "171.55"),
+    sighting("kea", "-42.95", "171.65"),
+    sighting("kea", "-42.95", "171.55"),
+    sighting("kea", "-42.95", "171.55"),
+    sighting("korora", "-41.29", "174.75", "2026-11-01"),
+  ]
+  lines = [
+    ("korora", "local", square(-41_290_000, 174_750_000, 10_000), "2026-11-01"),
+    ("kea", "district", square(-43_000_000, 171_500_000, 100_000), "2026-11-30"),
+    ("kea", "district", square(-43_000_000, 171_500_000, 100_000), "2026-11-30"),
+    ("kea", "district", square(-43_000_000, 171_600_000, 100_000), "2026-11-30"),
+    ("kea", "district", square(-42_900_000, 171_500_000, 100_000), "2026-11-30"),
+    ("tuatara", "district", square(-41_300_000, 174_700_000, 100_000), "2026-11-30"),
+  ].map(((taxon, blur, area, to)) => report(taxon, blur, area, "2026-11-01", to))
+  with_holding_server(() => {
+    for request in each(requests, requests.reversed()) { publish(request) }
+    expect release_of("2027-03-02") == lines.join("\n")
+  })
+}
+
+fn report(taxon: Str, blur: Str, area: Str, from: Str, to: Str) -> Text {
+  "\{\"type\":\"sighting\",\"taxon\":\"{taxon}\",\"blur\":\"{blur}\",{area},"
+    + "\"dates\":\{\"from\":\"{from}\",\"to\":\"{to}\"\}\}"
+}
+
+test "held sightings outlast a power cut, wait for the next release, and are in no other"
+    with scenarios {
+  with_holding_server(() => {
+    publish_in_wellington()
+    scenarios.power_loss()
+    jump_to("2027-04-10", "06:00:00")
+    restart()
+    expect taxa_in(release_of("2027-04-11")) == ["kakapo", "korora", "tuatara"]
+
+    scenarios.power_loss()
+    restart()
+    expect release_of("2027-04-12") == ""
+  })
+}
+
+fn restart(policy_text: Str = holding_policy) {
+  for name in ["volunteer", "ranger", "public"] { scenarios.close(name) }
+  scenarios.write_file("policy.json", policy_text)
+  scenarios.start([])
+  gather_audience()
+}
+
+test "a full ledger refuses only what would be held, until a release empties it" with scenarios {
+  with_holding_server(() => {
+    publish_many(300, sighting("kea"))
+    expect receive("ranger").lines().size == 300
+    expect is_error(send("volunteer", sighting("kea")), "not_saved")
+    expect is_error(send("volunteer", sighting("kea", "0", "0")), "out_of_bounds")
+    expect is_error(send("volunteer", sighting("kea", date: "2027-11-14")), "future_date")
+    expect is_error(send("public", sighting("kea")), "not_signed_in")
+    publish(sighting("tui"))
+    for name in ["public", "ranger"] { expect taxa_in(receive(name)) == ["tui"] }
+
+    expect release_of("2027-03-02") == "{blurred_kea}\n".repeat(300).trim_end()
+    publish(sighting("kea"))
+    expect receive("ranger") == exact_kea
+    expect release_of("2027-03-03") == blurred_kea
+  })
+}
+
+test "volunteers who race for the ledger's last place don't both get it" with scenarios {
+  with_holding_server(() => {
+    publish_many(299, sighting("kea"))
+    _ = receive("ranger")
+    for i in 0..3 { _ = sign_in("{i}", "ann") }
+    replies = simulate(only: [], () => tasks.map_index(3, i => send("{i}", sighting("kea"))))
+    expect replies.count(reply => reply == ok) == 1
+    expect replies.count(reply => is_error(reply, "not_saved")) == 2
+    expect receive("ranger") == exact_kea
+  })
+}
+
+test "the largest release doesn't make a slow client fall behind, even a ranger" with scenarios {
+  with_holding_server(() => {
+    publish_many(300, sighting("kea"))
+    _ = receive("ranger")
+    owed = publish_backlog()
+    jump_to("2027-03-02", "00:00:01")
+    expect receive("public") == owed.join("\n") + "\n{blurred_kea}".repeat(300)
+    expect taxa_in(receive("ranger")).join(" ") == "tui ".repeat(100).trim_end()
+  })
+}
+
+test "a release that the disk refuses is skipped, and its sightings wait for the next"
+    with scenarios {
+  with_holding_server(() => {
+    publish(sighting("kea"))
+    jump_to("2027-03-01", "23:59:58")
+    scenarios.set_disk_fault(each(:full, :error))
+    wait(5s)
+    expect receive("public") == ""
+
+    scenarios.set_disk_fault(:ok)
+    wait(1m)
+    expect release_of("2027-03-03") == blurred_kea
+  })
+}
+
+test "setting the clock back neither repeats a release nor stops the next" with scenarios {
+  with_holding_server(() => {
+    publish(sighting("kea"))
+    jump_to("2037-03-01", "12:00:00")
+    expect receive("public") == blurred_kea
+    jump_to("2027-03-01", "12:00:00")
+    publish(sighting("kea"))
+    expect release_of("2027-03-02") == blurred_kea
   })
 }

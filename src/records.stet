@@ -26,3 +26,10 @@ fn Record.occurrence(self, tree: Tree) -> Occurrence? {
 
 // Returns none if its taxon has left the tree.
 pub fn Record.view(self, tree: Tree) -> View? { sightings.blur_to(try @occurrence(tree), @level) }
+
+pub fn in_release_order(records: [Record]) -> List<Record> {
+  records.sorted_by(record => {
+    period = record.period()
+    (period.from, period.to, record.taxon[..], record.corner.lat, record.corner.lon)
+  })
+}
