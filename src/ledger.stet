@@ -2,7 +2,7 @@
 import time { Date }
 import server/saved_state
 import server/store
-import ./records { Record }
+import ./records { Record, Revisions }
 import ./schedule { Hold }
 
 pub data Released { record: Record, on: Date }
@@ -21,6 +21,12 @@ pub Ledger is saved_state.Stored {
   fn rules(_before: Ledger, _after: Ledger, edit _tx: saved_state.Tx) {}
 }
 
+pub fn Ledger.held_records(self) -> List<Record> { @held.all().values() }
+
+pub fn Ledger.all_records(self) -> List<Record> {
+  @held_records() + @released.all().values().map(released => released.record)
+}
+
 // Returns false if `max_held` are already held.
 pub fn Ledger.hold(edit self, record: Record, max_held: Size) -> Bool {
   if @held.size() >= max_held { return false }
@@ -30,16 +36,17 @@ pub fn Ledger.hold(edit self, record: Record, max_held: Size) -> Bool {
 }
 
 // Moves every sighting that's due. It's all one change, so a crash can't split a release.
-pub fn Ledger.release(edit self, hold: Hold, release: Moment, today: Date) {
-  for record in records.in_release_order(@take_due(hold, release)) {
+pub fn Ledger.release(edit self, hold: Hold, revisions: Revisions, release: Moment, today: Date) {
+  for record in records.in_release_order(@take_due(hold, revisions, release)) {
     @released.insert(@ever_released, Released { record, on: today })
     @ever_released += 1
   }
 }
 
-fn Ledger.take_due(edit self, hold: Hold, release: Moment) -> List<Record> {
+fn Ledger.take_due(edit self, hold: Hold, revisions: Revisions, release: Moment) -> List<Record> {
   var due = List<Record>()
-  for (key, record) in @held.all().to_list() {
+  for (key, published) in @held.all().to_list() {
+    record = revisions.apply(published)
     if hold.is_due(record.period(), release) {
       due.push(record)
       @held.remove(key)

@@ -11,11 +11,13 @@ import server/listener
 import server/saved_state
 import ./access
 import ./feed
+import ./ledger { Ledger }
 import ./policy
 import ./releases
 import ./seats
 import ./session { Setup }
 import ./talk
+import ./taxa { Tree }
 import ./vault { Vault, database }
 
 // The claims on these functions say who may publish, how it's blurred and who gets which version,
@@ -35,7 +37,8 @@ data Options is cli.Cli {
   data: cli.File?,      // the folder for held sightings, if the policy has a hold
 }
 
-// The exit code is 2 for a bad option or policy, and 1 for any other failure.
+// The exit code is 2 for a bad option or policy, 3 if another server has the data folder, 4 if that
+// is damaged, and 1 for any other failure.
 fn main() { run(feed_capacity, ledger_capacity, talk.options) }
 
 // Tests pass smaller limits, so that they can reach them.
@@ -45,22 +48,37 @@ fn run(capacity: Size, max_held: Size, listener_options: listener.Options) {
     fail config.exit_error(2, "the policy is invalid: {e.reason}")
   }
 
-  setup = Setup(loaded_policy, access.read_roster(options.tokens.path()))
-  match (loaded_policy.hold, options.data) {
-    (none, none) => with Vault = vault.Absent {}, feed.Shared = feed.new(capacity) {
+  roster = access.read_roster(options.tokens.path())
+  hold = loaded_policy.hold else {
+    if options.data is not none {
+      fail config.exit_error(2, "--data needs a policy that has a hold")
+    }
+
+    setup = Setup(loaded_policy, roster, saved: [])
+    with Vault = vault.Absent {}, feed.Shared = feed.new(capacity) {
       serve(options.listen, listener_options, setup, listener.no_background)
     }
-    (some(hold), some(folder)) => with saved_state.Store = database.open_in(folder.path()) {
-      ever_released = database.state().ever_released
-      with Vault = vault.OnDisk { max_held },
-          feed.Shared = feed.new(capacity, max_held, ever_released) {
-        database.upkeep().run(() => serve(options.listen, listener_options, setup, () => {
-          releases.run(hold, loaded_policy.tree, max_held)
-        }))
-      }
+
+    return
+  }
+
+  folder = options.data else fail config.exit_error(2, "the policy has a hold, so --data is needed")
+  with saved_state.Store = database.open_in(folder.path()) {
+    check_held_taxa(database.state(), loaded_policy.tree)
+    setup = Setup(loaded_policy, roster, database.state().all_records())
+    new_feed = feed.new(capacity, max_held, database.state().ever_released)
+    with Vault = vault.OnDisk { max_held }, feed.Shared = take new_feed {
+      database.upkeep().run(() => serve(options.listen, listener_options, setup, () => {
+        releases.run(hold, setup.policy.tree, setup.revisions, max_held)
+      }))
     }
-    (some(_), none) => fail config.exit_error(2, "the policy has a hold, so --data is needed")
-    (none, some(_)) => fail config.exit_error(2, "--data needs a policy that has a hold")
+  }
+}
+
+// A sighting whose taxon has gone couldn't be blurred or matched, and so couldn't be released.
+fn check_held_taxa(ledger: Ledger, tree: Tree) {
+  if ledger.held_records().first_where(record => tree.find(record.taxon) is none) is some(stray) {
+    fail config.exit_error(2, "a sighting of {stray.taxon} is held, but that isn't in the tree")
   }
 }
 

@@ -1538,3 +1538,54 @@ test "setting the clock back neither repeats a release nor stops the next" with 
     expect release_of("2027-03-02") == blurred_kea
   })
 }
+
+// ## Restarting with another policy
+
+const stricter_policy = holding_policy.replace(`"taxon": "kakapo"`, `"taxon": "kea"`)
+const unprotected_policy = `{"taxa":[{"name":"kea"}],"hold":` + example_hold + `}`
+const policy_without_kea = unprotected_policy.replace("kea", "tui")
+
+const regional_kea =
+  report("kea", "region", square(-43_000_000, 171_000_000, 1_000_000), "2027-01-01", "2027-03-31")
+
+test "a held sighting falls due and goes out at a stricter policy's level" with scenarios {
+  with_holding_server(() => {
+    publish(sighting("kea", date: "2027-01-20"))
+    restart(stricter_policy)
+    expect release_of("2027-04-08") == regional_kea
+  })
+}
+
+test "a held sighting keeps its level under a looser policy, whatever came between" with scenarios {
+  with_holding_server(() => {
+    publish(sighting("kea", date: "2027-01-20"))
+    if each(false, true) { restart(stricter_policy) }
+    restart(unprotected_policy)
+    cell = square(-43_000_000, 171_500_000, 100_000)
+    expect release_of("2027-03-02") == report("kea", "district", cell, "2027-01-01", "2027-01-31")
+  })
+}
+
+test "the present hold applies to what's already held" with scenarios {
+  with_holding_server(() => {
+    publish_in_wellington()
+    restart(holding_policy.replace(example_hold, `{"days": 0, "every_seconds": 604800}`))
+    expect taxa_in(release_of("2027-03-04")) == ["korora"]
+  })
+}
+
+test "the server doesn't start without a held sighting's taxon, and keeps the sighting"
+    with scenarios {
+  files: List<(Str, [u8])> = [("policy.json", holding_policy), ("tokens.txt", tokens_file)]
+  scenarios.run(main, settings: holding_arguments.words().list(), files: files, () => {
+    gather_audience()
+    publish(sighting("kea"))
+    send_sigterm()
+    scenarios.write_file("policy.json", policy_without_kea)
+    outcome = run_command(holding_arguments)
+    expect outcome.exit_code == 2 and outcome.stderr.contains("kea")
+
+    restart()
+    expect release_of("2027-03-02") == blurred_kea
+  })
+}

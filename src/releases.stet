@@ -4,6 +4,7 @@ import tasks
 import time
 import server/rules
 import ./feed { Shared }
+import ./records { Revisions }
 import ./schedule { Hold }
 import ./taxa { Tree }
 import ./vault { database }
@@ -12,11 +13,11 @@ import ./vault { database }
 const check_interval = 1s
 
 // This runs until the server stops. Releases from before it began are skipped.
-pub fn run(hold: Hold, tree: Tree, max_kept: Size) {
+pub fn run(hold: Hold, tree: Tree, revisions: Revisions, max_kept: Size) {
   var previous = hold.latest_release(Clock.now())
   loop {
     latest = hold.latest_release(Clock.now())
-    if latest > previous { save(hold, latest, max_kept) }
+    if latest > previous { save(hold, revisions, latest, max_kept) }
     previous = latest
     announce(tree)
 
@@ -26,12 +27,12 @@ pub fn run(hold: Hold, tree: Tree, max_kept: Size) {
 }
 
 // A release that fails isn't tried again, since it would then be at a time of its own.
-fn save(hold: Hold, release: Moment, max_kept: Size) {
+fn save(hold: Hold, revisions: Revisions, release: Moment, max_kept: Size) {
   announced = shared_state.read(Shared, state => state.ever_released)
   database.change(rules.no_caller(), (ledger, tx) => {
     tx.allow_when_full()
     ledger.forget_before(announced - max_kept)
-    ledger.release(hold, release, time.date(tx.now))
+    ledger.release(hold, revisions, release, time.date(tx.now))
   }) catch e {
     Log.line("the release of {release} may not have been saved: {e}")
   }

@@ -8,7 +8,7 @@ import ./feed { Feed, Post, Shared }
 import ./policy { Policy }
 import ./protections { Occurrence }
 import ./protocol { Message, Publish, Refusal, Request, SignedIn, Subscribe, TaxonList }
-import ./records { Record, record_of }
+import ./records { Record, Revisions, record_of }
 import ./sightings { Notes, Sighting, View }
 import ./subscriptions { Subscription, Subscriptions }
 import ./taxa { Taxon, Tree }
@@ -19,13 +19,19 @@ const largest_utc_offset = 13h + 45m
 
 // What the server reads at startup. The tree is encoded just once, since it can take megabytes and
 // anyone may ask for it.
-pub type Setup { policy: Policy, roster: Roster, pub readonly tree_line: Text }
+pub type Setup {
+  pub readonly policy: Policy,
+  roster: Roster,
+  pub readonly revisions: Revisions,
+  pub readonly tree_line: Text,
+}
 
-pub fn Setup.new(take policy: Policy, take roster: Roster) -> Setup {
+pub fn Setup.new(take policy: Policy, take roster: Roster, saved: [Record]) -> Setup {
   claim identical(result.policy, old policy)
 
   tree_line = Message.taxa(TaxonList { taxa: policy.tree.roots }).line()
-  Setup { policy, roster, tree_line }
+  revisions = Revisions(saved, policy)
+  Setup { policy, roster, revisions, tree_line }
 }
 
 pub type Reply = tree | message(Message)
