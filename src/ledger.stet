@@ -21,6 +21,8 @@ pub Ledger is saved_state.Stored {
   fn rules(_before: Ledger, _after: Ledger, edit _tx: saved_state.Tx) {}
 }
 
+pub fn Ledger.new() -> Ledger { Ledger {} }
+
 pub fn Ledger.held_records(self) -> List<Record> { @held.all().values() }
 
 pub fn Ledger.all_records(self) -> List<Record> {

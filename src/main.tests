@@ -734,6 +734,7 @@ table Act     | line: Text                                    | closes_with: Str
   subscribe   | `{"type":"subscribe","id":"a","taxon":"tui"}` | none
   unsubscribe | `{"type":"unsubscribe","id":"a"}`             | none
   taxa        | `{"type":"taxa"}`                             | none
+  replay      | `{"type":"replay","since":"2027-01-01"}`      | none
   bad_request | `{"type":"sign_in"}`                          | none
   publish     | sighting("kea")                               | none
   sign_in     | `{"type":"sign_in","token":"token-of-ann-0123456789"}` | none
@@ -1299,6 +1300,8 @@ test "with neither a hold nor a folder, the public hears a whole walk at once" w
     gather_audience()
     publish_walk()
     expect taxa_in(receive("public")) == ["tui", "kea", "kaka"]
+    expect replay("public", "2027-01-01") == ok
+    expect is_error(replay("public", "2027-01-01", `,"taxon":"moa"`), "unknown_taxon")
   })
 }
 
@@ -1457,11 +1460,16 @@ test "held sightings outlast a power cut, wait for the next release, and are in 
     scenarios.power_loss()
     jump_to("2027-04-10", "06:00:00")
     restart()
-    expect taxa_in(release_of("2027-04-11")) == ["kakapo", "korora", "tuatara"]
+    expect replay("public", "2027-01-01") == ok
+    heard = release_of("2027-04-11")
+    expect taxa_in(heard) == ["kakapo", "korora", "tuatara"]
 
     scenarios.power_loss()
     restart()
     expect release_of("2027-04-12") == ""
+    expect replay("public", "2027-04-11") == as_replay(heard)
+    expect taxa_in(replay("public", "2027-04-11", `,"taxon":"birds"`)) == ["kakapo", "korora", ok]
+    expect replay("public", "2027-04-12") == ok
   })
 }
 
@@ -1587,5 +1595,89 @@ test "the server doesn't start without a held sighting's taxon, and keeps the si
 
     restart()
     expect release_of("2027-03-02") == blurred_kea
+  })
+}
+
+// ## Catching up
+
+fn replay(connection: Str, since: Str = "2027-03-01", fields: Str = "") -> Text {
+  send(connection, `{"type":"replay","since":"` + since + `"` + fields + `}`)
+}
+
+// The whole reply to a replay of these sightings.
+fn as_replay(heard: Str) -> Text {
+  "{heard.replace(`"sighting"`, `"past_sighting"`)}\n{ok}".trim_start()
+}
+
+test "a replay gives anyone the released version, matched as a subscription is" with scenarios {
+  with_holding_server(() => {
+    publish_walk()
+    for name in ["public", "ranger"] { _ = receive(name) }
+    kea = as_replay(release_of("2027-03-02"))
+    expect kea == as_replay(blurred_kea)
+    for name in ["public", "volunteer", "ranger", "newcomer"] { expect replay(name) == kea }
+    expect replay("public", fields: ",{square(-42_990_000, 171_510_000, 1)}") == kea
+    expect replay("public", fields: ",{square(-42_900_000, 171_510_000, 1)}") == ok
+    expect is_error(replay("public", fields: `,"taxon":"moa"`), "unknown_taxon")
+    expect is_error(replay("public", fields: `,"area":{}`), "bad_request")
+    expect is_error(replay("public", "2027-02-29"), "bad_request")
+    expect is_error(send("public", `{"type":"replay"}`), "bad_request")
+    expect replay("public", "0000-01-01") == kea and replay("public", "9999-12-31") == ok
+
+    publish(sighting("tui"))
+    expect taxa_in(receive("public")) == ["tui"] and receive("newcomer") == ""
+  })
+}
+
+test "a replay leaves out just what the present policy would blur more, or can't name"
+    with scenarios {
+  with_holding_server(() => {
+    publish(sighting("kea"))
+    _ = release_of("2027-03-02")
+    for policy_text in [stricter_policy, policy_without_kea] {
+      restart(policy_text)
+      expect replay("ranger") == ok
+    }
+
+    restart(unprotected_policy)
+    expect replay("ranger") == as_replay(blurred_kea)
+  })
+}
+
+test "a sighting is replayed at the level of its release, and not of its publishing"
+    with scenarios {
+  with_holding_server(() => {
+    publish(sighting("kea", date: "2027-01-20"))
+    restart(stricter_policy)
+    _ = release_of("2027-04-08")
+    if each(false, true) { restart() }
+    expect replay("public") == as_replay(regional_kea)
+  })
+}
+
+test "only the latest are kept, but a slow replay loses none of them" with scenarios {
+  taxon = "tuatara".pad_end(100, 'a')  // Its replay is then more than a socket takes.
+  with_holding_server(holding_policy.replace("tuatara", taxon), () => {
+    scenarios.close("ranger")
+    publish_many(300, sighting(taxon))
+    first = release_of("2027-03-02")
+    socket = net.connect("127.0.0.1", 8090) catch _ { panic("the server is listening") }
+    _ = Net.write(socket, "{Act.replay.line}\n")
+
+    publish_many(299, sighting("kea"))
+    second = release_of("2027-03-03")
+    latest = as_replay("{first.lines()[299]}\n{second}")
+    expect replay("public") == latest
+    expect release_of("2027-03-04") == ""
+    expect scenarios.stored_rows("released").size == 300
+
+    var slow = listener.wrap_outgoing(socket.id(), 1s)
+    for line in as_replay(first).lines() {
+      expect (slow.read_line(4096).utf8_lossy() catch _ { panic("it was cut short") }) == line
+    }
+
+    _ = sign_in("ranger", "rewi")
+    restart(holding_policy.replace("tuatara", taxon))
+    expect replay("public") == latest
   })
 }

@@ -14,6 +14,7 @@ pub type Request =
   | publish(Publish)
   | subscribe(Subscribe)
   | unsubscribe(Unsubscribe)
+  | replay(Replay)
 
 pub Request is Json { tag = :member("type") }
 
@@ -22,8 +23,16 @@ pub data Publish { taxon: Text, place: Point, date: Date, public_note: Text?, ra
 pub type SubscriptionId = Text where it.size <= 64, "is limited to 64 bytes"
 pub data Subscribe { id: SubscriptionId, taxon: Text?, area: Area? }
 pub data Unsubscribe { id: SubscriptionId }
+pub data Replay { since: Date, taxon: Text?, area: Area? }
 
-pub type Message = ok | sighting(Report) | taxa(TaxonList) | signed_in(SignedIn) | error(Refusal)
+pub type Message =
+  | ok
+  | sighting(Report)
+  | past_sighting(Report)
+  | taxa(TaxonList)
+  | signed_in(SignedIn)
+  | error(Refusal)
+
 pub Message is Json { tag = :member("type") }
 
 pub data TaxonList { taxa: List<Branch> }
@@ -39,15 +48,14 @@ pub data Report {
   observer: Text?,
 }
 
-pub fn report(view: View) -> Message {
-  claim result is :sighting(sent)
-    and sent.taxon == view.taxon.name
-    and (sent.blur, sent.area, sent.dates) == (view.level, view.area, view.period)
-    and sent.public_note == view.notes.public_note
-    and sent.ranger_note == view.notes.ranger_note
-    and sent.observer == view.notes.observer
+pub fn report(view: View) -> Report {
+  claim result.taxon == view.taxon.name
+    and (result.blur, result.area, result.dates) == (view.level, view.area, view.period)
+    and result.public_note == view.notes.public_note
+    and result.ranger_note == view.notes.ranger_note
+    and result.observer == view.notes.observer
 
-  :sighting(Report {
+  Report {
     taxon: view.taxon.name,
     blur: view.level,
     area: view.area,
@@ -55,7 +63,7 @@ pub fn report(view: View) -> Message {
     public_note: view.notes.public_note,
     ranger_note: view.notes.ranger_note,
     observer: view.notes.observer,
-  })
+  }
 }
 
 // `code` is for programs, and `reason` is for people.

@@ -5,9 +5,10 @@ import shared_state
 import time
 import ./access { Member, Roster }
 import ./feed { Feed, Post, Shared }
+import ./history { History }
 import ./policy { Policy }
 import ./protections { Occurrence }
-import ./protocol { Message, Publish, Refusal, Request, SignedIn, Subscribe, TaxonList }
+import ./protocol { Message, Publish, Refusal, Replay, Request, SignedIn, Subscribe, TaxonList }
 import ./records { Record, Revisions, record_of }
 import ./sightings { Notes, Sighting, View }
 import ./subscriptions { Subscription, Subscriptions }
@@ -34,7 +35,7 @@ pub fn Setup.new(take policy: Policy, take roster: Roster, saved: [Record]) -> S
   Setup { policy, roster, revisions, tree_line }
 }
 
-pub type Reply = tree | message(Message)
+pub type Reply = tree | message(Message) | replay(History)
 
 // A sighting may or may not have been saved, so no reply would be true.
 pub data InDoubt {}
@@ -97,9 +98,9 @@ pub fn Session.take_news(edit self) -> Text fails Refusal {
 }
 
 fn lines_for(views: [View]) -> Text {
-  claim result.bytes == views.flat_map(view => protocol.report(view).line().bytes)
+  claim result.bytes == views.flat_map(view => Message.sighting(protocol.report(view)).line().bytes)
 
-  views.map(view => protocol.report(view).line()).join("")
+  views.map(view => Message.sighting(protocol.report(view)).line()).join("")
 }
 
 // Take all the news first, so that a request affects only the sightings that are published after
@@ -154,6 +155,7 @@ pub fn Session.answer(edit self, line: [u8], socket: net.Conn, setup: Setup) -> 
 
   message = match protocol.parse_request(line) {
     :taxa => return :tree
+    :replay(request) => return :replay(history_for(request, setup.policy.tree))
     :sign_in(request) => @sign_in(request.token, socket, setup.roster)
     :publish(request) => {
       member = @member else fail Refusal { code: :not_signed_in, reason: "sign in to publish" }
@@ -174,7 +176,7 @@ spec fn has_obeyed(
   tree: Tree,
 ) -> Bool {
   match request {
-    :taxa | :sign_in(_) | :publish(_) => identical(after, before)
+    :taxa | :sign_in(_) | :publish(_) | :replay(_) => identical(after, before)
     :unsubscribe(given) => every other: Subscription {
       after.all.has(other) == (other.id != given.id and before.all.has(other))
     }
@@ -229,6 +231,21 @@ fn Session.unsubscribe(edit self, id: Str) -> Message {
   }
 
   :ok
+}
+
+// It ends where the feed's releases do. So a client that subscribes while a release is being saved,
+// and then asks for a replay, gets that release once.
+fn history_for(request: Replay, tree: Tree) -> History {
+  taxon = request.taxon.map(name => look_up(tree, name))
+  saved = Vault.snapshot()
+  end = shared_state.read(Shared, state => state.ever_released)
+  History {
+    ledger: saved.ledger,
+    position: max(end - saved.max_kept, 0),
+    end,
+    since: request.since,
+    wanted: Subscription { id: "", taxon, area: request.area },
+  }
 }
 
 // The reply doesn't say who was reached, which would show where the rangers are watching.

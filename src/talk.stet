@@ -6,6 +6,7 @@ import server/auth_throttle
 import server/listener
 import server/saved_state
 import ./feed
+import ./history { History }
 import ./protocol { Message, Refusal }
 import ./seats { Seat }
 import ./session { Reply, Session, Setup }
@@ -57,6 +58,7 @@ pub fn handle_connection(edit connection: listener.Connection, setup: Setup) {
     while client.has_news() {
       news = client.take_news() catch refusal { return send_last(edit connection, refusal) }
       connection.send(news)
+      let_others_run()
     }
 
     line = request else continue
@@ -76,8 +78,24 @@ pub fn handle_connection(edit connection: listener.Connection, setup: Setup) {
     match reply {
       :tree => connection.send(setup.tree_line)
       :message(message) => connection.send(message.line())
+      :replay(history) => send_replay(edit connection, history, setup)
     }
   }
+}
+
+fn send_replay(edit connection: listener.Connection, take history: History, setup: Setup) {
+  while history.has_more() {
+    views = history.take_batch(setup.policy.tree, setup.revisions)
+    connection.send(views.map(view => Message.past_sighting(protocol.report(view)).line()).join(""))
+    let_others_run()
+  }
+
+  connection.send(Message.ok.line())
+}
+
+// Going through a large release or replay needn't wait for the client, as when none of it matches.
+fn let_others_run() {
+  if not tasks.yield_now() { fail listener.EndReason.aborted }
 }
 
 // The listener would flush too, but only once the seat had been given up, so a client that didn't

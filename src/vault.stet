@@ -6,24 +6,32 @@ import ./records { Record }
 
 pub const database = saved_state.Database<Ledger>.new()
 
+// What's on disk. A replay goes back `max_kept` sightings, though the ledger may still have more.
+pub data Snapshot { ledger: Frozen<Ledger>, max_kept: Size }
+
 pub port Vault {
   // `saved` means that it would survive a power cut.
   hold(record: Record) keeps within forever -> saved | not_saved | unknown
+
+  snapshot() readonly -> Snapshot
 }
 
-pub data OnDisk { max_held: Size }
+// It holds up to `capacity` sightings, and keeps as many that have been released.
+pub data OnDisk { capacity: Size }
 
 pub OnDisk is Vault {
   fn hold(self, record: Record) -> Vault.hold {
     had_room = database.change(
       rules.no_caller(),
-      (ledger, _) => ledger.hold(record, @max_held),
+      (ledger, _) => ledger.hold(record, @capacity),
     ) catch e {
       return if e.had_no_effect() { :not_saved } else { :unknown }
     }
 
     if had_room { :saved } else { :not_saved }
   }
+
+  fn snapshot(self) -> Snapshot { Snapshot { ledger: database.state(), max_kept: @capacity } }
 }
 
 // For a policy with no `hold`.
@@ -31,4 +39,5 @@ pub data Absent {}
 
 pub Absent is Vault {
   fn hold(self, _record: Record) -> Vault.hold { :not_saved }
+  fn snapshot(self) -> Snapshot { Snapshot { ledger: Frozen.of(Ledger()), max_kept: 0 } }
 }
