@@ -1365,6 +1365,14 @@ test "a sighting that may have been saved gets no reply, though earlier requests
   })
 }
 
+test "a held sighting's ok doesn't wait for the saves after it" with scenarios {
+  with_holding_server(() => {
+    publish(sighting("kea"))
+    scenarios.set_disk_fault(:slow(700ms))
+    expect exchange("volunteer", "{sighting("kea")}\n".repeat(3)) == ok
+  })
+}
+
 test "held sightings don't put a slow client of the public any further behind" with scenarios {
   with_holding_server(() => {
     owed = publish_backlog()

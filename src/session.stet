@@ -35,7 +35,8 @@ pub fn Setup.new(take policy: Policy, take roster: Roster, saved: [Record]) -> S
   Setup { policy, roster, revisions, tree_line }
 }
 
-pub type Reply = tree | message(Message) | replay(History)
+// `saved` is the `ok` for a held sighting.
+pub type Reply = tree | saved | message(Message) | replay(History)
 
 // A sighting may or may not have been saved, so no reply would be true.
 pub data InDoubt {}
@@ -159,7 +160,7 @@ pub fn Session.answer(edit self, line: [u8], socket: net.Conn, setup: Setup) -> 
     :sign_in(request) => @sign_in(request.token, socket, setup.roster)
     :publish(request) => {
       member = @member else fail Refusal { code: :not_signed_in, reason: "sign in to publish" }
-      publish(member, request, setup.policy)
+      return publish(member, request, setup.policy)
     }
     :subscribe(request) => @subscribe(request, setup.policy.tree)
     :unsubscribe(request) => @unsubscribe(request.id)
@@ -249,7 +250,7 @@ fn history_for(request: Replay, tree: Tree) -> History {
 }
 
 // The reply doesn't say who was reached, which would show where the rangers are watching.
-fn publish(observer: Member, request: Publish, policy: Policy) -> Message {
+fn publish(observer: Member, request: Publish, policy: Policy) -> Reply {
   claim if succeeds { shared_state.change.calls.size == 1 and Feed.add called }
   claim before Feed.add(_, _, added, _) {
     last Post.new returned blurred and identical(added, blurred)
@@ -302,7 +303,7 @@ fn publish(observer: Member, request: Publish, policy: Policy) -> Message {
     state.add(edit tx, post, is_held: to_hold is not none)
   })
 
-  :ok
+  if to_hold is none { :message(:ok) } else { :saved }
 }
 
 fn hold(record: Record) {

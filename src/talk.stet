@@ -77,6 +77,7 @@ pub fn handle_connection(edit connection: listener.Connection, setup: Setup) {
 
     match reply {
       :tree => connection.send(setup.tree_line)
+      :saved => send_now(edit connection, :ok)  // Or it could wait for many later saves.
       :message(message) => connection.send(message.line())
       :replay(history) => send_replay(edit connection, history, setup)
     }
@@ -101,7 +102,11 @@ fn let_others_run() {
 // The listener would flush too, but only once the seat had been given up, so a client that didn't
 // read could keep its connection without being counted.
 fn send_last(edit connection: listener.Connection, refusal: Refusal) {
-  connection.send(Message.error(refusal).line())
+  send_now(edit connection, :error(refusal))
+}
+
+fn send_now(edit connection: listener.Connection, message: Message) {
+  connection.send(message.line())
   connection.flush()
 }
 
