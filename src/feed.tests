@@ -81,3 +81,39 @@ test "the shared feed agrees with a list of every post" (capacity: Count, steps:
 fn read_shared(position: Int, wanted: Subscriptions) -> Batch {
   shared_state.read(Shared, state => state.read_from(position, :public, wanted))
 }
+
+type Arrival = live(Count) | held(Count) | release(Count)
+type Arrivals = List<Arrival> where it.size <= 8
+
+test "the public can be a whole feed and the largest release behind, and no further" (
+  capacity: Count,
+  arrivals: Arrivals,
+) {
+  post = Post(Sighting { seen: seen("kea"), notes: Notes {} }, [])
+  wanted = wanting_kea()
+  var are_live = List<Bool>()
+  with Shared = new(capacity, max_release: 40) {
+    for arrival in arrivals {
+      match arrival {
+        :live(count) | :held(count) => for _ in 0..count {
+          shared_state.change(Shared, (state, tx) => state.add(edit tx, post, arrival is :held(_)))
+          if arrival is :live(_) { are_live.push(true) }
+        }
+        :release(count) => {
+          views = List.filled(count, post.for_public)
+          shared_state.change(Shared, (state, tx) => state.add_release(edit tx, views))
+          are_live.grow_by(count, false)
+        }
+      }
+    }
+
+    for position in 0..are_live.size {
+      unread = are_live[position..]
+      if unread.count(is_live => is_live) > capacity or unread.size > capacity + 40 {
+        expect read_shared(position, wanted) fails FellBehind {}
+      } else {
+        expect read_shared(position, wanted).views.size == min(16, unread.size)
+      }
+    }
+  }
+}

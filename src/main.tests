@@ -18,12 +18,12 @@ fn with_server(scenario: fn()) {
   scenarios.run(main, settings: arguments.words().list(), files: example_files, scenario)
 }
 
-fn small_main(max_connections: Int) -> u8 {
-  run(100, 300, listener.Options { ..talk.options, max_connections }) catch _ { return 1 }
+fn small_main(max_connections: Int, max_held: Size = 0) -> u8 {
+  run(100, max_held, listener.Options { ..talk.options, max_connections }) catch _ { return 1 }
   0
 }
 
-// Its feed has room for 100 sightings, and its ledger for 300.
+// Its feed holds 100 sightings.
 fn with_server_for(max_connections: Int, scenario: fn()) {
   scenarios.run(
     () => small_main(max_connections),
@@ -1255,11 +1255,11 @@ test "the server agrees with the model on any policy" (entries: Entries, spot: S
 const holding_arguments = "{arguments} --data saved/here"
 const holding_policy = holding_policy_file.utf8_lossy()
 
-// The audience is already gathered.
-fn with_holding_server(policy_text: Str = holding_policy, scenario: fn()) {
+// Its feed holds 100 sightings, and the audience is already gathered.
+fn with_holding_server(policy_text: Str = holding_policy, max_held: Size = 300, scenario: fn()) {
   files: List<(Str, [u8])> = [("policy.json", policy_text), ("tokens.txt", tokens_file)]
   scenarios.run(
-    () => small_main(20),
+    () => small_main(20, max_held),
     settings: holding_arguments.words().list(),
     files: files,
     () => {
@@ -1507,8 +1507,8 @@ test "a full ledger refuses only what would be held, until a release empties it"
 }
 
 test "volunteers who race for the ledger's last place don't both get it" with scenarios {
-  with_holding_server(() => {
-    publish_many(299, sighting("kea"))
+  with_holding_server(max_held: 2, () => {
+    publish(sighting("kea"))
     _ = receive("ranger")
     for i in 0..3 { _ = sign_in("{i}", "ann") }
     replies = simulate(only: [], () => tasks.map_index(3, i => send("{i}", sighting("kea"))))
@@ -1687,5 +1687,137 @@ test "only the latest are kept, but a slow replay loses none of them" with scena
     _ = sign_in("ranger", "rewi")
     restart(holding_policy.replace("tuatara", taxon))
     expect replay("public") == latest
+  })
+}
+
+// ## Crashes and races
+
+test "whatever fails, a sighting that got ok is in exactly one release, and no early one"
+    with scenarios {
+  with_holding_server(() => {
+    publish(sighting("kakapo", date: "2027-03-01"))
+    publish(sighting("korora"))
+    _ = receive("ranger")
+    expect send("ranger", `{"type":"unsubscribe","id":"all"}`) == ok
+    jump_to("2027-03-01", "23:59:59.9")
+    attempts = [("volunteer", "kea"), ("ranger", "tuatara")]
+    (replies, heard) = simulate(() => {
+      sent = tasks.map(attempts, ((name, taxon)) => send(name, sighting(taxon)))
+      (sent, receive("public"))
+    })
+
+    scenarios.power_loss()
+    restart()
+    heard_later = release_of("2027-03-03")
+    released = taxa_in(replay("public"))
+    expect released.count(taxon => taxon == "korora") == 1 and not released.has("kakapo")
+    for at, (_, taxon) in attempts {
+      count = released.count(other => other == taxon)
+      expect heard.count(taxon) + heard_later.count(taxon) <= count <= 1
+      if replies[at].starts_with(ok) { expect count == 1 }
+      if is_error(replies[at], "not_saved") { expect count == 0 }
+    }
+
+    expect taxa_in(release_of("2027-04-08")) == ["kakapo"]
+  })
+}
+
+test "a client that subscribes and catches up while a release is being saved gets it once"
+    with scenarios {
+  with_holding_server(() => {
+    publish(sighting("kea"))
+    jump_to("2027-03-01", "23:59:59.9")
+    scenarios.set_disk_fault(:slow(200ms))
+    wait(each(0ms, 99ms, 101ms, 200ms, 400ms))
+    first = send("newcomer", `{"type":"subscribe","id":"all"}` + "\n{Act.replay.line}")
+    expect (first + receive("newcomer")).count("kea") == 1
+  })
+}
+
+// ## A model of holding
+// Unlike the server, it keeps each sighting's real place and day, and blurs those again.
+
+type HoldDays = Int where 0 <= it <= 365
+type Pause = Int where 1 <= it <= 90
+data Regime { entries: Entries, days: HoldDays }
+type Event = see(DeepKind, Spot, Day) | pass(Pause) | cut_power(Pause, Regime)
+type Events = List<Event> where it.size <= 16
+
+data Kept { kind: DeepKind, spot: Spot, day: Day, blur: Blur }
+
+fn Regime.policy_text(self) -> Text {
+  "\{\"hold\":\{\"days\":{@days},\"every_seconds\":86400\},{policy_with(@entries)[1..]}"
+}
+
+fn Regime.tighten(self, kept: Kept) -> Kept {
+  blur = strictest(@entries, :visitor, kept.kind, kept.spot, kept.day)
+  if Int(blur) > Int(kept.blur) { Kept { ..kept, blur } } else { kept }
+}
+
+table model_last_day(blur: Blur, day: Day) -> Str {
+  :district | :may      => "2026-05-31"
+  :district | :november => "2026-11-30"
+  :region   | :may      => "2026-06-30"
+  :region   | :august   => "2026-09-30"
+  :region   | :november => "2026-12-31"
+  _         | :may      => "2026-05-20"
+  _         | :august   => "2026-08-31"
+  _         | :november => "2026-11-14"
+}
+
+// Its first date, last date, taxon, south and west.
+fn Kept.order(self) -> (Text, Text, Text, Int, Int) {
+  (size, from) = model_precision(@blur.name, @day)
+  south = @spot.lat - @spot.lat.floor_mod(size)
+  west = @spot.lon - @spot.lon.floor_mod(size)
+  (from, model_last_day(@blur, @day), @kind.name, south, west)
+}
+
+fn Kept.line(self) -> Text {
+  (from, to, taxon, south, west) = @order()
+  report(taxon, @blur.name, square(south, west, model_precision(@blur.name, @day).0), from, to)
+}
+
+fn days_after(date: Str, days: Int) -> Text {
+  "{time.Date.read(date)?.plus_days(days) else panic("that's a date")}"
+}
+
+test "a holding server agrees with the model, across policies" (first: Regime, events: Events)
+    with scenarios {
+  with_holding_server(first.policy_text(), () => {
+    var regime = first, today = "2027-03-01", held = List<Kept>(), released = List<Kept>()
+    for event in events + [Event.pass(90)] {
+      match event {
+        :see(kind, spot, day) => {
+          publish(sighting(kind.name, degrees(spot.lat), degrees(spot.lon), day.date))
+          kept = regime.tighten(Kept { kind, spot, day, blur: :exact })
+          if kept.blur is not :exact { held.push(kept) }
+          expect receive("public").lines().size == if kept.blur is :exact { 1 } else { 0 }
+          expect taxa_in(receive("ranger")) == [kind.name]
+        }
+        :pass(days) => {
+          today = days_after(today, days)
+          cutoff = days_after(today, -regime.days)
+          due = held
+            .map(kept => regime.tighten(kept))
+            .filter(kept => model_last_day(kept.blur, kept.day) < cutoff)
+            .sorted_by(kept => kept.order())
+          held.retain(kept => model_last_day(regime.tighten(kept).blur, kept.day) >= cutoff)
+          released.extend(due)
+          jump_to(today, "12:00:00")
+          expect receive("public") == due.map(kept => kept.line()).join("\n")
+        }
+        :cut_power(days, next) => {
+          scenarios.power_loss()
+          today = days_after(today, days)
+          jump_to(today, "12:00:00")
+          regime = next
+          restart(regime.policy_text())
+        }
+      }
+
+      shown = released.filter(kept => regime.tighten(kept) == kept)
+      expect replay("ranger") == as_replay(shown.map(kept => kept.line()).join("\n"))
+    }
   })
 }
