@@ -13,6 +13,8 @@ pub const post_added = tasks.Notify.new()
 pub type Post { pub readonly for_public: View, for_rangers: View }
 
 pub fn Post.new(sighting: Sighting, all: [Protection]) -> Post {
+  claim result.for_public == blur(sighting, all, :public)
+
   Post { for_public: blur(sighting, all, :public), for_rangers: blur(sighting, all, :rangers) }
 }
 
@@ -123,6 +125,13 @@ pub fn Feed.end(self, audience: Audience) -> Int {
 pub fn Feed.add(edit self, edit tx: Tx, take post: Post, is_held: Bool) {
   claim if is_held { identical(@public, old @public) }
 
+  // Each lane is given its own audience's version.
+  claim if not is_held {
+    identical(@public, (old @public).with_live(old post.for_public))
+  }
+
+  claim identical(@rangers, (old @rangers).with_live(old post.for_rangers))
+
   if not is_held { @public.add(Entry { view: post.for_public, is_live: true }) }
   @rangers.add(Entry { view: post.for_rangers, is_live: true })
   tx.wake_all(post_added)
@@ -144,6 +153,12 @@ fn Lane.add(edit self, take entry: Entry) {
     @entries.pop_front()
     @dropped += 1
   }
+}
+
+spec fn Lane.with_live(self, view: View) -> Lane {
+  var lane = self
+  lane.add(Entry { view, is_live: true })
+  lane
 }
 
 // `next` is the position to read from after this.

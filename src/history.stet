@@ -2,7 +2,7 @@
 import time { Date }
 import ./ledger { Ledger, Released }
 import ./records { Revisions }
-import ./sightings { View }
+import ./sightings { Notes, View }
 import ./subscriptions { Subscription }
 import ./taxa { Tree }
 
@@ -29,6 +29,13 @@ pub fn History.take_batch(edit self, tree: Tree, revisions: Revisions) -> List<V
 }
 
 fn History.delivery(self, released: Released, tree: Tree, revisions: Revisions) -> View? {
+  // Nothing is replayed that the present policy blurs more, or in any but its released version.
+  claim if result is some(view) {
+    revisions.apply(released.record) == released.record
+      and released.record.view(tree) == view
+      and view.notes == Notes {}
+  }
+
   if released.on < @since or revisions.apply(released.record) != released.record { return none }
   view = try released.record.view(tree)
   if @wanted.matches(view) { view } else { none }

@@ -31,6 +31,15 @@ pub fn Ledger.all_records(self) -> List<Record> {
 
 // Returns false if `max_held` are already held.
 pub fn Ledger.hold(edit self, record: Record, max_held: Size) -> Bool {
+  claim result == (old @held.size() < max_held)
+  claim if result {
+    (old @held).row(old @ever_held) is none
+      and @held.row(old @ever_held) == record
+      and @held.differs_only_at(old @held, old @ever_held)
+  } else {
+    identical(self, old self)
+  }
+
   if @held.size() >= max_held { return false }
   @held.insert(@ever_held, record)
   @ever_held += 1
@@ -39,23 +48,80 @@ pub fn Ledger.hold(edit self, record: Record, max_held: Size) -> Bool {
 
 // Moves every sighting that's due. It's all one change, so a crash can't split a release.
 pub fn Ledger.release(edit self, hold: Hold, revisions: Revisions, release: Moment, today: Date) {
-  for record in records.in_release_order(@take_due(hold, revisions, release)) {
+  claim Ledger.take_due.calls.size == 1 and Ledger.add_released.calls.size == 1
+  claim before Ledger.add_released(_, sorted, _) {
+    last Ledger.take_due(_, hold, _, release) returned due
+      and sorted == records.in_release_order(due)
+  }
+
+  due = @take_due(hold, revisions, release)
+  @add_released(records.in_release_order(due), today)
+}
+
+fn Ledger.add_released(edit self, due: [Record], today: Date) {
+  claim identical(@held, old @held) and @ever_released == old @ever_released + due.size
+  claim every at, record in due {
+    @released.row(old @ever_released + at) == Released { record, on: today }
+  }
+
+  for record in due {
     @released.insert(@ever_released, Released { record, on: today })
     @ever_released += 1
   }
 }
 
 fn Ledger.take_due(edit self, hold: Hold, revisions: Revisions, release: Moment) -> List<Record> {
-  var due = List<Record>()
-  for (key, published) in @held.all().to_list() {
-    record = revisions.apply(published)
-    if hold.is_due(record.period(), release) {
-      due.push(record)
-      @held.remove(key)
+  // Each sighting either stays as it was, or is due and is taken once.
+  claim every key: Int {
+    if (old @held).row(key) is some(record)
+        and hold.is_due(revisions.apply(record).period(), release) {
+      @held.row(key) is none
+    } else {
+      @held.row(key) == (old @held).row(key)
     }
   }
 
-  due
+  claim result
+    == (old @held).entries()
+      .filter(row => hold.is_due(revisions.apply(row.1).period(), release))
+      .map(row => revisions.apply(row.1))
+
+  rows = @held.all().to_list()
+  prove identical(rows, @held.entries())
+  due = rows.filter(row => hold.is_due(revisions.apply(row.1).period(), release))
+  keys = due.map(row => row.0)
+  prove every row in due {
+    @held.row(row.0) == row.1 and hold.is_due(revisions.apply(row.1).period(), release)
+  }
+
+  prove every key in keys {
+    @held.row(key) is some(record) and hold.is_due(revisions.apply(record).period(), release)
+  }
+
+  prove every key: Int {
+    if @held.row(key) is some(record) { rows.has((key, record)) }
+  }
+
+  prove every row in rows {
+    if hold.is_due(revisions.apply(row.1).period(), release) { keys.has(row.0) }
+  }
+
+  @remove_held(keys)
+  due.map(row => revisions.apply(row.1))
+}
+
+fn Ledger.remove_held(edit self, keys: [Int]) {
+  claim every key: Int {
+    @held.row(key) == if keys.has(key) { none } else { (old @held).row(key) }
+  }
+
+  for at, key in keys {
+    invariant every other: Int {
+      @held.row(other) == if keys[..at].has(other) { none } else { (old @held).row(other) }
+    }
+
+    @held.remove(key)
+  }
 }
 
 pub fn Ledger.forget_before(edit self, first_kept: Int) {

@@ -20,10 +20,12 @@ import ./talk
 import ./taxa { Tree }
 import ./vault { Vault, database }
 
-// The claims on these functions say who may publish, how it's blurred and who gets which version,
-// so nothing may go round them.
+// The claims on these functions say who may publish, how it's blurred, what's saved and who gets
+// which version, so nothing may go round them.
 claim never uses session.publish except [session.Session.answer]
 claim never uses feed.Feed.add except [session.publish]
+claim never uses Vault.hold except [session.publish]
+claim never uses saved_state.Database.change except [vault.OnDisk.hold, releases.save]
 claim never uses feed.Feed.add_release except [releases.announce]
 claim never uses feed.Feed.read_from except [session.Session.take_news]
 

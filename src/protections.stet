@@ -95,3 +95,17 @@ pub proof fn a_group_is_protected_like_each_member(
 pub proof fn the_public_never_sees_more_than_rangers(protections: [Protection], seen: Occurrence) {
   claim level_for(protections, seen, :public).is_at_least(level_for(protections, seen, :rangers))
 }
+
+pub proof fn a_stricter_level_is_the_same_across_a_cell(
+  protections: [Protection],
+  seen: Occurrence,
+  other: Occurrence,
+  level: Level,
+) {
+  require other.taxon == seen.taxon
+  require level.grid.cell(seen.place).has(other.place)
+    and level.span.period(seen.date).has(other.date)
+
+  claim max(Int(level), Int(level_for(protections, seen, :public)))
+    == max(Int(level), Int(level_for(protections, other, :public)))
+}

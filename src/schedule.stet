@@ -1,6 +1,5 @@
 // When releases happen, and when a held sighting falls due. All times are UTC.
 import json { Json }
-import time
 import ./dates { Period }
 
 pub type Days = Int where 0 <= it <= 365
@@ -28,5 +27,5 @@ pub fn Hold.is_due(self, period: Period, release: Moment) -> Bool {
   spec period_end_ms = (period.to.day_number() + 1) * day_ms
   claim result == (release.ms() >= period_end_ms + @days * day_ms)
 
-  time.days_between(period.to, time.date(release)) > @days
+  release >= period.to.start_of_day() + 24h * (1 + @days)
 }

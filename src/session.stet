@@ -256,6 +256,20 @@ fn publish(observer: Member, request: Publish, policy: Policy) -> Reply {
     last Post.new returned blurred and identical(added, blurred)
   }
 
+  // With a hold, just the blurred sightings are held, and nobody hears of one until it's saved.
+  claim before Feed.add(_, _, added, is_held) {
+    is_held == (policy.hold is not none and added.for_public.level is not :exact)
+      and is_held == Vault.hold returned :saved
+  }
+
+  // Only the public's version is saved, just once, and never if the request is then refused.
+  claim before Vault.hold(record) {
+    last Post.new returned blurred and record_of(blurred.for_public) == record
+  }
+
+  claim Vault.hold.calls.size <= 1
+  claim if fails Refusal { Vault.hold never called or Vault.hold returned :not_saved }
+
   // It's the request that's blurred, under all of the protections, with each note in its own place.
   claim before Post.new(given, all) {
     all == policy.protections
@@ -272,6 +286,7 @@ fn publish(observer: Member, request: Publish, policy: Policy) -> Reply {
   }
 
   claim before shared_state.change(_, _) { is_in_bounds }
+  claim before Vault.hold(_) { is_in_bounds }
   claim if fails Refusal { code: :out_of_bounds, .. } { not is_in_bounds }
 
   // A mistyped month could take a sighting out of its season. This catches those that it can.

@@ -41,6 +41,7 @@ pub fn handle_connection(edit connection: listener.Connection, setup: Setup) {
   claim never uses Stdout
   claim never uses Stderr
   claim never uses shared_state.Tx.log_after_commit
+  claim never uses saved_state.Tx.log_after_commit
   claim never uses Log except [
     listener.Connection.send,
     auth_throttle.verify_token_text,

@@ -21,6 +21,8 @@ pub data OnDisk { capacity: Size }
 
 pub OnDisk is Vault {
   fn hold(self, record: Record) -> Vault.hold {
+    claim if result is :saved { saved_state.Database<Ledger>.change<Bool> returned true }
+
     had_room = database.change(
       rules.no_caller(),
       (ledger, _) => ledger.hold(record, @capacity),
