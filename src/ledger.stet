@@ -115,13 +115,7 @@ fn Ledger.remove_held(edit self, keys: [Int]) {
     @held.row(key) == if keys.has(key) { none } else { (old @held).row(key) }
   }
 
-  for at, key in keys {
-    invariant every other: Int {
-      @held.row(other) == if keys[..at].has(other) { none } else { (old @held).row(other) }
-    }
-
-    @held.remove(key)
-  }
+  for key in keys { @held.remove(key) }
 }
 
 pub fn Ledger.forget_before(edit self, first_kept: Int) {

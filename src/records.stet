@@ -123,20 +123,9 @@ pub proof fn a_release_is_the_same_in_any_order(first: [Record], second: [Record
 
   claim in_release_order(first) == in_release_order(second)
 
-  spec sorted = in_release_order(second)
-  prove every at in 1..sorted.size {
-    sorted[at - 1].sort_key() < sorted[at].sort_key() or sorted[at - 1] == sorted[at]
-  } by {
-    only_equal_records_tie(sorted[at - 1], sorted[at])
-  }
-
   permutation_sorted(
     in_release_order(first),
     in_release_order(second),
     (one, other) => one.sort_key() < other.sort_key(),
   )
-}
-
-proof fn only_equal_records_tie(one: Record, other: Record) {
-  claim one.sort_key() < other.sort_key() or other.sort_key() < one.sort_key() or one == other
 }
