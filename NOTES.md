@@ -44,7 +44,8 @@ None.
 - Clients can ask for the species tree, but not for the bounds, the seasons or the sites.
 - A sighting whose connection was closed without a reply isn't sent to rangers. If it was saved after all, it's still released.
 - A release is saved before it's sent. After a crash between the two, only `replay` has it.
-- A release that can't be saved is skipped, and its sightings wait for the next. If the server can't tell, it sends the release once that turns out to be saved.
+- A release that can't be saved is skipped, and its sightings wait for the next. The server logs that.
 - If the clock jumps past some releases while the server runs, the last of them happens at once. `replay` goes by the date on which it really happened.
 - A held sighting is still released if the bounds no longer include it. A policy that came and went while it was held has no effect on it.
+- Rule 14 goes by the public's level when a sighting was published. A stricter policy doesn't blur what's already on disk, which a looser one may need again.
 - A `replay` gives what was kept when it was asked for, however slowly it's read. New sightings wait until its `ok`.

@@ -1,13 +1,13 @@
 # Blurred wildlife sightings feed
 
-A broker for wildlife sightings. Volunteers publish over TCP, and rangers and the public subscribe by species group and area. Each sighting is blurred for each audience first, and subscriptions are matched against that version, so they can't be used to pinpoint a nest.
+A broker for wildlife sightings. Volunteers publish over TCP, and rangers and the public subscribe by species group and area. Each sighting is blurred for each audience first, and subscriptions are matched against that version, so they can't be used to pinpoint a nest. A blurred sighting can also be held back, so that its arrival doesn't give it away.
 
 ## Running it
 
     stet build
     echo "ann 1 ann-example-token-0001" > tokens.txt
     echo "rewi 2 rewi-example-token-0002" >> tokens.txt
-    tmp/main --listen 127.0.0.1:7400 --policy policy.example.json --tokens tokens.txt
+    tmp/main --listen 127.0.0.1:7400 --policy policy.example.json --tokens tokens.txt --data data
 
 Each line of the tokens file has a name, a role (1 for a volunteer, 2 for a ranger) and a token of at least 16 bytes. Make real tokens with `openssl rand -hex 16`. Both files are read at startup, so restart to change a protection or withdraw a token. The protocol isn't encrypted, so volunteers and rangers should connect through a TLS tunnel or a VPN.
 
@@ -17,9 +17,9 @@ Then, in bash, publish a kea and hear what the public does:
     echo '{"type":"sign_in","token":"ann-example-token-0001"}' >&3
     echo '{"type":"subscribe","id":"mine","taxon":"parrots"}' >&3
     echo '{"type":"publish","taxon":"kea","place":{"lat":-42.945123,"lon":171.565432},"date":"2026-11-14","ranger_note":"nest 12"}' >&3
-    head -n 4 <&3
+    cat <&3
 
-The last line is:
+The three replies come at once. The kea is held until midnight UTC, so to hear it sooner, lower the policy's `every_seconds`. It arrives as:
 
     {"type":"sighting","taxon":"kea","blur":"district","area":{"south":-43.000000,"west":171.500000,"north":-42.900001,"east":171.599999},"dates":{"from":"2026-11-01","to":"2026-11-30"}}
 
@@ -42,6 +42,20 @@ A small site on a grid line is allowed, but four blurred cells round a corner su
 
 Give each group of islands its own area, as the example does. One box round the whole country misses this slip, because it holds 176.175 as well as Rangatira's -176.175. And a slip that stays within bounds isn't caught.
 
+## Holding and releasing
+
+With `"hold": {"days": 7, "every_seconds": 86400}` in the policy, a sighting that's blurred for the public is held. `days` is from 0 to 365, and `every_seconds` from 1 to 604800. `--data` names the folder for held sightings, which is made if it's missing. The server exits with 2 if it has only one of `hold` and `--data`. With neither, nothing is held or saved.
+
+- **Holding.** Only the public's version is saved, and `ok` means that it would survive a power cut. Rangers then hear their version at once. If it can't be saved, or 100,000 are already held, it gets `not_saved` and nobody hears of it. If the server can't tell whether it was saved, it closes the connection without a reply. Exact sightings go out at once, and aren't saved.
+- **Releasing.** A release happens at each multiple of `every_seconds` since 1970 began, in UTC, unless the server is down. It has every held sighting whose period, and `days` whole days after it, have ended. They're sorted by first date, last date, taxon name, south and west. They go to the public and volunteers who are subscribed then, and not to rangers.
+- **Catching up.** The latest 100,000 released sightings are kept for `replay`, across restarts.
+- **Changing the policy.** A held sighting falls due, and goes out, at the stricter of its level when published and the present policy's, and under the present `hold`. If its taxon has left the tree, the server exits with 2 and names the taxon. `replay` leaves out what the present policy would blur more, or no longer has the taxon of.
+
+**What still gives hints:**
+- **Running without `hold`.** A sighting's arrival then hints at its day, and the exact sightings just before and after it hint at its place.
+- **Publishing a sighting after it's already due.** It goes out in the next release, apart from the rest of its period, so it can be tied to the exact sightings that were published since the release before.
+- **Exact sightings in the same cell.** They show where and when people were walking, so a blurred sighting of that cell and period was likely on one of those walks. If a program uploads the walk, the short pause while a sighting is saved may also show between which two it lay.
+
 ## The protocol
 
 Each message is a JSON object on one line, with a `type`. Every request gets one reply, in order, and sightings arrive between the replies. A field marked `?` is optional.
@@ -53,16 +67,16 @@ Each message is a JSON object on one line, with a `type`. Every request gets one
 | `publish` | `taxon`, `place`, `date`, `public_note`?, `ranger_note`? | `ok`. Sign in first |
 | `subscribe` | `id` of your choice, `taxon`?, `area`? | `ok`. It replaces any with that `id` |
 | `unsubscribe` | `id` | `ok` |
+| `replay` | `since`, a date, `taxon`?, `area`? | a `past_sighting` for each match, and then `ok` |
 
 - A `place` has `lat` and `lon` in WGS 84 degrees, with up to six decimal places. An `area` has `south`, `west`, `north` and `east`, and includes its edges. If `west` is greater than `east`, it crosses the 180th meridian, as one that takes in the Chatham Islands does.
 - A `sighting` is sent if its taxon is within a subscription's, and its blurred area overlaps the subscription's. An exact one also has its `public_note`, and for rangers its `ranger_note` and `observer`.
-- An `error` has a `code` and a `reason`. The connection stays open after `bad_request`, `not_signed_in`, `unknown_taxon`, `future_date`, `out_of_bounds`, `unknown_subscription` and `too_many_subscriptions`. It's closed after `not_json`, `wrong_token`, `try_later`, `fell_behind`, `too_long`, `idle` and `full`.
-- A request is limited to 4,096 bytes, an `id` to 64 bytes and a connection to 100 subscriptions. A subscriber that falls more than 10,000 sightings behind the whole feed is disconnected.
+- A `replay` gives the sightings that were released on or after `since`, in UTC, in the order released. It's matched as a subscription is. A `past_sighting` has the fields that it was released with, even for a ranger.
+- An `error` has a `code` and a `reason`. The connection stays open after `bad_request`, `not_signed_in`, `unknown_taxon`, `future_date`, `out_of_bounds`, `not_saved`, `unknown_subscription` and `too_many_subscriptions`. It's closed after `not_json`, `wrong_token`, `try_later`, `fell_behind`, `too_long`, `idle` and `full`.
+- A request is limited to 4,096 bytes, an `id` to 64 bytes and a connection to 100 subscriptions. A subscriber that falls more than 10,000 sightings behind all that its role may hear is disconnected. Released sightings don't count toward that, unless they leave it over 110,000 behind.
 - The public may hold three quarters of the connections that the server can, rounded down. A connection counts as the public's once it's been answered, and left open, without having signed in, and until it signs in or closes. A request that would add one more gets `full`, and has no other effect. No subscriber is dropped to make room.
 
 **Volunteers and rangers should sign in first,** before any other request, since a good `sign_in` is never refused for the public's share. The share doesn't stop a flood of new connections, which can still fill the server before they're answered.
-
-The feed is live, and nothing is saved. So the time at which a sighting arrives isn't blurred, which [NOTES.md](NOTES.md) records as a known shortfall against its rule 3.
 
 ## What's proved
 
@@ -72,7 +86,7 @@ Each proof is about single calls of the functions concerned. That they add up to
 - Each entry becomes one protection, with just the taxon, months, area and two levels that it gives.
 - A taxon is in just the groups that the file lists it under, at any depth.
 - So an entry protects its taxon, that taxon's members and the groups above it, for both audiences.
-- The bounds are the file's, and every site overlaps one of them.
+- The bounds and the hold are the file's, and every site overlaps one of the bounds.
 
 These start from the decoded JSON. Decoding it, and which files are accepted or refused, are only tested.
 
@@ -90,14 +104,24 @@ The size of each level's cell and period, and that nothing is blurred needlessly
 **A connection:**
 - A refused request changes neither the client's role, its subscriptions nor its place in the feed, and publishes nothing. That one which gets `full` has no effect is only tested.
 - An accepted request changes only the subscription that it names, and to just what it says.
-- Only a client that has signed in can publish. Its request is handed to the feed once, under its own name, blurred by the whole policy. Nothing else is handed to the feed.
-- A place that's out of bounds is never handed to the feed, and one within them is never refused as `out_of_bounds`.
+- Only a client that has signed in can publish. Its request is handed to the feed once, under its own name, blurred by the whole policy. Nothing else is handed to the feed, except releases.
+- A place that's out of bounds is never saved or handed to the feed, and one within them is never refused as `out_of_bounds`.
 - A token under 16 bytes never signs in.
 - A client gets a role only from a token that the library has verified, and it's that token's own role. An accepted `sign_in` always replaces the role. The feed is read as a ranger only for a ranger.
-- Each read of the feed goes on where the last one stopped, and gives each matching sighting once and in order. Each becomes one message, and they're all handed to the connection. Only a client with no subscriptions is moved to the end of the feed.
+- Each read of the feed goes on where the last one stopped, and gives each matching sighting once and in order. Each becomes one message, and they're all handed to the connection. Only a client with no subscriptions, or one that becomes or stops being a ranger, is moved to the end of the feed.
 - A request is answered only after the client has been found to have no sightings waiting.
 - Once a client's next sighting has been dropped from the feed, it gets no more sightings and no more answers.
 - This program's code logs and prints nothing about a connection. What its libraries log is only tested.
+
+**Holding,** taking the store's library at its word:
+- With a `hold`, just the sightings that are blurred for the public are held. Publishing one leaves the public's part of the feed as it was, and it reaches the rangers' part only once the store has reported it saved.
+- What's handed to the store is the public's version, once at most. It has no field for a note or an observer, and gives that same version back.
+- A held sighting is added unless the limit has been reached, and replaces no other.
+- Under another policy, what was saved gives the same version as blurring the real place and date at the stricter of the two levels.
+- A sighting is due just when its period and `days` whole days have ended. A release moves just the held sightings that are due, each once, and leaves the others as they were.
+- The same sightings are sorted alike, in whatever order they came.
+
+That releases happen on time and under the present policy, that each reaches the subscribers once, what `replay` gives, and all that concerns crashes and failing disks, are only tested.
 
 **The public's share:**
 - No more than three quarters of the connections are counted as the public's, and one more is refused only if it would pass that. Giving one back frees that one and no other.
@@ -111,6 +135,6 @@ That the share is worked out from the number that the server can really hold, th
 - That valid requests are accepted, reading the tokens file, the JSON that's read and sent, the limits and the timeouts.
 - That no reply or refusal gives away a site, a blurred place or date, a hidden note, an observer or what rangers are watching. Two servers that differ in just those have to tell outsiders the same. Nothing checks what timing gives away.
 
-The server is compared with hand-written models, on the example policy and on generated ones. A script runs the built server with 100,000 species, 5,000 sites, 1,000 bounds, the longest requests, and a late and a stalled subscriber. Another fills a server that's limited to 512 open files.
+The server is compared with hand-written models, on the example policy and on generated ones. A script runs the built server with 100,000 species, 5,000 sites, 1,000 bounds, the longest requests, and a late and a stalled subscriber. Another fills a server that's limited to 512 open files, and a third holds, releases and replays 100,000 sightings. A simulation kills the server, cuts its power and fails its disk while it saves and releases.
 
 Numbers, names and levels are checked against their types as they're read. It isn't proved that the server never panics.

@@ -64,7 +64,7 @@ pub fn handle_connection(edit connection: listener.Connection, setup: Setup) {
 
     line = request else continue
     reply = client.answer(line, connection.socket, setup) catch e {
-      Refusal(refusal) = e else return connection.flush()
+      Refusal(refusal) = e else return connection.flush()  // A save in doubt gets no reply.
       if refusal.code.ends_connection { return send_last(edit connection, refusal) }
       Reply.message(:error(refusal))
     }
