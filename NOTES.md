@@ -1,7 +1,7 @@
 # Notes
 
 ## Open questions
-None.
+- Is a key's fingerprint allowed under rule 14? A key has to be recognized after a restart, and only under its own token, so what's saved is a one-way hash of the two. The data folder alone gives away neither. But someone who also has a volunteer's token, as from a plain tokens file, can try likely keys such as `"1"`, and so learn which held sightings were that volunteer's. No way of remembering keys avoids that, so README.md advises random keys, and hashes in the tokens file.
 
 ## Rules that must always hold
 1. Nobody is shown a place or a date more precisely than a protection allows. When several apply, the strictest wins.
@@ -18,14 +18,21 @@ None.
 11. The public never holds more than its share of connections, and gets back each one that closes or signs in.
 12. Until its release, a held sighting makes no difference to what the public is sent. A release is the same in whatever order its sightings were published.
 13. Every held sighting that got `ok` is in exactly one release, and never an early one, whatever crashes or restarts come between.
-14. No note, no observer, and no place finer than the public's is ever written to disk.
+14. No note, no observer, and no place finer than the public's is ever written to disk. Nor is a token or a key, which could give those away.
+15. While its key is remembered, a sighting is published just once, however often it's resent, even on two connections at once.
+16. Nobody gets `already_published` unless a sighting with their token and that key really was accepted, whatever fails in between. One that was saved without a reply counts as accepted.
+17. No message carries a key.
 
 ## Other rules
 - A volunteer who subscribes gets the public's version, even of their own sightings.
 - Signing in again changes the connection's role, for the subscriptions that it already has too.
 - A subscription gets only what's published after its `ok`. A sighting that matches several of a connection's subscriptions is sent once.
 - A sighting of "parrots" isn't sent to a subscription to "kea".
-- A sighting that's published twice is sent twice. Sightings have no ids.
+- A sighting that's published twice without a key is sent twice. Sightings have no ids.
+- Keys are compared byte for byte, once their JSON escapes have been read. A `key` of null counts as none, as for the other optional fields.
+- A resend doesn't make its key any newer, and a sighting without a key pushes no key out.
+- A request waits while another with its token and key is being saved, and is answered by how that ends.
+- While the server can't tell whether a key's sighting was saved, a request with that key has its connection closed without a reply, since `not_saved` might be untrue. Other keys aren't affected.
 - A date is refused until it has begun at UTC+13:45, which is summer time in the Chatham Islands. The season is that of the sighting's date, and not of the day that it's published.
 - A sighting gets `out_of_bounds` only if there's no other reason to refuse it.
 - A place can't have a `lat` of 90, and the 180th meridian is written as a `lon` of -180. An area's edge there can be 180 or -180, and includes such a place either way.
@@ -42,7 +49,7 @@ None.
 - The server also exits with 2 if a site is 180° wide or more, since one with its west and east swapped would protect everything but itself. Write such a site in parts, or from -180 to 180 to go all round the globe. From 180 to -180 is refused.
 - It exits with 2 if `bounds` is empty or null, if one of its areas would be refused as a site's, or if a site overlaps none of them, and then it names that site.
 - Clients can ask for the species tree, but not for the bounds, the seasons or the sites.
-- A sighting whose connection was closed without a reply isn't sent to rangers. If it was saved after all, it's still released.
+- A sighting whose connection was closed without a reply isn't sent to rangers. If it was saved after all, it's still released, and a resend with its key gets `already_published`, so rangers can then find it only by `replay`.
 - A release is saved before it's sent. After a crash between the two, only `replay` has it.
 - A release that can't be saved is skipped, and its sightings wait for the next. The server logs that.
 - If the clock jumps past some releases while the server runs, the last of them happens at once. `replay` goes by the date on which it really happened.
