@@ -6,6 +6,7 @@ import server/auth
 import server/auth_throttle
 import server/config { Tokens }
 import server/credentials
+import ./keys { Keyspace }
 import ./protections { Audience }
 
 const min_token_size = 16  // in bytes
@@ -21,7 +22,7 @@ pub Role is Json
 fn Role.with_number(number: Int) -> Role? { Role.all.first_where(role => role.number == number) }
 
 // Only `sign_in` makes one.
-pub type Member { pub readonly name: Text, pub readonly role: Role }
+pub type Member { pub readonly name: Text, pub readonly role: Role, pub readonly keys: Keyspace }
 
 pub fn audience_of(member: Member?) -> Audience {
   claim (result is :rangers) == (member is some(signed_in) and signed_in.role is :ranger)
@@ -105,7 +106,7 @@ pub fn Roster.sign_in(self, socket: net.Conn, token: Str) -> Member fails SignIn
   // A pipe or a hash can list a short token. This follows the check, so that short guesses count.
   if token.size < min_token_size { fail SignInFailure.wrong_token }
   role = Role.with_number(@role_number(token)) else fail SignInFailure.wrong_token
-  Member { name, role }
+  Member { name, role, keys: Keyspace(token) }
 }
 
 // This doesn't slow down guesses, so it's only for a token that has been verified.

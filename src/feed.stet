@@ -1,7 +1,8 @@
 // The latest sightings, already blurred for each audience. Every subscriber reads the one feed from
 // its own position, so a slow subscriber delays nobody and has no backlog of its own in memory.
-import shared_state { Queue, SharedState, Tx, Visitor }
+import shared_state { KeyQueue, Queue, SharedState, Tx, Visitor }
 import tasks
+import ./keys { Fingerprint }
 import ./protections { Audience, Protection }
 import ./sightings { Sighting, View, blur }
 import ./subscriptions { Subscriptions }
@@ -84,6 +85,8 @@ pub type Feed {
   public: Lane,
   rangers: Lane,
   pub readonly ever_released: Int = 0,  // how many of the ledger's released sightings have gone out
+  keys: KeyQueue<Fingerprint> = KeyQueue(),  // of the latest sightings that weren't held
+  max_keys: Size = 0,
 }
 
 // An entry's position is the number of entries before it, counting those that have been dropped. A
@@ -102,10 +105,22 @@ data Entry { view: View, is_live: Bool }
 fn Feed.visit_tables(edit self, edit visitor: Visitor) {
   @public.entries.visit(edit visitor)
   @rangers.entries.visit(edit visitor)
+  @keys.visit(edit visitor)
 }
 
-pub fn new(capacity: Size, max_release: Size = 0, ever_released: Int = 0) -> SharedState<Feed> {
-  feed = Feed { public: Lane { capacity, max_release }, rangers: Lane { capacity }, ever_released }
+pub fn new(
+  capacity: Size,
+  max_release: Size = 0,
+  ever_released: Int = 0,
+  max_keys: Size = 0,
+) -> SharedState<Feed> {
+  feed = Feed {
+    public: Lane { capacity, max_release },
+    rangers: Lane { capacity },
+    ever_released,
+    max_keys,
+  }
+
   shared_state.new(feed, Feed.visit_tables)
 }
 
@@ -143,6 +158,13 @@ pub fn Feed.add_release(edit self, edit tx: Tx, views: [View]) {
   for view in views { @public.add(Entry { view, is_live: false }) }
   @ever_released += views.size
   tx.wake_all(post_added)
+}
+
+pub fn Feed.has_key(self, key: Fingerprint) -> Bool { @keys.has(key) }
+
+pub fn Feed.add_key(edit self, key: Fingerprint) {
+  @keys.push_back(key)
+  if @keys.size() > @max_keys { _ = @keys.pop_front() }
 }
 
 fn Lane.add(edit self, take entry: Entry) {

@@ -18,8 +18,11 @@ fn with_server(scenario: fn()) {
   scenarios.run(main, settings: arguments.words().list(), files: example_files, scenario)
 }
 
-fn small_main(max_connections: Int, max_held: Size = 0) -> u8 {
-  run(100, max_held, listener.Options { ..talk.options, max_connections }) catch _ { return 1 }
+fn small_main(max_connections: Int, max_held: Size = 0, max_keys: Size = 300) -> u8 {
+  run(100, max_held, max_keys, listener.Options { ..talk.options, max_connections }) catch _ {
+    return 1
+  }
+
   0
 }
 
@@ -1819,5 +1822,114 @@ test "a holding server agrees with the model, across policies" (first: Regime, e
       shown = released.filter(kept => regime.tighten(kept) == kept)
       expect replay("ranger") == as_replay(shown.map(kept => kept.line()).join("\n"))
     }
+  })
+}
+
+// ## Resending
+
+const a_kea = sighting("kea")
+const a_tui = sighting("tui", "-42.9455", "171.565")
+
+// `key` is as it's written in JSON, between its quotes.
+fn keyed(request: Str, key: Str) -> Text { "{request.trim_suffix("\}")},\"key\":\"{key}\"\}" }
+
+const already_published = `{"type":"error","code":"already_published",`
+  + `"reason":"a sighting with that key has been accepted"}`
+
+fn expect_repeat(request: Str) { expect send("volunteer", request) == already_published }
+
+test "without a hold, a key is remembered until the server stops" with scenarios {
+  with_server(() => {
+    gather_audience()
+    publish(keyed(a_kea, "1"))
+    expect_repeat(keyed(a_kea, "1"))
+    expect receive("public") == blurred_kea and receive("ranger") == exact_kea
+
+    restart(policy_file.utf8_lossy())
+    publish(keyed(a_kea, "1"))
+    expect receive("public") == blurred_kea and receive("ranger") == exact_kea
+  })
+}
+
+test "a key belongs to one token, and refuses any other sighting under it" with scenarios {
+  with_holding_server(() => {
+    more_tokens = "bo 1 token-of-bo-0123456789\nann 1 token-of-phone-0123456789\n"
+    scenarios.write_file("tokens.txt", tokens_file + more_tokens)
+    restart()
+    for request in [keyed(a_tui, "a"), keyed(a_tui, "A"), a_tui, a_tui] { publish(request) }
+    for owner in ["bo", "phone"] {
+      _ = sign_in("volunteer", owner)
+      publish(keyed(a_tui, "a"))
+    }
+
+    _ = sign_in("volunteer", "ann")
+    expect_repeat(keyed(a_kea, "a"))
+    for name in ["public", "ranger"] { expect taxa_in(receive(name)) == List.filled(6, "tui") }
+    expect release_of("2027-03-02") == ""
+  })
+}
+
+test "a key has 1 to 64 bytes, and is compared exactly" with scenarios {
+  with_holding_server(() => {
+    for key in ["", "x".repeat(65), "ō".repeat(33), `\ud800`] {
+      expect is_error(send("volunteer", keyed(a_tui, key)), "bad_request")
+    }
+
+    keys: List<Text> = ["x".repeat(64), "ō".repeat(32), "ō", `o\u0304`, "o", "o ", `o\u0000`]
+    for key in keys { publish(keyed(a_tui, key)) }
+    for key in keys + [`\u006f`] { expect_repeat(keyed(a_tui, key)) }
+    publish_many(2, keyed(a_tui, "").replace(`""`, "null"))
+    expect receive("public").lines().size == keys.size + 2
+  })
+}
+
+test "the other refusals come before already_published, and don't use up a key" with scenarios {
+  faults: List<(Text, Str)> = [
+    (sighting("kea", lat: "42.945123"), "out_of_bounds"),
+    (sighting("kea", date: "2027-11-14"), "future_date"),
+    (sighting("kea", date: "2027-02-29"), "bad_request"),
+    (sighting("moa"), "unknown_taxon"),
+  ]
+  with_holding_server(() => {
+    for reply in [ok, already_published] {
+      for (request, code) in faults {
+        expect is_error(send("volunteer", keyed(request, "1")), code)
+      }
+
+      expect is_error(send("public", keyed(a_kea, "1")), "not_signed_in")
+      expect send("volunteer", keyed(a_tui, "1")) == reply
+      _ = receive("public")
+    }
+  })
+}
+
+test "no message carries a key, even a faulty one" with scenarios {
+  request = keyed(a_tui, "7531")
+  with_holding_server(() => {
+    replies = [
+      request,
+      request,
+      keyed(a_kea, "7531 again"),
+      keyed(a_tui, "7531".repeat(17)),
+      keyed(request, "7531"),
+      request.replace(`"7531"`, "7531"),
+      request.replace(`"7531"`, `["7531"]`),
+      request.replace(`"key"`, `"kee"`),
+      request.replace(`7531"`, "7531"),
+    ].map(line => send("volunteer", line))
+    heard = [receive("ranger"), receive("public"), release_of("2027-03-02"), replay("ranger")]
+    for text in replies + heard { expect text.contains("type") and not text.contains("7531") }
+  })
+}
+
+test "only the latest keys of sightings that weren't held are remembered" with scenarios {
+  with_small_server(() => {
+    _ = sign_in("volunteer", "ann")
+    for number in 1..=300 { publish(keyed(a_tui, "{number}")) }
+    publish(a_tui)
+    expect_repeat(keyed(a_tui, "1"))
+    publish(keyed(a_tui, "301"))
+    expect_repeat(keyed(a_tui, "2"))
+    publish(keyed(a_tui, "1"))
   })
 }

@@ -19,7 +19,17 @@ pub type Request =
 pub Request is Json { tag = :member("type") }
 
 pub data SignIn { token: Text }
-pub data Publish { taxon: Text, place: Point, date: Date, public_note: Text?, ranger_note: Text? }
+pub type SightingKey = Text where 1 <= it.size <= 64, "must have 1 to 64 bytes"
+
+pub data Publish {
+  taxon: Text,
+  place: Point,
+  date: Date,
+  public_note: Text?,
+  ranger_note: Text?,
+  key: SightingKey?,
+}
+
 pub type SubscriptionId = Text where it.size <= 64, "is limited to 64 bytes"
 pub data Subscribe { id: SubscriptionId, taxon: Text?, area: Area? }
 pub data Unsubscribe { id: SubscriptionId }
@@ -75,6 +85,7 @@ pub table Code           | ends_connection: Bool {
   unknown_taxon          | false
   future_date            | false
   out_of_bounds          | false
+  already_published      | false
   not_saved              | false
   unknown_subscription   | false
   too_many_subscriptions | false

@@ -6,6 +6,7 @@ import time
 import ./access { Member, Roster }
 import ./feed { Feed, Post, Shared }
 import ./history { History }
+import ./keys { Fingerprint }
 import ./policy { Policy }
 import ./protections { Occurrence }
 import ./protocol { Message, Publish, Refusal, Replay, Request, SignedIn, Subscribe, TaxonList }
@@ -300,6 +301,9 @@ fn publish(observer: Member, request: Publish, policy: Policy) -> Reply {
     fail Refusal { code: :out_of_bounds, reason }
   }
 
+  key = request.key.map(text => observer.keys.fingerprint(text))
+  if key is some(given) { check_unused(given) }
+
   sighting = Sighting {
     seen: Occurrence { taxon, place: request.place, date: request.date },
     notes: Notes {
@@ -316,9 +320,16 @@ fn publish(observer: Member, request: Publish, policy: Policy) -> Reply {
     claim Feed.add.calls.size == 1  // This is for each draft, since a change may be run again.
 
     state.add(edit tx, post, is_held: to_hold is not none)
+    if to_hold is none and key is some(given) { state.add_key(given) }
   })
 
   if to_hold is none { :message(:ok) } else { :saved }
+}
+
+fn check_unused(key: Fingerprint) {
+  if shared_state.read(Shared, state => state.has_key(key)) {
+    fail Refusal { code: :already_published, reason: "a sighting with that key has been accepted" }
+  }
 }
 
 fn hold(record: Record) {
