@@ -1,7 +1,9 @@
-// What's saved: the sightings that are held, and the latest that have been released.
+// What's saved: the sightings that are held, the latest that have been released, and the latest
+// keys of both.
 import time { Date }
 import server/saved_state
 import server/store
+import ./keys { Fingerprint }
 import ./records { Record, Revisions }
 import ./schedule { Hold }
 
@@ -13,6 +15,14 @@ pub type Ledger {
   ever_held: Int = 0,
   released: store.Table<Int, Released> = store.Table(),
   pub readonly ever_released: Int = 0,
+  keys: store.Table<Int, Fingerprint, store.InMemory, KeyIndexes> = store.Table(),
+  ever_keyed: Int = 0,
+}
+
+data KeyIndexes { fingerprint: store.Index<Fingerprint> }
+
+KeyIndexes is store.Indexes<Int, Fingerprint> {
+  fn add_keys(edit self, _number: Int, key: Fingerprint) { @fingerprint.add_unique(key) }
 }
 
 pub Ledger is store.Tables
@@ -44,6 +54,16 @@ pub fn Ledger.hold(edit self, record: Record, max_held: Size) -> Bool {
   @held.insert(@ever_held, record)
   @ever_held += 1
   true
+}
+
+pub fn Ledger.has_key(self, key: Fingerprint) -> Bool {
+  @keys.find(it => it.fingerprint, key) is not none
+}
+
+pub fn Ledger.add_key(edit self, key: Fingerprint, max_keys: Size) {
+  @keys.insert(@ever_keyed, key)
+  @ever_keyed += 1
+  _ = @keys.remove_range(:before(@ever_keyed - max_keys))
 }
 
 // Moves every sighting that's due. It's all one change, so a crash can't split a release.

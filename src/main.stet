@@ -74,7 +74,7 @@ fn run(capacity: Size, max_held: Size, max_keys: Size, listener_options: listene
     check_held_taxa(database.state(), loaded_policy.tree)
     setup = Setup(loaded_policy, roster, database.state().all_records())
     new_feed = feed.new(capacity, max_held, database.state().ever_released, max_keys)
-    with Vault = vault.OnDisk { capacity: max_held }, feed.Shared = take new_feed {
+    with Vault = vault.OnDisk { capacity: max_held, max_keys }, feed.Shared = take new_feed {
       database.upkeep().run(() => serve(options.listen, listener_options, setup, () => {
         releases.run(hold, setup.policy.tree, setup.revisions, max_held)
       }))

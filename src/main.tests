@@ -1890,6 +1890,7 @@ test "the other refusals come before already_published, and don't use up a key" 
     (sighting("kea", date: "2027-02-29"), "bad_request"),
     (sighting("moa"), "unknown_taxon"),
   ]
+  valid = each(a_kea, a_tui)
   with_holding_server(() => {
     for reply in [ok, already_published] {
       for (request, code) in faults {
@@ -1897,7 +1898,7 @@ test "the other refusals come before already_published, and don't use up a key" 
       }
 
       expect is_error(send("public", keyed(a_kea, "1")), "not_signed_in")
-      expect send("volunteer", keyed(a_tui, "1")) == reply
+      expect send("volunteer", keyed(valid, "1")) == reply
       _ = receive("public")
     }
   })
@@ -1932,4 +1933,132 @@ test "only the latest keys of sightings that weren't held are remembered" with s
     expect_repeat(keyed(a_tui, "2"))
     publish(keyed(a_tui, "1"))
   })
+}
+
+test "a resend isn't heard again, and a held sighting's key outlasts its release and a power cut"
+    with scenarios {
+  requests = [keyed(a_kea, "1"), keyed(a_tui, "2")]
+  with_holding_server(() => {
+    for request in requests { publish(request) }
+    scenarios.close("volunteer")
+    _ = sign_in("volunteer", "ann")
+    for request in requests { expect_repeat(request) }
+    expect_repeat(keyed(a_tui, "1"))
+    expect taxa_in(receive("ranger")) == ["kea", "tui"]
+    expect taxa_in(receive("public")) == ["tui"]
+    expect release_of("2027-03-02") == blurred_kea
+
+    jump_to("2027-03-02", "00:01:00")
+    scenarios.power_loss()
+    restart()
+    expect_repeat(keyed(a_kea, "1"))
+    expect release_of("2027-03-03") == ""
+    expect replay("public") == as_replay(blurred_kea)
+    publish(keyed(a_tui, "2"))
+    for name in ["public", "ranger"] { expect taxa_in(receive(name)) == ["tui"] }
+  })
+}
+
+const a_korora = sighting("korora", "-41.29", "174.75", "2027-03-01")
+
+test "a resend is recognized under a stricter policy, or one that wouldn't hold it" with scenarios {
+  district = square(-41_300_000, 174_700_000, 100_000)
+  local = square(-41_290_000, 174_750_000, 10_000)
+  outcomes: List<(Text, Str, Text)> = [
+    (
+      holding_policy.replace(`"taxon": "reptiles"`, `"taxon": "penguins"`),
+      "2027-04-08",
+      report("korora", "district", district, "2027-03-01", "2027-03-31"),
+    ),
+    (
+      unprotected_policy.replace("kea", "korora"),
+      "2027-03-09",
+      report("korora", "local", local, "2027-03-01", "2027-03-01"),
+    ),
+  ]
+  (policy_text, date, line) = each(outcomes)
+  with_holding_server(() => {
+    publish(keyed(a_korora, "1"))
+    restart(policy_text)
+    expect_repeat(keyed(a_korora, "1"))
+    expect release_of(date) == line
+    expect release_of("2027-07-08") == "" and receive("ranger") == ""
+  })
+}
+
+test "a full ledger still recognizes a resend, and forgets only its oldest key" with scenarios {
+  with_holding_server(() => {
+    publish(keyed(a_tui, "exact"))
+    for number in 1..=300 { publish(keyed(a_kea, "{number}")) }
+    expect_repeat(keyed(a_kea, "1"))
+    expect is_error(send("volunteer", keyed(a_kea, "301")), "not_saved")
+    for name in ["public", "ranger"] { _ = receive(name) }
+
+    expect release_of("2027-03-02").lines().size == 300
+    publish(a_kea)
+    expect_repeat(keyed(a_kea, "1"))
+    publish(keyed(a_kea, "301"))
+    expect_repeat(keyed(a_kea, "2"))
+    publish(keyed(a_kea, "1"))
+    expect_repeat(keyed(a_tui, "exact"))
+    expect scenarios.stored_rows("keys").size == 300
+  })
+}
+
+test "a full disk still recognizes a resend, and doesn't use up a key" with scenarios {
+  with_holding_server(() => {
+    publish(keyed(a_kea, "1"))
+    scenarios.set_disk_fault(:full)
+    for key in ["2", "2", "3"] {
+      expect is_error(send("volunteer", keyed(a_kea, key)), "not_saved")
+    }
+
+    expect_repeat(keyed(a_kea, "1"))
+    publish(keyed(a_tui, "3"))
+
+    scenarios.set_disk_fault(:ok)
+    wait(10s)
+    publish(keyed(a_kea, "2"))
+    expect scenarios.stored_rows("held").size == 2
+  })
+}
+
+test "neither a key nor its token is written to disk" with scenarios {
+  with_holding_server(() => {
+    publish(keyed(a_kea, "nest by the hut"))
+    publish(keyed(a_tui, "exact sighting"))
+
+    // This was worked out in Python. If it changes, the keys on disk are no longer recognized.
+    digest = "6c365db1c6948bb78e84fb3b3e53d89e18f074b6279e79bc6e2bca0001b4945f"
+    fingerprint = codec.from_hex(digest) else panic("that's hex")
+    numbers = fingerprint.map(byte => "{Int(byte)}").join(",")
+    expect scenarios.stored_rows("keys").map(row => row.value) == ["[{numbers}]"]
+    for secret in ["nest", "exact sighting", "token-of"] {
+      expect scenarios.count_writes_containing(secret) == 0
+    }
+  })
+}
+
+// The server wrote this before there were keys. It has a released kea and a held kakapo.
+const folder_before_keys = embed "../test/before_keys/"
+
+test "a folder from before there were keys opens, and loses nothing" with scenarios {
+  files: List<(Str, [u8])> = [("policy.json", holding_policy), ("tokens.txt", tokens_file)]
+  scenarios.run(
+    main,
+    autostart: false,
+    settings: holding_arguments.words().list(),
+    files: files,
+    () => {
+      for (name, bytes) in folder_before_keys { scenarios.write_file("saved/here/{name}", bytes) }
+      scenarios.start([])
+      gather_audience()
+      publish(keyed(a_korora, "1"))
+      restart()
+      expect_repeat(keyed(a_korora, "1"))
+      expect replay("public", "2027-01-01") == as_replay(blurred_kea)
+      expect taxa_in(release_of("2027-03-09")) == ["korora"]
+      expect taxa_in(release_of("2027-04-08")) == ["kakapo"]
+    },
+  )
 }

@@ -264,7 +264,7 @@ fn publish(observer: Member, request: Publish, policy: Policy) -> Reply {
   }
 
   // Only the public's version is saved, just once, and never if the request is then refused.
-  claim before Vault.hold(record) {
+  claim before Vault.hold(record, _) {
     last Post.new returned blurred and record_of(blurred.for_public) == record
   }
 
@@ -287,7 +287,7 @@ fn publish(observer: Member, request: Publish, policy: Policy) -> Reply {
   }
 
   claim before shared_state.change(_, _) { is_in_bounds }
-  claim before Vault.hold(_) { is_in_bounds }
+  claim before Vault.hold(_, _) { is_in_bounds }
   claim if fails Refusal { code: :out_of_bounds, .. } { not is_in_bounds }
 
   // A mistyped month could take a sighting out of its season. This catches those that it can.
@@ -315,7 +315,7 @@ fn publish(observer: Member, request: Publish, policy: Policy) -> Reply {
 
   post = Post(sighting, policy.protections)
   to_hold = if policy.hold is none { none } else { record_of(post.for_public) }
-  if to_hold is some(record) { hold(record) }
+  if to_hold is some(record) { hold(record, key) }
   shared_state.change(Shared, (state, tx) => {
     claim Feed.add.calls.size == 1  // This is for each draft, since a change may be run again.
 
@@ -327,13 +327,13 @@ fn publish(observer: Member, request: Publish, policy: Policy) -> Reply {
 }
 
 fn check_unused(key: Fingerprint) {
-  if shared_state.read(Shared, state => state.has_key(key)) {
+  if shared_state.read(Shared, state => state.has_key(key)) or Vault.has_key(key) {
     fail Refusal { code: :already_published, reason: "a sighting with that key has been accepted" }
   }
 }
 
-fn hold(record: Record) {
-  match Vault.hold(record) {
+fn hold(record: Record, key: Fingerprint?) {
+  match Vault.hold(record, key) {
     :saved => {}
     :not_saved => fail Refusal { code: :not_saved, reason: "it can't be held now, so try later" }
     :unknown | :timed_out | :canceled | :malformed => fail InDoubt {}

@@ -1,0 +1,2 @@
+
+3181201154 2020 8 2 1684
