@@ -18,6 +18,7 @@ import ./seats
 import ./session { Setup }
 import ./talk
 import ./taxa { Tree }
+import ./turns
 import ./vault { Vault, database }
 
 // The claims on these functions say who may publish, how it's blurred, what's saved and who gets
@@ -96,7 +97,7 @@ fn serve(
   background: concurrent fn(),
 ) {
   share = seats.Share(listener_options.effective_max_connections())
-  with seats.Public = take share {
+  with seats.Public = take share, turns.Turns = turns.Desk() {
     has_listened = listener.serve(
       address.host,
       address.port,

@@ -2062,3 +2062,53 @@ test "a folder from before there were keys opens, and loses nothing" with scenar
     },
   )
 }
+
+// ## Resending at once
+
+// Sends each request on a connection of its own, all at the same time.
+fn send_at_once(requests: [Text]) -> List<Text> {
+  tasks.map_index(requests.size, i => send("{i}", requests[i]))
+}
+
+test "of the sightings that are sent at once with one key, just one is published" with scenarios {
+  taxa = each("kea kea kea", "kea tui tuatara", "tui kaka kea").words().list()
+  with_holding_server(() => {
+    for i in 0..3 { _ = sign_in("{i}", "ann") }
+    requests = taxa.map(taxon => keyed(sighting(taxon), "1"))
+    replies = simulate(only: [], () => send_at_once(requests))
+    expect replies.sorted() == [already_published, already_published, ok]
+
+    winner = taxa[replies.find(ok) else panic("one got ok")]
+    expect taxa_in(receive("ranger")) == [winner]
+    expect taxa_in(receive("public") + release_of("2027-03-02")) == [winner]
+  })
+}
+
+test "a resend waits for its own key's save, and other keys don't" with scenarios {
+  with_holding_server(() => {
+    publish(a_kea)
+    for name in ["first", "resend"] { _ = sign_in(name, "ann") }
+    scenarios.set_disk_fault(:slow(5s))
+    expect send("first", keyed(a_kea, "1")) == ""
+    expect send("resend", keyed(each(a_kea, a_tui), "1")) == ""
+    publish(keyed(a_tui, "2"))
+    scenarios.close("first")
+    wait(5s)
+    expect receive("resend") == already_published
+    expect taxa_in(receive("ranger")) == ["kea", "tui", "kea"]
+  })
+}
+
+test "a sighting that can't be saved leaves its key to one that was sent at the same time"
+    with scenarios {
+  with_holding_server(max_held: 1, () => {
+    publish(a_kea)
+    for i in 0..3 { _ = sign_in("{i}", "ann") }
+    requests = [a_kea, a_kea, a_tui].map(request => keyed(request, "1"))
+    replies = simulate(only: [], () => send_at_once(requests))
+    expect replies[2] == ok and taxa_in(receive("public")) == ["tui"]
+    for reply in replies[..2] {
+      expect is_error(reply, "not_saved") or reply == already_published
+    }
+  })
+}

@@ -1,5 +1,5 @@
 // Answers one client's requests, and works out which sightings it's sent. Nothing here waits,
-// except to save a held sighting.
+// except to save a held sighting, or for another request with the same key.
 import net
 import shared_state
 import time
@@ -14,6 +14,7 @@ import ./records { Record, Revisions, record_of }
 import ./sightings { Notes, Sighting, View }
 import ./subscriptions { Subscription, Subscriptions }
 import ./taxa { Taxon, Tree }
+import ./turns { Turn }
 import ./vault { Vault }
 
 // The Chatham Islands are 13 hours and 45 minutes ahead of UTC in summer.
@@ -302,7 +303,7 @@ fn publish(observer: Member, request: Publish, policy: Policy) -> Reply {
   }
 
   key = request.key.map(text => observer.keys.fingerprint(text))
-  if key is some(given) { check_unused(given) }
+  _turn = key.map(given => reserve(given))  // It lasts until this function ends.
 
   sighting = Sighting {
     seen: Occurrence { taxon, place: request.place, date: request.date },
@@ -326,10 +327,14 @@ fn publish(observer: Member, request: Publish, policy: Policy) -> Reply {
   if to_hold is none { :message(:ok) } else { :saved }
 }
 
-fn check_unused(key: Fingerprint) {
+// Refuses a key that has been used. Otherwise no other request can use it until the turn ends.
+fn reserve(key: Fingerprint) -> Turn {
+  turn = turns.wait_for(key) else fail InDoubt {}
   if shared_state.read(Shared, state => state.has_key(key)) or Vault.has_key(key) {
     fail Refusal { code: :already_published, reason: "a sighting with that key has been accepted" }
   }
+
+  turn
 }
 
 fn hold(record: Record, key: Fingerprint?) {
