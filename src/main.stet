@@ -26,7 +26,13 @@ import ./vault { Vault, database }
 claim never uses session.publish except [session.Session.answer]
 claim never uses feed.Feed.add except [session.publish]
 claim never uses Vault.hold except [session.publish]
-claim never uses saved_state.Database.change except [vault.OnDisk.hold, releases.save]
+
+claim never uses saved_state.Database.change except [
+  vault.OnDisk.hold,
+  vault.OnDisk.find_key,
+  releases.save,
+]
+
 claim never uses feed.Feed.add_release except [releases.announce]
 claim never uses feed.Feed.read_from except [session.Session.take_news]
 
@@ -75,7 +81,9 @@ fn run(capacity: Size, max_held: Size, max_keys: Size, listener_options: listene
     check_held_taxa(database.state(), loaded_policy.tree)
     setup = Setup(loaded_policy, roster, database.state().all_records())
     new_feed = feed.new(capacity, max_held, database.state().ever_released, max_keys)
-    with Vault = vault.OnDisk { capacity: max_held, max_keys }, feed.Shared = take new_feed {
+    with vault.Doubts = Set(),
+        Vault = vault.OnDisk { capacity: max_held, max_keys },
+        feed.Shared = take new_feed {
       database.upkeep().run(() => serve(options.listen, listener_options, setup, () => {
         releases.run(hold, setup.policy.tree, setup.revisions, max_held)
       }))

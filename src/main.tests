@@ -2112,3 +2112,93 @@ test "a sighting that can't be saved leaves its key to one that was sent at the 
     }
   })
 }
+
+// ## Resending after a failure
+
+test "a key whose save is in doubt gets no reply until the disk can tell, and other keys do"
+    with scenarios {
+  (resend, taxon) = each((a_kea, "kea"), (a_tui, "tui"))
+  with_holding_server(() => {
+    publish(keyed(a_kea, "saved"))
+    scenarios.set_disk_fault(:error)
+    for request in [a_kea, resend, resend] {
+      expect send("volunteer", keyed(request, "1")) == "[closed]"
+      _ = sign_in("volunteer", "ann")
+    }
+
+    expect_repeat(keyed(resend, "saved"))
+    for _ in 0..2 {
+      expect is_error(send("volunteer", keyed(a_kea, "2")), "not_saved")
+    }
+
+    publish(keyed(sighting("kaka"), "2"))
+
+    scenarios.set_disk_fault(:ok)
+    wait(10s)
+    publish(keyed(resend, "1"))
+    expect_repeat(keyed(resend, "1"))
+    expect taxa_in(receive("ranger")) == ["kea", "kaka", taxon]
+  })
+}
+
+test "a save in doubt counts as accepted just if it's released" with scenarios {
+  resend = keyed(each(a_kea, a_tui), "1")
+  with_holding_server(() => {
+    publish(sighting("korora"))
+    scenarios.set_disk_fault(:error)
+    expect send("volunteer", keyed(sighting("tuatara"), "1")) == "[closed]"
+    _ = sign_in("volunteer", "ann")
+    if each(false, true) { scenarios.kill() } else { scenarios.power_loss() }
+    scenarios.set_disk_fault(:ok)
+    restart()
+    reply = send("volunteer", resend)
+    expect reply == ok or reply == already_published
+
+    scenarios.power_loss()
+    restart()
+    expect release_of("2027-03-02").contains("tuatara") == (reply == already_published)
+  })
+}
+
+test "a sighting whose reply was lost in a power cut can be resent, and is released once"
+    with scenarios {
+  hourly_policy = holding_policy.replace("86400", "3600")
+  request = keyed(a_korora, "1")
+  (pause, reply) = each((0ms, ok), (500ms, ok), (5s, already_published))
+  with_holding_server(hourly_policy, () => {
+    publish(keyed(sighting("kakapo", date: "2027-03-01"), "0"))
+    scenarios.set_disk_fault(:slow(1s), optional: true)
+    socket = net.connect("127.0.0.1", 8090) catch _ { panic("the server is listening") }
+    _ = Net.write(socket, "{Act.sign_in.line}\n{request}\n")
+    wait(pause)
+    scenarios.power_loss()
+    scenarios.set_disk_fault(:ok)
+    restart(hourly_policy)
+    expect send("volunteer", request) == reply
+    expect taxa_in(release_of("2027-03-09")) == ["korora"]
+  })
+}
+
+test "whatever fails, resending until there's an answer publishes a sighting just once"
+    with scenarios {
+  with_holding_server(() => {
+    publish(sighting("korora"))
+    for i in 0..2 { _ = sign_in("{i}", "ann") }
+    requests = [a_kea, a_kea].map(request => keyed(request, "1"))
+    replies = simulate(() => send_at_once(requests))
+
+    // This one would go out at once, so nothing but the key's check can stop it.
+    _ = sign_in("newcomer", "ann")
+    probe = send("newcomer", keyed(a_tui, "1"))
+    expect probe == ok or probe == already_published
+    if probe == ok {
+      expect not replies.any(reply => reply.starts_with(ok) or reply.starts_with(already_published))
+    }
+
+    expect replies.count(reply => reply.starts_with(ok)) <= 1
+    scenarios.power_loss()
+    restart()
+    if probe == already_published { expect_repeat(requests[0]) } else { publish(requests[0]) }
+    expect taxa_in(release_of("2027-03-02")) == ["kea", "korora"]
+  })
+}

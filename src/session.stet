@@ -330,11 +330,20 @@ fn publish(observer: Member, request: Publish, policy: Policy) -> Reply {
 // Refuses a key that has been used. Otherwise no other request can use it until the turn ends.
 fn reserve(key: Fingerprint) -> Turn {
   turn = turns.wait_for(key) else fail InDoubt {}
-  if shared_state.read(Shared, state => state.has_key(key)) or Vault.has_key(key) {
+  if is_used(key) {
     fail Refusal { code: :already_published, reason: "a sighting with that key has been accepted" }
   }
 
   turn
+}
+
+fn is_used(key: Fingerprint) -> Bool {
+  if shared_state.read(Shared, state => state.has_key(key)) { return true }
+  match Vault.find_key(key) {
+    :used => true
+    :unused => false
+    :unknown | :timed_out | :canceled | :malformed => fail InDoubt {}
+  }
 }
 
 fn hold(record: Record, key: Fingerprint?) {

@@ -14,10 +14,14 @@ pub port Vault {
   // `saved` means that it would survive a power cut. The key is saved just if the record is.
   hold(record: Record, key: Fingerprint?) keeps within forever -> saved | not_saved | unknown
 
-  has_key(key: Fingerprint) readonly -> Bool
+  // Take the key's turn before either call, so that it's not being saved meanwhile.
+  find_key(key: Fingerprint) within forever -> used | unused | unknown
 
   snapshot() readonly -> Snapshot
 }
+
+// The keys of saves that aren't known to have ended either way. The ledger may not show one yet.
+pub shared port Doubts = Set<Fingerprint> { add, has, swap_remove }
 
 // It holds up to `capacity` sightings, and keeps as many that have been released.
 pub data OnDisk { capacity: Size, max_keys: Size }
@@ -26,18 +30,30 @@ pub OnDisk is Vault {
   fn hold(self, record: Record, key: Fingerprint?) -> Vault.hold {
     claim if result is :saved { saved_state.Database<Ledger>.change<Bool> returned true }
 
-    had_room = database.change(rules.no_caller(), (ledger, _) => {
+    // This comes first, since the task may be stopped while it waits.
+    if key is some(given) { _ = Doubts.add(given) }
+    was_saved = database.change(rules.no_caller(), (ledger, _) => {
       is_held = ledger.hold(record, @capacity)
       if is_held and key is some(given) { ledger.add_key(given, @max_keys) }
       is_held
     }) catch e {
-      return if e.had_no_effect() { :not_saved } else { :unknown }
+      if not e.had_no_effect() { return :unknown }
+      false
     }
 
-    if had_room { :saved } else { :not_saved }
+    if key is some(given) { _ = Doubts.swap_remove(given) }
+    if was_saved { :saved } else { :not_saved }
   }
 
-  fn has_key(self, key: Fingerprint) -> Bool { database.state().has_key(key) }
+  fn find_key(self, key: Fingerprint) -> Vault.find_key {
+    if Doubts.has(key) {
+      // Even an empty change succeeds only once those before it have been synced or undone.
+      database.change(rules.no_caller(), (_, _) => {}) catch _ { return :unknown }
+      _ = Doubts.swap_remove(key)
+    }
+
+    if database.state().has_key(key) { :used } else { :unused }
+  }
 
   fn snapshot(self) -> Snapshot { Snapshot { ledger: database.state(), max_kept: @capacity } }
 }
@@ -47,6 +63,6 @@ pub data Absent {}
 
 pub Absent is Vault {
   fn hold(self, _record: Record, _key: Fingerprint?) -> Vault.hold { :not_saved }
-  fn has_key(self, _key: Fingerprint) -> Bool { false }
+  fn find_key(self, _key: Fingerprint) -> Vault.find_key { :unused }
   fn snapshot(self) -> Snapshot { Snapshot { ledger: Frozen.of(Ledger()), max_kept: 0 } }
 }
