@@ -1259,10 +1259,15 @@ const holding_arguments = "{arguments} --data saved/here"
 const holding_policy = holding_policy_file.utf8_lossy()
 
 // Its feed holds 100 sightings, and the audience is already gathered.
-fn with_holding_server(policy_text: Str = holding_policy, max_held: Size = 300, scenario: fn()) {
+fn with_holding_server(
+  policy_text: Str = holding_policy,
+  max_held: Size = 300,
+  max_keys: Size = 300,
+  scenario: fn(),
+) {
   files: List<(Str, [u8])> = [("policy.json", policy_text), ("tokens.txt", tokens_file)]
   scenarios.run(
-    () => small_main(20, max_held),
+    () => small_main(20, max_held, max_keys),
     settings: holding_arguments.words().list(),
     files: files,
     () => {
@@ -1743,10 +1748,23 @@ test "a client that subscribes and catches up while a release is being saved get
 type HoldDays = Int where 0 <= it <= 365
 type Pause = Int where 1 <= it <= 90
 data Regime { entries: Entries, days: HoldDays }
-type Event = see(DeepKind, Spot, Day) | pass(Pause) | cut_power(Pause, Regime)
+type Event = see(DeepKind, Spot, Day, Label?) | pass(Pause) | cut_power(Pause, Regime)
 type Events = List<Event> where it.size <= 16
 
 data Kept { kind: DeepKind, spot: Spot, day: Day, blur: Blur }
+
+type Label = Int where 1 <= it <= 3
+
+// Each list has the latest two keys of its kind, with their senders.
+data Remembered { held: List<Text> = [], others: List<Text> = [] }
+
+fn Remembered.has(self, key: Text) -> Bool { @held.has(key) or @others.has(key) }
+
+fn Remembered.add(edit self, key: Text, is_held: Bool) {
+  edit list = if is_held { @held } else { @others }
+  list.push(key)
+  if list.size > 2 { _ = list.remove(0) }
+}
 
 fn Regime.policy_text(self) -> Text {
   "\{\"hold\":\{\"days\":{@days},\"every_seconds\":86400\},{policy_with(@entries)[1..]}"
@@ -1787,13 +1805,26 @@ fn days_after(date: Str, days: Int) -> Text {
 
 test "a holding server agrees with the model, across policies" (first: Regime, events: Events)
     with scenarios {
-  with_holding_server(first.policy_text(), () => {
+  with_holding_server(first.policy_text(), max_keys: 2, () => {
+    var remembered = Remembered {}
     var regime = first, today = "2027-03-01", held = List<Kept>(), released = List<Kept>()
     for event in events + [Event.pass(90)] {
       match event {
-        :see(kind, spot, day) => {
-          publish(sighting(kind.name, degrees(spot.lat), degrees(spot.lon), day.date))
+        :see(kind, spot, day, label) => {
+          var request = sighting(kind.name, degrees(spot.lat), degrees(spot.lon), day.date)
           kept = regime.tighten(Kept { kind, spot, day, blur: :exact })
+          if label is some(key) {
+            request = keyed(request, "{key}")
+            if remembered.has("ann {key}") {
+              expect_repeat(request)
+              for name in ["public", "ranger"] { expect receive(name) == "" }
+              continue
+            }
+
+            remembered.add("ann {key}", is_held: kept.blur is not :exact)
+          }
+
+          publish(request)
           if kept.blur is not :exact { held.push(kept) }
           expect receive("public").lines().size == if kept.blur is :exact { 1 } else { 0 }
           expect taxa_in(receive("ranger")) == [kind.name]
@@ -1815,6 +1846,7 @@ test "a holding server agrees with the model, across policies" (first: Regime, e
           today = days_after(today, days)
           jump_to(today, "12:00:00")
           regime = next
+          remembered.others = []
           restart(regime.policy_text())
         }
       }
@@ -2200,5 +2232,56 @@ test "whatever fails, resending until there's an answer publishes a sighting jus
     restart()
     if probe == already_published { expect_repeat(requests[0]) } else { publish(requests[0]) }
     expect taxa_in(release_of("2027-03-02")) == ["kea", "korora"]
+  })
+}
+
+// ## A model of keys
+// It has few keys and small limits, so that they're often repeated, forgotten and refused.
+
+type Upload = send(Owner, Label?, is_kea: Bool) | stray(Owner, Label) | next_day | cut_power
+type Uploads = List<Upload> where it.size <= 40
+
+test "the server agrees with the model of keys" (uploads: Uploads) with scenarios {
+  with_holding_server(max_held: 4, max_keys: 2, () => {
+    var remembered = Remembered {}, held_count = 0, today = "2027-03-01"
+    for upload in uploads + [Upload.next_day] {
+      var public = List<Text>(), rangers = List<Text>()
+      match upload {
+        :send(owner, label, is_kea) => {
+          _ = sign_in("volunteer", owner.name)
+          taxon = if is_kea { "kea" } else { "tui" }
+          request = label.map(it => keyed(sighting(taxon), "{it}")) else sighting(taxon)
+          key = label.map(it => "{owner.name} {it}")
+          if key is some(given) and remembered.has(given) {
+            expect_repeat(request)
+          } else if is_kea and held_count == 4 {
+            expect is_error(send("volunteer", request), "not_saved")
+          } else {
+            publish(request)
+            if key is some(given) { remembered.add(given, is_held: is_kea) }
+            if is_kea { held_count += 1 } else { public.push(taxon) }
+            rangers.push(taxon)
+          }
+        }
+        :stray(owner, label) => {
+          _ = sign_in("volunteer", owner.name)
+          request = keyed(sighting("kea", lat: "42.945123"), "{label}")
+          expect is_error(send("volunteer", request), "out_of_bounds")
+        }
+        :next_day => {
+          today = days_after(today, 1)
+          jump_to(today, "12:00:00")
+          public = List.filled(held_count, "kea")
+          held_count = 0
+        }
+        :cut_power => {
+          scenarios.power_loss()
+          restart()
+          remembered.others = []
+        }
+      }
+
+      expect taxa_in(receive("public")) == public and taxa_in(receive("ranger")) == rangers
+    }
   })
 }
