@@ -93,6 +93,8 @@ pub fn Roster.sign_in(self, socket: net.Conn, token: Str) -> Member fails SignIn
       and result.role.number == number
   }
 
+  claim if succeeds { identical(result.keys, Keyspace(token)) }
+
   claim before Roster.role_number(_, _) {
     last auth_throttle.verify_token_text(_, token, _) returned :valid(_)
   }

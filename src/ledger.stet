@@ -61,6 +61,20 @@ pub fn Ledger.has_key(self, key: Fingerprint) -> Bool {
 }
 
 pub fn Ledger.add_key(edit self, key: Fingerprint, max_keys: Size) {
+  claim identical(self, Ledger { ..old self, keys: @keys, ever_keyed: old @ever_keyed + 1 })
+
+  // The latest `max_keys` are kept, and no older ones.
+  claim every number: Int {
+    @keys.row(number)
+      == if @ever_keyed - number > max_keys {
+        none
+      } else if number == old @ever_keyed {
+        some(key)
+      } else {
+        (old @keys).row(number)
+      }
+  }
+
   @keys.insert(@ever_keyed, key)
   @ever_keyed += 1
   _ = @keys.remove_range(:before(@ever_keyed - max_keys))
@@ -68,6 +82,7 @@ pub fn Ledger.add_key(edit self, key: Fingerprint, max_keys: Size) {
 
 // Moves every sighting that's due. It's all one change, so a crash can't split a release.
 pub fn Ledger.release(edit self, hold: Hold, revisions: Revisions, release: Moment, today: Date) {
+  claim identical(@keys, old @keys) and @ever_keyed == old @ever_keyed
   claim Ledger.take_due.calls.size == 1 and Ledger.add_released.calls.size == 1
   claim before Ledger.add_released(_, sorted, _) {
     last Ledger.take_due(_, hold, _, release) returned due

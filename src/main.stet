@@ -33,6 +33,8 @@ claim never uses saved_state.Database.change except [
   releases.save,
 ]
 
+claim never uses feed.Feed.add_key except [session.publish]
+claim never uses ledger.Ledger.add_key except [vault.OnDisk.hold]
 claim never uses feed.Feed.add_release except [releases.announce]
 claim never uses feed.Feed.read_from except [session.Session.take_news]
 

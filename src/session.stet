@@ -291,6 +291,31 @@ fn publish(observer: Member, request: Publish, policy: Policy) -> Reply {
   claim before Vault.hold(_, _) { is_in_bounds }
   claim if fails Refusal { code: :out_of_bounds, .. } { not is_in_bounds }
 
+  // A sighting with a key is saved or sent only during that key's turn, in which neither the feed
+  // nor the vault was found to have it.
+  claim before Vault.hold(_, _) { is_free_to_publish(key_of(observer, request)) }
+  claim before Feed.add(_, _, _, _) { is_free_to_publish(key_of(observer, request)) }
+  claim before Feed.has_key(_, asked) { has_turn(asked) }
+  claim before Vault.find_key(asked) { has_turn(asked) }
+
+  // Its key is remembered along with it, and in no other way.
+  claim before Vault.hold(_, saved) { saved == key_of(observer, request) }
+  claim before Feed.add_key(_, added) {
+    key_of(observer, request) == added and Feed.add called and Vault.hold never called
+  }
+
+  claim if succeeds and request.key is not none {
+    Vault.hold returned :saved or Feed.add_key called
+  }
+
+  // It's refused as a resend just if its own key was found, and no other refusal comes first.
+  claim (fails Refusal { code: :already_published, .. })
+    == (key_of(observer, request) is some(own)
+      and (Feed.has_key(_, own) returned true or Vault.find_key(own) returned :used))
+  claim if fails Refusal { code: :already_published, .. } {
+    is_in_bounds and policy.tree.find(request.taxon) is not none
+  }
+
   // A mistyped month could take a sighting out of its season. This catches those that it can.
   if request.date > time.date(Clock.now() + largest_utc_offset) {
     fail Refusal { code: :future_date, reason: "{request.date} hasn't begun in New Zealand" }
@@ -325,6 +350,22 @@ fn publish(observer: Member, request: Publish, policy: Policy) -> Reply {
   })
 
   if to_hold is none { :message(:ok) } else { :saved }
+}
+
+spec fn key_of(observer: Member, request: Publish) -> Fingerprint? {
+  if request.key is some(text) { observer.keys.fingerprint(text) } else { none }
+}
+
+spec fn has_turn(key: Fingerprint) -> Bool {
+  turns.wait_for(key) returned some(_) and turns.Turns.end never called
+}
+
+spec fn is_free_to_publish(key: Fingerprint?) -> Bool {
+  if key is some(given) {
+    has_turn(given)
+      and last Feed.has_key(_, given) returned false
+      and last Vault.find_key(given) returned :unused
+  }
 }
 
 // Refuses a key that has been used. Otherwise no other request can use it until the turn ends.

@@ -30,9 +30,20 @@ pub OnDisk is Vault {
   fn hold(self, record: Record, key: Fingerprint?) -> Vault.hold {
     claim if result is :saved { saved_state.Database<Ledger>.change<Bool> returned true }
 
+    // A key is in doubt from before its save begins, and stays so if the outcome is unknown.
+    claim before saved_state.Database.change(_, _, _) {
+      if key is some(given) { Doubts.add(given) called }
+    }
+
+    claim if result is :unknown { Doubts.swap_remove never called }
+
     // This comes first, since the task may be stopped while it waits.
     if key is some(given) { _ = Doubts.add(given) }
     was_saved = database.change(rules.no_caller(), (ledger, _) => {
+      claim result == Ledger.hold returned true
+      claim (result and key is not none) == Ledger.add_key called
+      claim before Ledger.add_key(_, added, _) { key == added }
+
       is_held = ledger.hold(record, @capacity)
       if is_held and key is some(given) { ledger.add_key(given, @max_keys) }
       is_held
@@ -46,6 +57,14 @@ pub OnDisk is Vault {
   }
 
   fn find_key(self, key: Fingerprint) -> Vault.find_key {
+    claim (result is :used) == Ledger.has_key(_, key) returned true
+    claim (result is :unused) == Ledger.has_key(_, key) returned false
+    claim before saved_state.Database.state(_) {
+      Doubts.has(key) returned false or saved_state.Database.change returned _
+    }
+
+    claim before Doubts.swap_remove(_) { saved_state.Database.change returned _ }
+
     if Doubts.has(key) {
       // Even an empty change succeeds only once those before it have been synced or undone.
       database.change(rules.no_caller(), (_, _) => {}) catch _ { return :unknown }
