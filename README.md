@@ -46,7 +46,7 @@ Give each group of islands its own area, as the example does. One box round the 
 
 With `"hold": {"days": 7, "every_seconds": 86400}` in the policy, a sighting that's blurred for the public is held. `days` is from 0 to 365, and `every_seconds` from 1 to 604800. `--data` names the folder for held sightings, which is made if it's missing. The server exits with 2 if it has only one of `hold` and `--data`. With neither, nothing is held or saved.
 
-- **Holding.** Only the public's version is saved, and `ok` means that it would survive a power cut. Rangers then hear their version at once. If it can't be saved, or 100,000 are already held, it gets `not_saved` and nobody hears of it. If the server can't tell whether it was saved, it closes the connection without a reply. Exact sightings go out at once, and aren't saved.
+- **Holding.** Only the public's version is saved, with a fingerprint of any key, and `ok` means that it would survive a power cut. Rangers then hear their version at once. If it can't be saved, or 100,000 are already held, it gets `not_saved` and nobody hears of it. If the server can't tell whether it was saved, it closes the connection without a reply. Exact sightings go out at once, and aren't saved.
 - **Releasing.** A release happens at each multiple of `every_seconds` since 1970 began, in UTC, unless the server is down. It has every held sighting whose period, and `days` whole days after it, have ended. They're sorted by first date, last date, taxon name, south and west. They go to the public and volunteers who are subscribed then, and not to rangers.
 - **Catching up.** The latest 100,000 released sightings are kept for `replay`, across restarts.
 - **Changing the policy.** A held sighting falls due, and goes out, at the stricter of its level when published and the present policy's, and under the present `hold`. If its taxon has left the tree, the server exits with 2 and names the taxon. `replay` leaves out what the present policy would blur more, or no longer has the taxon of.
@@ -56,6 +56,19 @@ With `"hold": {"days": 7, "every_seconds": 86400}` in the policy, a sighting tha
 - **Publishing a sighting after it's already due.** It goes out in the next release, apart from the rest of its period, so it can be tied to the exact sightings that were published since the release before.
 - **Exact sightings in the same cell.** They show where and when people were walking, so a blurred sighting of that cell and period was likely on one of those walks. If a program uploads the walk, the short pause while a sighting is saved may also show between which two it lay.
 
+**Uploaders should shuffle each walk** before they send it. Over a local connection, that pause typically placed a kea within 75 m, against 1.2 km when the walk was shuffled first.
+
+## Resending
+
+Give each sighting its own `key`, which is any text of 1 to 64 bytes. If no reply comes, sign in with the same token and send it again, until it gets `ok` or `already_published`. Either means that it has been published once.
+
+- **What's a resend.** A request gets `already_published` if a sighting with exactly that key was accepted under the same token, on any connection, even if its other fields differ. One that was saved without a reply counts as accepted, though rangers may not have heard it. Different tokens may use the same key.
+- **Refusals.** The others come first, except `not_saved`. A refused request doesn't use up its key.
+- **How long a key lasts.** The latest 100,000 keys of sightings that were held are remembered, after their release too, and across crashes and restarts. Separately, the latest 100,000 keys of other sightings are remembered until the server stops, so an exact sighting that's resent after a restart is heard again. All tokens share those limits.
+- **Who can see a key.** No message carries one, and only a hash of the key and its token is saved. But someone with both the data folder and a token could try likely keys, and learn which held sightings were sent under that token. So prefer random keys, and list tokens in the tokens file by their hashes, as `sha256:` and 64 hex digits.
+
+A data folder from before there were keys still opens. Once a key has been saved in it, a server from before then refuses it.
+
 ## The protocol
 
 Each message is a JSON object on one line, with a `type`. Every request gets one reply, in order, and sightings arrive between the replies. A field marked `?` is optional.
@@ -64,7 +77,7 @@ Each message is a JSON object on one line, with a `type`. Every request gets one
 |-|-|-|
 | `taxa` | | `taxa`, with the species tree |
 | `sign_in` | `token` | `signed_in`, with `name` and `role` |
-| `publish` | `taxon`, `place`, `date`, `public_note`?, `ranger_note`? | `ok`. Sign in first |
+| `publish` | `taxon`, `place`, `date`, `public_note`?, `ranger_note`?, `key`? | `ok`. Sign in first |
 | `subscribe` | `id` of your choice, `taxon`?, `area`? | `ok`. It replaces any with that `id` |
 | `unsubscribe` | `id` | `ok` |
 | `replay` | `since`, a date, `taxon`?, `area`? | a `past_sighting` for each match, and then `ok` |
@@ -72,7 +85,7 @@ Each message is a JSON object on one line, with a `type`. Every request gets one
 - A `place` has `lat` and `lon` in WGS 84 degrees, with up to six decimal places. An `area` has `south`, `west`, `north` and `east`, and includes its edges. If `west` is greater than `east`, it crosses the 180th meridian, as one that takes in the Chatham Islands does.
 - A `sighting` is sent if its taxon is within a subscription's, and its blurred area overlaps the subscription's. An exact one also has its `public_note`, and for rangers its `ranger_note` and `observer`.
 - A `replay` gives the sightings that were released on or after `since`, in UTC, in the order released. It's matched as a subscription is. A `past_sighting` has the fields that it was released with, even for a ranger.
-- An `error` has a `code` and a `reason`. The connection stays open after `bad_request`, `not_signed_in`, `unknown_taxon`, `future_date`, `out_of_bounds`, `not_saved`, `unknown_subscription` and `too_many_subscriptions`. It's closed after `not_json`, `wrong_token`, `try_later`, `fell_behind`, `too_long`, `idle` and `full`.
+- An `error` has a `code` and a `reason`. The connection stays open after `bad_request`, `not_signed_in`, `unknown_taxon`, `future_date`, `out_of_bounds`, `already_published`, `not_saved`, `unknown_subscription` and `too_many_subscriptions`. It's closed after `not_json`, `wrong_token`, `try_later`, `fell_behind`, `too_long`, `idle` and `full`.
 - A request is limited to 4,096 bytes, an `id` to 64 bytes and a connection to 100 subscriptions. A subscriber that falls more than 10,000 sightings behind all that its role may hear is disconnected. Released sightings don't count toward that, unless they leave it over 110,000 behind.
 - The public may hold three quarters of the connections that the server can, rounded down. A connection counts as the public's once it's been answered, and left open, without having signed in, and until it signs in or closes. A request that would add one more gets `full`, and has no other effect. No subscriber is dropped to make room.
 
@@ -115,13 +128,22 @@ The size of each level's cell and period, and that nothing is blurred needlessly
 
 **Holding,** taking the store's library at its word:
 - With a `hold`, just the sightings that are blurred for the public are held. Publishing one leaves the public's part of the feed as it was, and it reaches the rangers' part only once the store has reported it saved.
-- What's handed to the store is the public's version, once at most. It has no field for a note or an observer, and gives that same version back.
+- What's handed to the store is the public's version, once at most, and the fingerprint of any key. That version's record has no field for a note or an observer, and gives that same version back.
 - A held sighting is added unless the limit has been reached, and replaces no other.
 - Under another policy, what was saved gives the same version as blurring the real place and date at the stricter of the two levels.
 - A sighting is due just when its period and `days` whole days have ended. A release moves just the held sightings that are due, each once, and leaves the others as they were.
 - The same sightings are sorted alike, in whatever order they came.
 
 That releases happen on time and under the present policy, that each reaches the subscribers once, what `replay` gives, and all that concerns crashes and failing disks, are only tested.
+
+**Resending:**
+- A sighting with a key is saved or handed to the feed only after that key has been looked for, in memory and in the ledger, and not found. Its request has the key's turn from before the search until then, and no two requests have the same key's turn.
+- A request gets `already_published` just if the fingerprint of its own token and key was found, and never if its taxon is unknown or its place is out of bounds.
+- A key is handed to the store or the feed only along with its sighting, and every accepted sighting's key is. The ledger adds it just if it adds the sighting, in the same change.
+- The ledger keeps its latest keys, up to the limit, and no older ones. Moving sightings into a release leaves the keys as they were.
+- A key stays in doubt if its save's outcome is unknown, and the ledger isn't asked about it until a later change has succeeded.
+
+That a key which was added is then found, that different tokens or keys have different fingerprints, how long the keys in memory last, that no message carries a key, and all that concerns crashes and failing disks, are only tested.
 
 **The public's share:**
 - No more than three quarters of the connections are counted as the public's, and one more is refused only if it would pass that. Giving one back frees that one and no other.
@@ -135,6 +157,6 @@ That the share is worked out from the number that the server can really hold, th
 - That valid requests are accepted, reading the tokens file, the JSON that's read and sent, the limits and the timeouts.
 - That no reply or refusal gives away a site, a blurred place or date, a hidden note, an observer or what rangers are watching. Two servers that differ in just those have to tell outsiders the same. Nothing checks what timing gives away.
 
-The server is compared with hand-written models, on the example policy and on generated ones. A script runs the built server with 100,000 species, 5,000 sites, 1,000 bounds, the longest requests, and a late and a stalled subscriber. Another fills a server that's limited to 512 open files, and a third holds, releases and replays 100,000 sightings. A simulation kills the server, cuts its power and fails its disk while it saves and releases.
+The server is compared with hand-written models, on the example policy and on generated ones. A script runs the built server with 100,000 species, 5,000 sites, 1,000 bounds, the longest requests, and a late and a stalled subscriber. Another fills a server that's limited to 512 open files, a third holds, releases and replays 100,000 sightings, and a fourth races to resend 100,000 keys of each kind. Simulations kill the server, cut its power and fail its disk while it saves, releases and is sent one key twice.
 
 Numbers, names and levels are checked against their types as they're read. It isn't proved that the server never panics.
