@@ -60,7 +60,7 @@ With `"hold": {"days": 7, "every_seconds": 86400}` in the policy, a sighting tha
 
 ## Resending
 
-Give each sighting its own `key`, which is any text of 1 to 64 bytes. If no reply comes, sign in with the same token and send it again, until it gets `ok` or `already_published`. Either means that it has been published once.
+Give each sighting its own `key`, which is any text of 1 to 64 bytes. If no reply comes, sign in with the same token and send it again, until it gets `ok` or `already_published`. While its key is remembered, it's published just once.
 
 - **What's a resend.** A request gets `already_published` if a sighting with exactly that key was accepted under the same token, on any connection, even if its other fields differ. One that was saved without a reply counts as accepted, though rangers may not have heard it. Different tokens may use the same key.
 - **Refusals.** The others come first, except `not_saved`. A refused request doesn't use up its key.
