@@ -93,7 +93,7 @@ Each message is a JSON object on one line, with a `type`. Every request gets one
 
 ## What's proved
 
-Each proof is about single calls of the functions concerned. That they add up to the whole server's behavior is tested.
+Each proof is about one step, such as blurring a sighting or answering a request. That the steps add up to the whole server's behavior is only tested, as is all that concerns crashes and failing disks. No proof says that a request gets an answer: the server could still panic, or drop a connection for using too much memory.
 
 **The policy,** for any file that's accepted:
 - Each entry becomes one protection, with just the taxon, months, area and two levels that it gives.
@@ -114,8 +114,8 @@ These start from the decoded JSON. Decoding it, and which files are accepted or 
 
 The size of each level's cell and period, and that nothing is blurred needlessly, are only tested.
 
-**A connection:**
-- A refused request changes neither the client's role, its subscriptions nor its place in the feed, and publishes nothing. That one which gets `full` has no effect is only tested.
+**A connection,** where the *feed* is the list of recent sightings that subscribers are sent from, with one part for rangers and one for everyone else:
+- A refused request changes neither the client's role, its subscriptions nor its place in the feed, and publishes nothing. For the refusal `full`, that's only tested.
 - An accepted request changes only the subscription that it names, and to just what it says.
 - Only a client that has signed in can publish. Its request is handed to the feed once, under its own name, blurred by the whole policy. Nothing else is handed to the feed, except releases.
 - A place that's out of bounds is never saved or handed to the feed, and one within them is never refused as `out_of_bounds`.
@@ -126,24 +126,32 @@ The size of each level's cell and period, and that nothing is blurred needlessly
 - Once a client's next sighting has been dropped from the feed, it gets no more sightings and no more answers.
 - This program's code logs and prints nothing about a connection. What its libraries log is only tested.
 
-**Holding,** taking the store's library at its word:
-- With a `hold`, just the sightings that are blurred for the public are held. Publishing one leaves the public's part of the feed as it was, and it reaches the rangers' part only once the store has reported it saved.
-- What's handed to the store is the public's version, once at most, and the fingerprint of any key. That version's record has no field for a note or an observer, and gives that same version back.
-- A held sighting is added unless the limit has been reached, and replaces no other.
+**Holding,** where the *ledger* is what's kept in the data folder, and the library that stores it is taken at its word:
+- With a `hold`, just the sightings that are blurred for the public are held. Publishing one leaves the public's part of the feed as it was, and it reaches the rangers' part only once it's been reported saved.
+- A request asks to save only the public's version, once at most, and the hash of any key. A saved version has no room for a note or an observer, and reads back the same.
+- The ledger adds a sighting unless it's full, and replaces no other.
 - Under another policy, what was saved gives the same version as blurring the real place and date at the stricter of the two levels.
-- A sighting is due just when its period and `days` whole days have ended. A release moves just the held sightings that are due, each once, and leaves the others as they were.
+- A sighting is due just when its period and `days` whole days have ended. A release marks just the due sightings as released in the ledger, each once, and leaves the others held.
 - The same sightings are sorted alike, in whatever order they came.
 
-That releases happen on time and under the present policy, that each reaches the subscribers once, what `replay` gives, and all that concerns crashes and failing disks, are only tested.
+These are only tested:
+- That the ledger is given just the version that the request asked to save, and only once.
+- That releases happen on time, and under the present policy.
+- That subscribers and `replay` get just what was released, once. So it isn't proved that a held sighting never goes out early.
 
 **Resending:**
-- A sighting with a key is saved or handed to the feed only after that key has been looked for, in memory and in the ledger, and not found. Its request has the key's turn from before the search until then, and no two requests have the same key's turn.
-- A request gets `already_published` just if the fingerprint of its own token and key was found, and never if its taxon is unknown or its place is out of bounds.
-- A key is handed to the store or the feed only along with its sighting, and every accepted sighting's key is. The ledger adds it just if it adds the sighting, in the same change.
-- The ledger keeps its latest keys, up to the limit, and no older ones. Moving sightings into a release leaves the keys as they were.
-- A key stays in doubt if its save's outcome is unknown, and the ledger isn't asked about it until a later change has succeeded.
+- A sighting with a key is saved or sent only after that key has been looked for, in memory and in the ledger, and not found. Meanwhile, no other request can use that key under that token.
+- A request gets `already_published` just if the hash of its own token and key was found, and never if its taxon is unknown or its place is out of bounds.
+- A key is recorded only along with its sighting, and every accepted sighting's key is. A held sighting and its key are saved in one change.
+- The ledger forgets only its oldest keys, and a release leaves them as they were.
+- If a save's outcome is reported as unknown, its key isn't looked up in the ledger until a later change has succeeded.
 
-That a key which was added is then found, that different tokens or keys have different fingerprints, how long the keys in memory last, that no message carries a key, and all that concerns crashes and failing disks, are only tested.
+These are only tested, and publishing a sighting just once depends on them:
+- That a recorded key is then found, and that 100,000 of each kind are remembered.
+- That different tokens or keys have different hashes.
+- That a save which may have lasted is reported as unknown, and never as `not_saved`.
+
+That no message carries a key is also only tested.
 
 **The public's share:**
 - No more than three quarters of the connections are counted as the public's, and one more is refused only if it would pass that. Giving one back frees that one and no other.
@@ -159,4 +167,4 @@ That the share is worked out from the number that the server can really hold, th
 
 The server is compared with hand-written models, on the example policy and on generated ones. A script runs the built server with 100,000 species, 5,000 sites, 1,000 bounds, the longest requests, and a late and a stalled subscriber. Another fills a server that's limited to 512 open files, a third holds, releases and replays 100,000 sightings, and a fourth races to resend 100,000 keys of each kind. Simulations kill the server, cut its power and fail its disk while it saves, releases and is sent one key twice.
 
-Numbers, names and levels are checked against their types as they're read. It isn't proved that the server never panics.
+Numbers, names and levels are checked against their types as they're read.
