@@ -40,3 +40,45 @@ All of it was on the built server.
 ### What's called proved
 
 I made four slips in a copy, and `stet prove` still passed: the vault saved an extra, different record; it kept just one key; it reported an uncertain save as `not_saved`; and a release sent the public everything in the ledger, held sightings too. README.md now says that those parts are only tested.
+
+## 2027-01-08, a second review, of 49c09a4
+
+The code is the same as in the review above, so this one looked elsewhere.
+
+### Bug, still there: exact sightings stop, and it doesn't take a large release
+
+**Input.** Use the example policy with `every_seconds` 1, and an empty folder. On one volunteer's connection, publish the kea above 1,000 times and wait 1.1 seconds, ten times over. Once they've all been released, publish the tui 10,001 times.
+
+**The right answer** is `ok` for each, as above.
+
+**What it did.** The last tui had its connection reset with no reply, and the log said `task stopped: Memory`. So small releases add up, if no exact sighting comes between them. A fix should be tried on this input too.
+
+### Bug, minor: someone whose name begins with `key:` can never sign in
+
+**Input.** Add the line `key:ann 1 ann-example-token-0003` to README.md's tokens file, and send:
+`{"type":"sign_in","token":"ann-example-token-0003"}`
+
+**The right answer** is `signed_in`, since no document restricts names, and `doc:ann`, `token:1` and `Key:1` all work. Failing that, the server should exit with 2 at startup, as it does for other bad lines.
+
+**What it did.** It started with no warning about the name. Each sign-in had its connection reset with no reply, and logged `task stopped: Panic at src/access.stet:120 "the token was verified"`. It did the same for a ranger. Other people could still sign in.
+
+### More gaps for the owner to decide
+
+README.md or NOTES.md allows each of these, but each could hurt a user.
+
+1. **One volunteer can block every sensitive sighting for months.** I published 100,000 kakapo dated 2027-01-08, which aren't due until 8 April. After that token was withdrawn and the server restarted, a ranger's kea still got `not_saved`, no ranger heard it, and nothing was logged. There's no way to remove a held sighting, short of dropping the whole folder.
+2. **A clock that's briefly wrong releases everything.** With the clock a year fast for two seconds, that day's kakapo went to the public a month early. After the clock was put right, it was also in a `replay` since a later day. A clock that started in 1970, and was then set, made a release at 13:37 instead of at midnight.
+3. **With too little memory, sightings are accepted but never released.** Under `STET_MEMORY=64M`, 100,000 keyed keas got `ok`. Every release then failed with `memory is full`, which only the log shows, and the next kea got `not_saved`. 96M was enough. With names of 100 letters and a stricter policy, 128M wasn't, and 256M was. README.md doesn't say how much memory is needed.
+4. **A burst drops subscribers that aren't slow.** When 1,000 connections each sent 15 tui at once, 19 of 20 rangers who had subscribed to everything got `fell_behind` ("you read too slowly"), though each was piped straight to a file. Exact sightings can't be replayed, so they lost those for good. With 300 connections sending 60 each, nobody was dropped.
+5. **A `replay` that's incomplete still ends in a plain `ok`.** It gave 100,000 of the 461,096 that were released that day. It also left out a released korora once penguins were made stricter, and a released kea once that taxon was renamed. Someone who's catching up can't tell.
+6. **A ranger's note on a kakapo reaches nobody.** The example blurs kakapo for rangers too, so one with the `ranger_note` "injured" got `ok`, and the note was dropped. The sender isn't told.
+7. **A restart across a release delays it by a whole interval.** With `every_seconds` 604800, a server that started two seconds late kept an overdue kea for another week.
+
+### What else I tried, and found nothing in
+
+All of it was on the built server. I didn't try real power cuts, or go over what's called proved again.
+- **A failing disk:** writes and syncs that gave I/O errors or no space, and syncs that took 5 s and 40 s, while five uploaders resent with keys and releases went on. The ranger, the public and a `replay` after a kill each had every sighting just once.
+- **The clock:** midnight, the first moment of a date in the Chathams, the day that a sighting falls due, and steps back of a few seconds and of a year.
+- **Timeouts:** silence for over 60 s from a stranger, a subscriber, a volunteer and a client that had unsubscribed, and half a line with and without sightings arriving.
+- **Files:** some 50 other names and 18 odd tokens files, and policies with repeated fields, wrong types or a missing end. I also made the policy stricter and then looser, with sightings held and released.
+- **Long runs:** 460,000 held sightings from 40 connections, across releases of 100,000 and with stalled replays, and 150,000 sightings with notes of 4 KB. 500 clients also asked for an 11 MB tree without reading it.
