@@ -6,6 +6,7 @@ import settings
 import tasks
 import time
 import server/listener { Connection }
+import ./support/example
 
 const ok = `{"type":"ok"}`
 const capacity = 100_000
@@ -74,6 +75,16 @@ fn read_all(socket: net.Conn, message_type: Str, date: time.Date) {
   if message_type == "past_sighting" and next_line(edit client) != ok { panic("there was no ok") }
 }
 
+// These push a whole release out of the feed.
+fn publish_exact(port: net.Port, date: time.Date, subscribers: [net.Conn]) {
+  volunteer = sign_in(port, "ann")
+  for _ in 0..30 {
+    _ = Net.write(volunteer, "{sighting("tui", 0, date)}\n".repeat(1000))
+    example.expect_lines(volunteer, 1000, ok)
+    for socket in subscribers { example.expect_lines(socket, 1000, "tui") }
+  }
+}
+
 fn start(port: net.Port, policy_text: Str) -> exec.Child {
   program = Env.get("PROGRAM") else panic("PROGRAM isn't set")
   io.save("policy.json", policy_text)
@@ -119,6 +130,7 @@ fn main() {
   read_all(late, "sighting", date)
   subscribe(public)  // So they're still connected, and have heard nothing else.
   subscribe(ranger)
+  publish_exact(port, date, [public, ranger])
   _ = exec.stop(releasing, :kill, 10s)
 
   // A replay stalls while all that it's to give is pushed out by later releases.
