@@ -117,3 +117,30 @@ test "the public can be a whole feed and the largest release behind, and no furt
     }
   }
 }
+
+// A connection that runs out of memory gets no reply, and its change is dropped, so the next one
+// would meet the same feed. Releases here are 100 times as large as their steps say.
+test "a sighting takes little memory to add, whatever came before it" (
+  capacity: Count,
+  arrivals: Arrivals,
+) {
+  post = Post(Sighting { seen: seen("kea"), notes: Notes {} }, [])
+  with Shared = new(capacity, max_release: 4000) {
+    for arrival in arrivals + [Arrival.live(capacity), Arrival.live(1)] {
+      match arrival {
+        :live(count) | :held(count) => for _ in 0..count {
+          tasks.isolated(limits: tasks.Limits { memory: 64 << 10 }, () => {
+            shared_state.change(
+              Shared,
+              (state, tx) => state.add(edit tx, post, arrival is :held(_)),
+            )
+          })
+        }
+        :release(count) => {
+          views = List.filled(100 * count, post.for_public)
+          shared_state.change(Shared, (state, tx) => state.add_release(edit tx, views))
+        }
+      }
+    }
+  }
+}
