@@ -22,6 +22,7 @@
 15. While its key is remembered, a sighting is published just once, however often it's resent, even on two connections at once.
 16. Nobody gets `already_published` unless a sighting with their token and that key really was accepted, whatever fails in between. One that was saved without a reply counts as accepted.
 17. No message carries a key.
+18. Whatever was published or released before, a running server with a working disk answers a valid `publish`.
 
 ## Other rules
 - A volunteer who subscribes gets the public's version, even of their own sightings.

@@ -1,6 +1,6 @@
 // The latest sightings, already blurred for each audience. Every subscriber reads the one feed from
 // its own position, so a slow subscriber delays nobody and has no backlog of its own in memory.
-import shared_state { KeyQueue, Queue, SharedState, Tx, Visitor }
+import shared_state { KeyQueue, Queue, SharedState, Table, Tx, Visitor }
 import tasks
 import ./keys { Fingerprint }
 import ./protections { Audience, Protection }
@@ -89,22 +89,25 @@ pub type Feed {
   max_keys: Size = 0,
 }
 
-// An entry's position is the number of entries before it, counting those that have been dropped. A
-// lane keeps `capacity` live entries, and has room for the largest release as well.
+// A view's position is the number of views before it. It's live if it went out as soon as it was
+// published. A lane keeps `capacity` live views, and has room for the largest release as well.
 type Lane {
   capacity: Size,
   max_release: Size = 0,
-  entries: Queue<Entry> = Queue(),
-  live_count: Int = 0,
-  dropped: Int = 0,
+  views: Table<Int, View> = Table(),  // by position
+  live: Queue<Int> = Queue(),         // the positions of the latest live views
+  start: Int = 0,                     // It has every view from here up to `end`.
+  end: Int = 0,
 }
 
-// It's live if it went out as soon as it was published.
-data Entry { view: View, is_live: Bool }
+fn Lane.visit_tables(edit self, edit visitor: Visitor) {
+  @views.visit(edit visitor)
+  @live.visit(edit visitor)
+}
 
 fn Feed.visit_tables(edit self, edit visitor: Visitor) {
-  @public.entries.visit(edit visitor)
-  @rangers.entries.visit(edit visitor)
+  @public.visit_tables(edit visitor)
+  @rangers.visit_tables(edit visitor)
   @keys.visit(edit visitor)
 }
 
@@ -132,10 +135,7 @@ fn Feed.lane(self, audience: Audience) -> read Lane {
 }
 
 // The position that this audience's next view will have.
-pub fn Feed.end(self, audience: Audience) -> Int {
-  lane = @lane(audience)
-  lane.dropped + lane.entries.size()
-}
+pub fn Feed.end(self, audience: Audience) -> Int { @lane(audience).end }
 
 pub fn Feed.add(edit self, edit tx: Tx, take post: Post, is_held: Bool) {
   claim if is_held { identical(@public, old @public) }
@@ -147,15 +147,15 @@ pub fn Feed.add(edit self, edit tx: Tx, take post: Post, is_held: Bool) {
 
   claim identical(@rangers, (old @rangers).with_live(old post.for_rangers))
 
-  if not is_held { @public.add(Entry { view: post.for_public, is_live: true }) }
-  @rangers.add(Entry { view: post.for_rangers, is_live: true })
+  if not is_held { @public.add(post.for_public, is_live: true) }
+  @rangers.add(post.for_rangers, is_live: true)
   tx.wake_all(post_added)
 }
 
 pub fn Feed.add_release(edit self, edit tx: Tx, views: [View]) {
   claim identical(@rangers, old @rangers)
 
-  for view in views { @public.add(Entry { view, is_live: false }) }
+  for view in views { @public.add(view, is_live: false) }
   @ever_released += views.size
   tx.wake_all(post_added)
 }
@@ -167,19 +167,24 @@ pub fn Feed.add_key(edit self, key: Fingerprint) {
   if @keys.size() > @max_keys { _ = @keys.pop_front() }
 }
 
-fn Lane.add(edit self, take entry: Entry) {
-  if entry.is_live { @live_count += 1 }
-  @entries.push_back(entry)
-  while @live_count > @capacity or @entries.size() > @capacity + @max_release {
-    if @entries.first()?.is_live == true { @live_count -= 1 }
-    @entries.pop_front()
-    @dropped += 1
-  }
+// This runs within a connection's memory limit, so it drops two views at most. `start` may jump
+// past many released ones, and each of those stays until it's a whole lane old.
+fn Lane.add(edit self, take view: View, is_live: Bool) {
+  @views.put(@end, view)
+  if is_live { @live.push_back(@end) }
+  if @live.size() > @capacity and @live.pop_front() is some(oldest) { @drop(oldest) }
+  @drop(@end - @capacity - @max_release)
+  @end += 1
+}
+
+fn Lane.drop(edit self, position: Int) {
+  @views.remove(position)
+  @start = max(@start, position + 1)
 }
 
 spec fn Lane.with_live(self, view: View) -> Lane {
   var lane = self
-  lane.add(Entry { view, is_live: true })
+  lane.add(view, is_live: true)
   lane
 }
 
@@ -191,19 +196,19 @@ pub data FellBehind {}
 // What a subscriber is sent for the next few positions in its audience's lane.
 pub fn Feed.read_from(self, position: Int, audience: Audience, wanted: Subscriptions) -> Batch {
   spec own = if audience is :rangers { @rangers } else { @public }
-  claim fails == (position < own.dropped)
+  claim fails == (position < own.start)
   claim if succeeds and position < @end(audience) { position < result.next <= @end(audience) }
   claim if succeeds {
     result.views == range_list(position, result.next).flat_map(at => own.deliveries(at, wanted))
   }
 
   lane = @lane(audience)
-  if position < lane.dropped { fail FellBehind {} }
+  if position < lane.start { fail FellBehind {} }
   next = min(position + max_batch_size, @end(audience))
   var views = List<View>()
   for at in position..next {
-    entry = lane.entries.get(at - lane.dropped) else panic("a lane has every entry up to its end")
-    if wanted.want(entry.view) { views.push(entry.view) }
+    view = lane.views.get(at) else panic("a lane has every view from its start to its end")
+    if wanted.want(view) { views.push(view) }
   }
 
   Batch { views, next }
@@ -211,10 +216,5 @@ pub fn Feed.read_from(self, position: Int, audience: Audience, wanted: Subscript
 
 // What a subscriber is sent for this position, which is one view or nothing.
 spec fn Lane.deliveries(self, position: Int, wanted: Subscriptions) -> [View] {
-  if not (0 <= position - @dropped < @entries.size()) { return [] }
-  if @entries.get(position - @dropped) is some(entry) and wanted.want(entry.view) {
-    [entry.view]
-  } else {
-    []
-  }
+  if @views.get(position) is some(view) and wanted.want(view) { [view] } else { [] }
 }

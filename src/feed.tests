@@ -47,7 +47,7 @@ type Count = Int where 1 <= it <= 40
 type Step = add(Count) | read_batch
 type Steps = List<Step> where it.size <= 16
 
-// Queue has no claims that `add` could be proved from, so this is what checks it.
+// Table has no claims that `add` could be proved from, so this is what checks it.
 test "the shared feed agrees with a list of every post" (capacity: Count, steps: Steps) {
   tui = seen("tui")
   var wanted = Subscriptions(), published = List<Text>(), position = 0
@@ -115,6 +115,10 @@ test "the public can be a whole feed and the largest release behind, and no furt
         expect read_shared(position, wanted).views.size == min(16, unread.size)
       }
     }
+
+    // Only live views have notes, so it's those that take most of the memory.
+    kept = shared_state.read(Shared, state => state.public.views.keys())
+    expect kept.size <= capacity + 40 and kept.count(position => are_live[position]) <= capacity
   }
 }
 
