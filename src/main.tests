@@ -2285,3 +2285,48 @@ test "the server agrees with the model of keys" (uploads: Uploads) with scenario
     }
   })
 }
+
+// ## Stopping
+
+// Keeps reading until the server closes the connection, and returns the whole lines.
+fn hear_to_the_end(connection: Str, text: Str = "") -> List<Text> {
+  reply = scenarios.write_bytes_until(connection, text, 10s, _ => false)
+  expect reply.is_closed()
+  reply.bytes().utf8_lossy().lines().map(line => "{line}")
+}
+
+fn stop_within(limit: Duration) {
+  since = checkpoint()
+  send_sigterm()
+  expect since.exit_codes() == [0]
+  expect Duration.from_ms(checkpoint().at - since.at) < limit
+}
+
+fn notes_in(heard: [Text]) -> List<Text> {
+  heard.filter_map(line => line.cut_text(`"ranger_note":"`).1.map(rest => "{rest.cut('"').0}"))
+}
+
+test "a stop during an upload loses no nest, and the rest can be resent" with scenarios {
+  nests = List.filled_by(40, at => "nest {at + 1}")
+  requests = nests.map(nest => keyed(a_kea.replace("nest 12", nest), nest) + "\n").join("")
+  with_holding_server(() => {
+    (replies, heard, public, _) = tasks.all(
+      () => hear_to_the_end("volunteer", requests),
+      () => hear_to_the_end("ranger"),
+      () => hear_to_the_end("public"),
+      () => {
+        scenarios.wait_for(1s, () => scenarios.stored_rows("held").size >= 5)
+        stop_within(1s)
+      },
+    )
+    accepted = replies.size
+    expect accepted >= 5 and replies.all(reply => reply == ok)
+    expect notes_in(heard) == nests[..accepted] and public == []
+
+    restart()
+    expect exchange("volunteer", requests).lines()
+      == List.filled_by(40, at => if at < accepted { already_published } else { ok })
+    expect notes_in(receive("ranger").lines().map(line => "{line}")) == nests[accepted..]
+    expect taxa_in(release_of("2027-03-02")) == List.filled(40, "kea")
+  })
+}
