@@ -23,6 +23,7 @@
 16. Nobody gets `already_published` unless a sighting with their token and that key really was accepted, whatever fails in between. One that was saved without a reply counts as accepted.
 17. No message carries a key.
 18. Whatever was published or released before, a running server with a working disk answers a valid `publish`.
+19. In a normal stop, no accepted sighting is lost to a subscriber that keeps up.
 
 ## Other rules
 - A volunteer who subscribes gets the public's version, even of their own sightings.
@@ -52,6 +53,7 @@
 - Clients can ask for the species tree, but not for the bounds, the seasons or the sites.
 - A sighting whose connection was closed without a reply isn't sent to rangers. If it was saved after all, it's still released, and a resend with its key gets `already_published`, so rangers can then find it only by `replay`.
 - A release is saved before it's sent. After a crash between the two, only `replay` has it.
+- No release begins once the server is stopping, so its sightings wait for the next. One that has begun is sent before the subscribers are disconnected.
 - A release that can't be saved is skipped, and its sightings wait for the next. The server logs that.
 - If the clock jumps past some releases while the server runs, the last of them happens at once. `replay` goes by the date on which it really happened.
 - A held sighting is still released if the bounds no longer include it. A policy that came and went while it was held has no effect on it.

@@ -23,6 +23,12 @@ The three replies come at once. The kea is held until midnight UTC, so to hear i
 
     {"type":"sighting","taxon":"kea","blur":"district","area":{"south":-43.000000,"west":171.500000,"north":-42.900001,"east":171.599999},"dates":{"from":"2026-11-01","to":"2026-11-30"}}
 
+## Stopping
+
+On SIGTERM or SIGINT, the server finishes the requests and any release that it has begun, and begins no more. The other requests get no reply and have no effect, so they can be resent. A subscriber that keeps reading then hears every sighting that it's owed before it's disconnected. A stop releases nothing early.
+
+The server exits with 0 within five seconds, whatever its clients do, and within one if they're all idle. **A subscriber or a disk that's too slow for that may still lose sightings, as may a kill.** The rangers' version is never saved, so it's then gone for good. A second SIGINT counts as a kill.
+
 ## The policy
 
 [policy.example.json](policy.example.json) shows the format. Its protections are only illustrations. `taxa` is the species tree, and three lists protect parts of it: `sensitive` all year, `seasons` in a range of months, and `sites` in an area, optionally for just one taxon or season. Each protection gives a level for the public and one for rangers.

@@ -9,7 +9,7 @@ import ./subscriptions { Subscriptions }
 
 const max_batch_size = 16  // This bounds a connection's memory while it catches up.
 
-pub const post_added = tasks.Notify.new()
+pub const changed = tasks.Notify.new()  // It has been added to, or the server is stopping.
 
 pub type Post { pub readonly for_public: View, for_rangers: View }
 
@@ -149,7 +149,7 @@ pub fn Feed.add(edit self, edit tx: Tx, take post: Post, is_held: Bool) {
 
   if not is_held { @public.add(post.for_public, is_live: true) }
   @rangers.add(post.for_rangers, is_live: true)
-  tx.wake_all(post_added)
+  tx.wake_all(changed)
 }
 
 pub fn Feed.add_release(edit self, edit tx: Tx, views: [View]) {
@@ -157,7 +157,7 @@ pub fn Feed.add_release(edit self, edit tx: Tx, views: [View]) {
 
   for view in views { @public.add(view, is_live: false) }
   @ever_released += views.size
-  tx.wake_all(post_added)
+  tx.wake_all(changed)
 }
 
 pub fn Feed.has_key(self, key: Fingerprint) -> Bool { @keys.has(key) }

@@ -11,6 +11,7 @@ import server/listener
 import server/saved_state
 import ./access
 import ./feed
+import ./gate { Gate }
 import ./ledger { Ledger }
 import ./policy
 import ./releases
@@ -71,7 +72,9 @@ fn run(capacity: Size, max_held: Size, max_keys: Size, listener_options: listene
     }
 
     setup = Setup(loaded_policy, roster, saved: [])
-    with Vault = vault.Absent {}, feed.Shared = feed.new(capacity, max_keys: max_keys) {
+    with Vault = vault.Absent {},
+        Gate = gate.Passes(),
+        feed.Shared = feed.new(capacity, max_keys: max_keys) {
       serve(options.listen, listener_options, setup, listener.no_background)
     }
 
@@ -85,6 +88,7 @@ fn run(capacity: Size, max_held: Size, max_keys: Size, listener_options: listene
     new_feed = feed.new(capacity, max_held, database.state().ever_released, max_keys)
     with vault.Doubts = Set(),
         Vault = vault.OnDisk { capacity: max_held, max_keys },
+        Gate = gate.Passes(),
         feed.Shared = take new_feed {
       database.upkeep().run(() => serve(options.listen, listener_options, setup, () => {
         releases.run(hold, setup.policy.tree, setup.revisions, max_held)
@@ -115,7 +119,7 @@ fn serve(
       port => Console.line("listening on {address.line_with_port(port)}"),
       connection => talk.handle_connection(edit connection, setup),
       talk.send_goodbye,
-      background,
+      () => { _ = tasks.all(background, gate.close_at_stop) },
     )
     if not has_listened { tasks.quit(1) }
   }

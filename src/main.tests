@@ -701,6 +701,7 @@ test "a token gives just the name and the role on its own line" (lines: TokenLin
 
 test "a shutdown doesn't wait for an idle client" with scenarios {
   with_server(() => {
+    gather_audience()
     _ = send("a", `{"type":"taxa"}`)
     since = checkpoint()
     send_sigterm()
@@ -2423,7 +2424,8 @@ test "whenever a stop comes, subscribers hear just what was accepted or released
   })
 }
 
-test "a stop lets a release finish, even with nobody connected" with scenarios {
+test "a stop while a release is being saved loses nothing, even with nobody connected"
+    with scenarios {
   with_holding_server(() => {
     publish(a_kea)
     for name in ["volunteer", "ranger", "public"] { scenarios.close(name) }

@@ -4,6 +4,7 @@ import tasks
 import time
 import server/rules
 import ./feed { Shared }
+import ./gate
 import ./records { Revisions }
 import ./schedule { Hold }
 import ./taxa { Tree }
@@ -16,10 +17,12 @@ const check_interval = 1s
 pub fn run(hold: Hold, tree: Tree, revisions: Revisions, max_kept: Size) {
   var previous = hold.latest_release(Clock.now())
   loop {
+    pass = gate.enter() else return
     latest = hold.latest_release(Clock.now())
     if latest > previous { save(hold, revisions, latest, max_kept) }
     previous = latest
     announce(tree)
+    _ = take pass
 
     time_left = hold.next_release(latest) - Clock.now()
     if tasks.sleep(min(time_left, check_interval)) is not :woke { return }

@@ -6,6 +6,7 @@ import server/auth_throttle
 import server/listener
 import server/saved_state
 import ./feed
+import ./gate { Gate }
 import ./history { History }
 import ./protocol { Message, Refusal }
 import ./seats { Seat }
@@ -62,12 +63,15 @@ pub fn handle_connection(edit connection: listener.Connection, setup: Setup) {
       let_others_run()
     }
 
+    if Gate.is_feed_final() { return connection.flush() }
     line = request else continue
-    reply = client.answer(line, connection.socket, setup) catch e {
+    answered = answer_unless_stopping(edit client, line, connection.socket, setup) catch e {
       Refusal(refusal) = e else return connection.flush()  // A save in doubt gets no reply.
       if refusal.code.ends_connection { return send_last(edit connection, refusal) }
       Reply.message(:error(refusal))
     }
+
+    reply = answered else continue
 
     // The public can change only its own session, so ending that leaves the request with no effect.
     if client.has_signed_in() {
@@ -83,6 +87,17 @@ pub fn handle_connection(edit connection: listener.Connection, setup: Setup) {
       :replay(history) => send_replay(edit connection, history, setup)
     }
   }
+}
+
+// The pass doesn't last until the reply has been sent, or a client that didn't read could keep it.
+fn answer_unless_stopping(
+  edit client: Session,
+  line: [u8],
+  socket: net.Conn,
+  setup: Setup,
+) -> Reply? {
+  _pass = try gate.enter()
+  client.answer(line, socket, setup)
 }
 
 fn send_replay(edit connection: listener.Connection, take history: History, setup: Setup) {
@@ -111,18 +126,25 @@ fn send_now(edit connection: listener.Connection, message: Message) {
   connection.flush()
 }
 
-// Returns none if there's news for the client first.
+// Returns none if there's news for the client first, or if the server is stopping.
 fn wait_for_request(edit connection: listener.Connection, client: Session) -> List<u8>? {
-  connection.mark_idle()  // A shutdown doesn't wait for a connection that is between requests.
+  if Gate.is_closed() {
+    connection.flush()
+    if feed.changed.wait_until(() => client.has_news() or Gate.is_feed_final()) { return none }
+    fail listener.EndReason.draining
+  }
+
   if client.is_passing_by() {
+    connection.mark_idle()  // So a stop ends it at once.
     connection.idle_timeout = max_silence
     connection.evict_when_full = options.evict_when_full
     return connection.read_line(max_line_size)
   }
 
+  // This isn't marked idle, or a stop would end it while a sighting was still being saved.
   connection.idle_timeout = forever  // TCP keepalive drops a dead client.
   connection.evict_when_full = :never
-  connection.read_line_or(max_line_size, feed.post_added, () => client.has_news())
+  connection.read_line_or(max_line_size, feed.changed, () => client.has_news() or Gate.is_closed())
 }
 
 // The listener calls this whenever a connection ends, unless handle_connection returned normally.
