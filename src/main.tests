@@ -2438,3 +2438,38 @@ test "a stop while a release is being saved loses nothing, even with nobody conn
     expect replay("public") == as_replay(blurred_kea)
   })
 }
+
+// ## Warning that the ledger is full
+
+fn warnings_since(since: scenarios.Checkpoint, max_held: Int) -> Int {
+  warning = "{max_held} sightings are held, which is the limit, so more will get not_saved"
+  lines = since.log_lines().filter(line => line.contains("limit"))
+  expect lines.all(line => line == warning)
+  lines.size
+}
+
+test "a full ledger is logged once, and again after a restart" with scenarios {
+  kakapo = sighting("kakapo", date: "2027-03-01")
+  with_holding_server(max_held: 10, () => {
+    since = checkpoint()
+    publish_many(9, kakapo)
+    wait(5s)
+    expect warnings_since(since, 10) == 0
+    publish(kakapo)
+    wait(4s)
+    expect warnings_since(since, 10) == 1
+
+    for _ in 0..3 { expect is_error(send("volunteer", a_kea), "not_saved") }
+    publish(a_tui)
+    wait(1m)
+    expect warnings_since(since, 10) == 1
+
+    restart()
+    wait(4s)
+    expect warnings_since(since, 10) == 2
+    expect release_of("2027-04-08").lines().size == 10
+    publish(a_kea)
+    wait(5s)
+    expect warnings_since(since, 10) == 2
+  })
+}

@@ -85,18 +85,29 @@ fn publish_exact(port: net.Port, date: time.Date, subscribers: [net.Conn]) {
   }
 }
 
-fn start(port: net.Port, policy_text: Str) -> exec.Child {
+fn start(port: net.Port, policy_text: Str, log: exec.Stdio = :inherit) -> exec.Child {
   program = Env.get("PROGRAM") else panic("PROGRAM isn't set")
   io.save("policy.json", policy_text)
   command = "--listen 127.0.0.1:{port} --policy policy.json --tokens tokens.txt --data saved/here"
   arguments = command.words().map(word => "{word}")
   :started(server) = exec.start(exec.any_program(program, arguments), exec.Start {
     output: :pipe,
-    error: :inherit,
+    error: log,
   }) else panic("the server didn't start")
 
   if Exec.stream(server, :output)?.next() is none { panic("the server didn't start") }
   server
+}
+
+fn expect_warning(server: exec.Child) {
+  warning = "100000 sightings are held, which is the limit, so more will get not_saved"
+  log = Exec.stream(server, :error) else panic("the log is a pipe")
+  tasks.limit_waits(5s, () => {
+    var text = ""
+    while not text.lines().has(warning) {
+      text.add((log.next() else panic("the limit wasn't logged")).utf8_lossy())
+    }
+  })
 }
 
 // An interval whose next release leaves 15 seconds or so for the server to start.
@@ -112,8 +123,9 @@ fn main() {
   io.save("tokens.txt", "ann 1 token-of-ann-0123456789\nrewi 2 token-of-rewi-0123456789\n")
   date = time.date(Clock.now() - 48h)
 
-  holding = start(port, policy(365, 1))
+  holding = start(port, policy(365, 1), log: :pipe)
   publish_all(port, date)
+  expect_warning(holding)
   volunteer = sign_in(port, "ann")
   if not ask(volunteer, sighting(kea, 0, date)).contains("not_saved") { panic("there's no limit") }
   if ask(volunteer, sighting("tui", 0, date)) != ok { panic("an exact sighting was refused") }
