@@ -2473,3 +2473,44 @@ test "a full ledger is logged once, and again after a restart" with scenarios {
     expect warnings_since(since, 10) == 2
   })
 }
+
+// A release can be followed at once by enough keas to fill the room that it made.
+type Filling = add(is_due: Bool) | release(refills: Bool) | restart | cut_power
+type Fillings = List<Filling> where it.size <= 12
+
+test "each time that the ledger fills, or starts full, it's logged just once" (steps: Fillings)
+    with scenarios {
+  with_holding_server(max_held: 2, () => {
+    since = checkpoint()
+    var keas = 0, kakapo = 0, warnings = 0, today = "2027-03-01"
+    for step in steps {
+      var was_full = keas + kakapo == 2
+      match step {
+        :add(is_due) => {
+          request = if is_due { a_kea } else { sighting("kakapo", date: "2027-03-01") }
+          expect is_error(send("volunteer", request), "not_saved") == was_full
+          if not was_full {
+            if is_due { keas += 1 } else { kakapo += 1 }
+          }
+        }
+        :release(refills) => {
+          jump_to(today, "23:59:59.9")
+          wait(200ms)
+          today = days_after(today, 1)
+          was_full = kakapo == 2
+          keas = if refills { 2 - kakapo } else { 0 }
+          publish_many(keas, a_kea)
+        }
+        :restart | :cut_power => {
+          if step is :cut_power { scenarios.power_loss() }
+          restart()
+          was_full = false
+        }
+      }
+
+      if keas + kakapo == 2 and not was_full { warnings += 1 }
+      wait(4s)
+      expect warnings_since(since, 2) == warnings
+    }
+  })
+}
