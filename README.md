@@ -53,6 +53,7 @@ Give each group of islands its own area, as the example does. One box round the 
 With `"hold": {"days": 7, "every_seconds": 86400}` in the policy, a sighting that's blurred for the public is held. `days` is from 0 to 365, and `every_seconds` from 1 to 604800. `--data` names the folder for held sightings, which is made if it's missing. The server exits with 2 if it has only one of `hold` and `--data`. With neither, nothing is held or saved.
 
 - **Holding.** Only the public's version is saved, with a fingerprint of any key, and `ok` means that it would survive a power cut. Rangers then hear their version at once. If it can't be saved, or 100,000 are already held, it gets `not_saved` and nobody hears of it. If the server can't tell whether it was saved, it closes the connection without a reply. Exact sightings go out at once, and aren't saved.
+- **When it's full.** One uploader can fill all 100,000 places, and only a release makes room, which may be months away. Until then, every sighting that would be held is refused. Within five seconds of filling, or of starting full, the server logs `100000 sightings are held, which is the limit, so more will get not_saved`, so watch for that line. It's logged again only after a restart, or once a release has made room and it has filled again.
 - **Releasing.** A release happens at each multiple of `every_seconds` since 1970 began, in UTC, unless the server is down. It has every held sighting whose period, and `days` whole days after it, have ended. They're sorted by first date, last date, taxon name, south and west. They go to the public and volunteers who are subscribed then, and not to rangers.
 - **Catching up.** The latest 100,000 released sightings are kept for `replay`, across restarts.
 - **Changing the policy.** A held sighting falls due, and goes out, at the stricter of its level when published and the present policy's, and under the present `hold`. If its taxon has left the tree, the server exits with 2 and names the taxon. `replay` leaves out what the present policy would blur more, or no longer has the taxon of.

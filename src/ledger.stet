@@ -39,6 +39,8 @@ pub fn Ledger.all_records(self) -> List<Record> {
   @held_records() + @released.all().values().map(released => released.record)
 }
 
+pub fn Ledger.is_full(self, max_held: Size) -> Bool { @held.size() >= max_held }
+
 // Returns false if `max_held` are already held.
 pub fn Ledger.hold(edit self, record: Record, max_held: Size) -> Bool {
   claim result == (old @held.size() < max_held)
@@ -50,7 +52,7 @@ pub fn Ledger.hold(edit self, record: Record, max_held: Size) -> Bool {
     identical(self, old self)
   }
 
-  if @held.size() >= max_held { return false }
+  if @is_full(max_held) { return false }
   @held.insert(@ever_held, record)
   @ever_held += 1
   true

@@ -1,4 +1,4 @@
-// Makes each release when its time comes.
+// Makes each release when its time comes, and warns when only a release can make room.
 import shared_state
 import tasks
 import time
@@ -10,16 +10,20 @@ import ./schedule { Hold }
 import ./taxa { Tree }
 import ./vault { database }
 
-// How soon it notices that the clock was set, or that a release was saved after all.
+// How soon it notices that the clock was set, that a release was saved after all, or that the
+// ledger is full.
 const check_interval = 1s
 
-// This runs until the server stops. Releases from before it began are skipped.
-pub fn run(hold: Hold, tree: Tree, revisions: Revisions, max_kept: Size) {
+// This runs until the server stops. Releases from before it began are skipped. The ledger holds up
+// to `capacity` sightings, and keeps as many that have been released.
+pub fn run(hold: Hold, tree: Tree, revisions: Revisions, capacity: Size) {
   var previous = hold.latest_release(Clock.now())
+  var warned_at: Int? = none
   loop {
+    warn_if_full(capacity, edit warned_at)
     pass = gate.enter() else return
     latest = hold.latest_release(Clock.now())
-    if latest > previous { save(hold, revisions, latest, max_kept) }
+    if latest > previous { save(hold, revisions, latest, capacity) }
     previous = latest
     announce(tree)
     _ = take pass
@@ -27,6 +31,15 @@ pub fn run(hold: Hold, tree: Tree, revisions: Revisions, max_kept: Size) {
     time_left = hold.next_release(latest) - Clock.now()
     if tasks.sleep(min(time_left, check_interval)) is not :woke { return }
   }
+}
+
+// `warned_at` is how many had been released at the last warning. That shows whether room has been
+// made since, even if it was filled again between two checks.
+fn warn_if_full(max_held: Size, edit warned_at: Int?) {
+  ledger = database.state()
+  if not ledger.is_full(max_held) or warned_at == ledger.ever_released { return }
+  Log.line("{max_held} sightings are held, which is the limit, so more will get not_saved")
+  warned_at = ledger.ever_released
 }
 
 // A release that fails isn't tried again, since it would then be at a time of its own.
