@@ -658,6 +658,36 @@ test "a token of 16 bytes signs in, from a file or a pipe" with scenarios {
   })
 }
 
+// Returns whether the server starts with this name. If it does, the name has to sign in, and if it
+// doesn't, it has to give the name and not the token.
+fn starts_with_name(name: Str, role: access.Role, is_piped: Bool) -> Bool {
+  path = if is_piped { "/dev/tokens" } else { "tokens.txt" }
+  text = "{tokens_file}{name} {role.number} ann-example-token-0003\n"
+  files: List<(Str, [u8])> = [("policy.json", policy_file), (path, text)]
+  var has_started = false
+  scenarios.run(main, autostart: false, files: files, () => {
+    server = scenarios.start_command(arguments.replace("tokens.txt", path))
+    if server.wait_for_exit(1s) is some(code) {
+      expect code == 2 and server.stderr().contains(name)
+      expect not server.stderr().contains("ann-example-token")
+      return
+    }
+
+    has_started = true
+    expect try_token("ann-example-token-0003")
+      == "\{\"type\":\"signed_in\",\"name\":\"{name}\",\"role\":\"{role.name}\"\}"
+    server.signal(:term)
+    expect server.wait_for_exit(1s) == 0
+  })
+
+  has_started
+}
+
+test "the server doesn't start with the name key:ann, but does with those like it" with scenarios {
+  name = each("key:ann", "doc:ann", "Key:1")
+  expect starts_with_name(name, each(access.Role.all), each(false, true)) == (name != "key:ann")
+}
+
 type Owner = ann | rewi
 type RoleNumber = Int where 0 <= it <= 3
 data TokenLine { owner: Owner, role: RoleNumber }
