@@ -688,6 +688,22 @@ test "the server doesn't start with the name key:ann, but does with those like i
   expect starts_with_name(name, each(access.Role.all), each(false, true)) == (name != "key:ann")
 }
 
+// The library gives some names a meaning, so these begin with its words for kinds of caller.
+type NameStart = key | visitor | member | api_key | sender | job | server | guest | sha256 | doc
+
+type NameEnd = Text
+  where it.size <= 200 and it.chars.all(c => not (c.is_unsafe_to_print() or c is ' ' | '"' | '\\'))
+
+test "every name that the server starts with can sign in" (
+  start: NameStart,
+  end: NameEnd,
+  role: access.Role,
+  is_piped: Bool,
+) with scenarios {
+  _ = starts_with_name("{start.name}:{end}", role, is_piped)
+  expect starts_with_name(each("{start.name}-{end}", "x{end}:{start.name}:"), role, is_piped)
+}
+
 type Owner = ann | rewi
 type RoleNumber = Int where 0 <= it <= 3
 data TokenLine { owner: Owner, role: RoleNumber }
