@@ -24,6 +24,7 @@
 17. No message carries a key.
 18. Whatever was published or released before, a running server with a working disk answers a valid `publish`.
 19. In a normal stop, no accepted sighting is lost to a subscriber that keeps up.
+20. Every name that the server starts with can sign in with a valid token and role.
 
 ## Other rules
 - A volunteer who subscribes gets the public's version, even of their own sightings.

@@ -9,7 +9,7 @@ A broker for wildlife sightings. Volunteers publish over TCP, and rangers and th
     echo "rewi 2 rewi-example-token-0002" >> tokens.txt
     tmp/main --listen 127.0.0.1:7400 --policy policy.example.json --tokens tokens.txt --data data
 
-Each line of the tokens file has a name, a role (1 for a volunteer, 2 for a ranger) and a token of at least 16 bytes. Make real tokens with `openssl rand -hex 16`. Both files are read at startup, so restart to change a protection or withdraw a token. The protocol isn't encrypted, so volunteers and rangers should connect through a TLS tunnel or a VPN.
+Each line of the tokens file has a name, a role (1 for a volunteer, 2 for a ranger) and a token of at least 16 bytes. A name has up to 255 bytes and no ASCII control characters, and can't begin with `key:` or `visitor:`, in lower case. Otherwise the server exits with 2. Make real tokens with `openssl rand -hex 16`. Both files are read at startup, so restart to change a protection or withdraw a token. The protocol isn't encrypted, so volunteers and rangers should connect through a TLS tunnel or a VPN.
 
 Then, in bash, publish a kea and hear what the public does:
 

@@ -11,6 +11,9 @@ import ./protections { Audience }
 
 const min_token_size = 16  // in bytes
 
+// The library keeps these for its own callers, and won't give the role of a token that has one.
+const reserved_prefixes: List<Text> = ["key:", "visitor:"]
+
 // `number` stands for the role in the tokens file.
 pub table Role | number: Int {
   volunteer    | 1
@@ -54,6 +57,10 @@ pub fn read_roster(file: Path) -> Roster {
 
   with_unknown_role = Set.of(lines.filter(line => line.role is none).map(line => line.name))
   for name in tokens.names() {
+    if reserved_prefixes.first_where(prefix => name.starts_with(prefix)) is some(prefix) {
+      fail config.exit_error(2, "the name {name} can't be used, since it begins with {prefix}")
+    }
+
     if not roles.has(name) or with_unknown_role.has(name) {
       fail config.exit_error(2, "the role of {name} has to be 1 or 2")
     }

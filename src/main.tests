@@ -683,9 +683,10 @@ fn starts_with_name(name: Str, role: access.Role, is_piped: Bool) -> Bool {
   has_started
 }
 
-test "the server doesn't start with the name key:ann, but does with those like it" with scenarios {
-  name = each("key:ann", "doc:ann", "Key:1")
-  expect starts_with_name(name, each(access.Role.all), each(false, true)) == (name != "key:ann")
+test "the server doesn't start with a reserved name, but does with those like it" with scenarios {
+  (name, starts) =
+    each(("key:ann", false), ("visitor:ann", false), ("doc:ann", true), ("Key:1", true))
+  expect starts_with_name(name, each(access.Role.all), each(false, true)) == starts
 }
 
 // The library gives some names a meaning, so these begin with its words for kinds of caller.
