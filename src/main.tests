@@ -1,6 +1,7 @@
 // These tests run the real main on a simulated network and clock.
 import codec
 import fake_net
+import json
 import net
 import sha256
 import tasks
@@ -582,6 +583,42 @@ test "the server doesn't start with faulty bounds, or a site outside them" with 
     expect outcome.exit_code == 2
     expect outcome.stderr.contains(complaint)
   })
+}
+
+// What the server prints as it refuses this policy, after the words that it always begins with.
+fn policy_complaint(text: Str) -> Text {
+  files: List<(Str, [u8])> = [("policy.json", text), ("tokens.txt", tokens_file)]
+  var complaint = ""
+  scenarios.run(main, autostart: false, files: files, () => {
+    outcome = run_command(holding_arguments)
+    start = "error: the policy is invalid: "
+    expect outcome.exit_code == 2 and outcome.stderr.starts_with(start)
+    expect outcome.stderr.lines().size == 1
+    complaint = outcome.stderr.trim_prefix(start).trim_suffix("\n")
+  })
+
+  complaint
+}
+
+fn policy_with_stray_site(name: Str) -> Text {
+  holding_policy
+    .replace(`"Rangatira Island"`, json.encode(copy name))
+    .replace(
+      `"south": -44.36, "west": -176.19, "north": -44.33, "east": -176.16`,
+      `"south": 44, "west": 170, "north": 45, "east": 171`,
+    )
+}
+
+test "a refused policy's reason is plain text, on one line" with scenarios {
+  cases: List<(Text, Str)> = [
+    (`{"taxa": [], "bounds": []}`, `"bounds": can't be empty`),
+    (holding_policy.replace(`"days": 7`, `"days": 400`), `"hold.days": must be 0 to 365`),
+    (holding_policy.replace(`"taxon": "kakapo"`, `"taxon": "keaa"`), "keaa isn't in the tree"),
+    (policy_with_stray_site(`Ōkārito "north"`), `the site Ōkārito "north" is out of bounds`),
+    (policy_with_stray_site("Ōkārito\nnorth"), `the site Ōkārito\x0anorth is out of bounds`),
+  ]
+  (text, reason) = each(cases)
+  expect policy_complaint(text) == reason
 }
 
 test "the server doesn't start without its tokens file" with scenarios {
