@@ -5,6 +5,7 @@
 import cli
 import io
 import net
+import system
 import tasks
 import server/config
 import server/listener
@@ -62,7 +63,7 @@ fn main() {
 fn run(capacity: Size, max_held: Size, max_keys: Size, listener_options: listener.Options) {
   options = cli.read<Options>("sightings")
   loaded_policy = policy.parse(io.read(options.policy.path())) catch policy.InvalidPolicy(e) {
-    fail config.exit_error(2, "the policy is invalid: {e.reason}")
+    fail config.exit_error(2, "the policy is invalid: {system.unquoted_line(e.reason)}")
   }
 
   roster = access.read_roster(options.tokens.path())
