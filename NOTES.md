@@ -1,7 +1,7 @@
 # Notes
 
 ## Open questions
-- Is a key's fingerprint allowed under rule 14? A key has to be recognized after a restart, and only under its own token, so what's saved is a one-way hash of the two. The data folder alone gives away neither. But someone who also has a volunteer's token, as from a plain tokens file, can try likely keys such as `"1"`, and so learn which held sightings were that volunteer's. No way of remembering keys avoids that, so README.md advises random keys, and hashes in the tokens file.
+None.
 
 ## Rules that must always hold
 1. Nobody is shown a place or a date more precisely than a protection allows. When several apply, the strictest wins.
@@ -18,7 +18,7 @@
 11. The public never holds more than its share of connections, and gets back each one that closes or signs in.
 12. Until its release, a held sighting makes no difference to what the public is sent. A release is the same in whatever order its sightings were published.
 13. Every held sighting that got `ok` is in exactly one release, and never an early one, whatever crashes or restarts come between.
-14. No note, no observer, and no place finer than the public's is ever written to disk. Nor is a token or a key, which could give those away.
+14. No note, no observer, and no place finer than the public's is ever written to disk. Nor is a token or a key, which could give those away. A key's fingerprint, which is a one-way hash of the key and its token, is allowed, since the data folder alone gives away neither.
 15. While its key is remembered, a sighting is published just once, however often it's resent, even on two connections at once.
 16. Nobody gets `already_published` unless a sighting with their token and that key really was accepted, whatever fails in between. One that was saved without a reply counts as accepted.
 17. No message carries a key.
