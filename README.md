@@ -160,6 +160,11 @@ These are only tested, and publishing a sighting just once depends on them:
 
 That no message carries a key is also only tested.
 
+**Stopping:**
+- A request is carried out only if it was begun before the stop was noticed, and it counts as unfinished until it has been carried out.
+
+That the stop is noticed, that subscribers are kept until every request and release has finished, and the time that it takes, are only tested.
+
 **The public's share:**
 - No more than three quarters of the connections are counted as the public's, and one more is refused only if it would pass that. Giving one back frees that one and no other.
 - Whenever a connection waits for a request, it's counted as the public's just if it's been answered and hasn't signed in. A client that has signed in is never refused for the share.

@@ -26,6 +26,7 @@ import ./vault { Vault, database }
 // The claims on these functions say who may publish, how it's blurred, what's saved and who gets
 // which version, so nothing may go round them.
 claim never uses session.publish except [session.Session.answer]
+claim never uses session.Session.answer except [talk.answer_unless_stopping]
 claim never uses feed.Feed.add except [session.publish]
 claim never uses Vault.hold except [session.publish]
 

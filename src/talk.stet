@@ -96,6 +96,12 @@ fn answer_unless_stopping(
   socket: net.Conn,
   setup: Setup,
 ) -> Reply? {
+  claim before Session.answer(_, _, _, _) {
+    Gate.enter returned some(_) and Gate.leave never called
+  }
+
+  claim if succeeds { (result is not none) == Session.answer called }
+
   _pass = try gate.enter()
   client.answer(line, socket, setup)
 }
