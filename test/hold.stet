@@ -76,12 +76,13 @@ fn read_all(socket: net.Conn, message_type: Str, date: time.Date) {
 }
 
 // These push a whole release out of the feed.
-fn publish_exact(port: net.Port, date: time.Date, subscribers: [net.Conn]) {
+fn publish_exact(port: net.Port, date: time.Date, public: net.Conn, ranger: net.Conn) {
   volunteer = sign_in(port, "ann")
   for _ in 0..30 {
     _ = Net.write(volunteer, "{sighting("tui", 0, date)}\n".repeat(1000))
     example.expect_lines(volunteer, 1000, ok)
-    for socket in subscribers { example.expect_lines(socket, 1000, "tui") }
+    example.expect_lines(public, 1000, "tui")
+    example.expect_lines(ranger, 1000, "tui")
   }
 }
 
@@ -142,7 +143,7 @@ fn main() {
   read_all(late, "sighting", date)
   subscribe(public)  // So they're still connected, and have heard nothing else.
   subscribe(ranger)
-  publish_exact(port, date, [public, ranger])
+  publish_exact(port, date, public, ranger)
   _ = exec.stop(releasing, :kill, 10s)
 
   // A replay stalls while all that it's to give is pushed out by later releases.
