@@ -54,7 +54,7 @@ None.
 - Clients can ask for the species tree, but not for the bounds, the seasons or the sites.
 - A sighting whose connection was closed without a reply isn't sent to rangers. If it was saved after all, it's still released, and a resend with its key gets `already_published`, so rangers can then find it only by `replay`.
 - A release is saved before it's sent. After a crash between the two, only `replay` has it.
-- No release begins once the server is stopping, so its sightings wait for the next. One that has begun is sent before the subscribers are disconnected.
+- If nobody has subscribed or signed in, a stop may cut short a release that has begun. Its sightings then wait for the next, unless it was saved after all.
 - A release that can't be saved is skipped, and its sightings wait for the next. The server logs that.
 - If the clock jumps past some releases while the server runs, the last of them happens at once. `replay` goes by the date on which it really happened.
 - A held sighting is still released if the bounds no longer include it. A policy that came and went while it was held has no effect on it.

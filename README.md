@@ -25,7 +25,7 @@ The three replies come at once. The kea is held until midnight UTC, so to hear i
 
 ## Stopping
 
-On SIGTERM or SIGINT, the server finishes the requests and any release that it has begun, and begins no more. The other requests get no reply and have no effect, so they can be resent. A subscriber that keeps reading then hears every sighting that it's owed before it's disconnected. A stop releases nothing early.
+On SIGTERM or SIGINT, the server finishes the requests that it has begun, and begins no more requests or releases. The other requests get no reply and have no effect, so they can be resent. A subscriber that keeps reading then hears every sighting that it's owed before it's disconnected, including those of a release that had begun. A stop releases nothing early.
 
 The server exits with 0 within five seconds, whatever its clients do, and within one if they're all idle. **A subscriber or a disk that's too slow for that may still lose sightings, as may a kill.** The rangers' version is never saved, so it's then gone for good. A second SIGINT counts as a kill.
 
@@ -54,7 +54,7 @@ With `"hold": {"days": 7, "every_seconds": 86400}` in the policy, a sighting tha
 
 - **Holding.** Only the public's version is saved, with a fingerprint of any key, and `ok` means that it would survive a power cut. Rangers then hear their version at once. If it can't be saved, or 100,000 are already held, it gets `not_saved` and nobody hears of it. If the server can't tell whether it was saved, it closes the connection without a reply. Exact sightings go out at once, and aren't saved.
 - **When it's full.** One uploader can fill all 100,000 places, and only a release makes room, which may be months away. Until then, every sighting that would be held is refused. Within five seconds of filling, or of starting full, the server logs `100000 sightings are held, which is the limit, so more will get not_saved`, so watch for that line. It's logged again only after a restart, or once a release has made room and it has filled again.
-- **Releasing.** A release happens at each multiple of `every_seconds` since 1970 began, in UTC, unless the server is down. It has every held sighting whose period, and `days` whole days after it, have ended. They're sorted by first date, last date, taxon name, south and west. They go to the public and volunteers who are subscribed then, and not to rangers.
+- **Releasing.** A release happens at each multiple of `every_seconds` since 1970 began, in UTC, unless the server is down or stopping. It has every held sighting whose period, and `days` whole days after it, have ended. They're sorted by first date, last date, taxon name, south and west. They go to the public and volunteers who are subscribed then, and not to rangers.
 - **Catching up.** The latest 100,000 released sightings are kept for `replay`, across restarts.
 - **Changing the policy.** A held sighting falls due, and goes out, at the stricter of its level when published and the present policy's, and under the present `hold`. If its taxon has left the tree, the server exits with 2 and names the taxon. `replay` leaves out what the present policy would blur more, or no longer has the taxon of.
 
@@ -161,9 +161,9 @@ These are only tested, and publishing a sighting just once depends on them:
 That no message carries a key is also only tested.
 
 **Stopping:**
-- A request is carried out only if it was begun before the stop was noticed, and it counts as unfinished until it has been carried out.
+- Once a stop has been noticed, no request is begun.
 
-That the stop is noticed, that subscribers are kept until every request and release has finished, and the time that it takes, are only tested.
+That the stop is noticed, that no release is begun either, that subscribers are kept until they've heard all that they're owed, and the time that it takes, are only tested.
 
 **The public's share:**
 - No more than three quarters of the connections are counted as the public's, and one more is refused only if it would pass that. Giving one back frees that one and no other.
@@ -174,9 +174,10 @@ That the share is worked out from the number that the server can really hold, th
 ## What's only tested
 
 - That the feed keeps what's added to it and wakes the subscribers, and so that each sighting really arrives once and in order.
+- That a sighting takes little memory to publish, whatever came before it, that every name that's accepted can sign in, and that a full ledger is logged.
 - That valid requests are accepted, reading the tokens file, the JSON that's read and sent, the limits and the timeouts.
 - That no reply or refusal gives away a site, a blurred place or date, a hidden note, an observer or what rangers are watching. Two servers that differ in just those have to tell outsiders the same. Nothing checks what timing gives away.
 
-The server is compared with hand-written models, on the example policy and on generated ones. A script runs the built server with 100,000 species, 5,000 sites, 1,000 bounds, the longest requests, and a late and a stalled subscriber. Another fills a server that's limited to 512 open files, a third holds, releases and replays 100,000 sightings, and a fourth races to resend 100,000 keys of each kind. Simulations kill the server, cut its power and fail its disk while it saves, releases and is sent one key twice.
+The server is compared with hand-written models, on the example policy and on generated ones. A script runs the built server with 100,000 species, 5,000 sites, 1,000 bounds, the longest requests, and a late and a stalled subscriber. Another fills a server that's limited to 512 open files, a third holds, releases and replays 100,000 sightings, and a fourth races to resend 100,000 keys of each kind. Two more publish exact sightings after releases, and stop the server during uploads. Generated tests stop it at other moments, with a slow disk or a release under way. Simulations kill the server, cut its power and fail its disk while it saves, releases and is sent one key twice.
 
 Numbers, names and levels are checked against their types as they're read.
