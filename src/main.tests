@@ -2482,8 +2482,6 @@ test "whenever a stop comes, subscribers hear just what was accepted or released
       },
     )
 
-    scenarios.set_disk_fault(:ok)
-    restart()
     (public, ranger) = (taxa_in(heard[0].join("\n")), notes_in(heard[1]))
     var tui_count = 0, kea_count = 1
     for walker, walk in stop.walks {
@@ -2495,16 +2493,19 @@ test "whenever a stop comes, subscribers hear just what was accepted or released
       kea_count += walk[..accepted].count(is_kea => is_kea)
     }
 
-    released = replay("public").count("kea")
+    released = scenarios.stored_rows("released").size
     expect ranger.count(note => note == "nest 12") == 1 + backlog
     expect public.count(taxon => taxon == "kaka") == backlog
     expect public.count(taxon => taxon == "tui") == tui_count
     expect heard[0].count(line => line == blurred_kea) == released
     if stop.release_after is none { expect released == 0 }
 
-    // So the requests that weren't answered had no effect, and the kakapo is still held.
-    jump_to("2027-03-03", "12:00:00")
-    expect taxa_in(receive("public")) == List.filled(kea_count - released, "kea")
+    // The requests that weren't answered had no effect, and the kakapo is still held.
+    scenarios.set_disk_fault(:ok)
+    jump_to("2027-03-02", "12:00:00")
+    restart()
+    expect taxa_in(release_of("2027-03-03")) == List.filled(kea_count - released, "kea")
+    expect replay("public").count("kea") == kea_count
   })
 }
 
