@@ -90,7 +90,7 @@ Each message is a JSON object on one line, with a `type`. Every request gets one
 | `replay` | `since`, a date, `taxon`?, `area`? | a `past_sighting` for each match, and then `ok` |
 
 - A `place` has `lat` and `lon` in WGS 84 degrees, with up to six decimal places. An `area` has `south`, `west`, `north` and `east`, and includes its edges. If `west` is greater than `east`, it crosses the 180th meridian, as one that takes in the Chatham Islands does.
-- A `sighting` is sent if its taxon is within a subscription's, and its blurred area overlaps the subscription's. An exact one also has its `public_note`, and for rangers its `ranger_note` and `observer`.
+- A `sighting` is sent if its taxon is within a subscription's, and its blurred area overlaps the subscription's. So a sighting of `parrots` isn't sent to a subscription to `kea`. An exact one also has its `public_note`, and for rangers its `ranger_note` and `observer`.
 - A `replay` gives the sightings that were released on or after `since`, in UTC, in the order released. It's matched as a subscription is. A `past_sighting` has the fields that it was released with, even for a ranger.
 - An `error` has a `code` and a `reason`. The connection stays open after `bad_request`, `not_signed_in`, `unknown_taxon`, `future_date`, `out_of_bounds`, `already_published`, `not_saved`, `unknown_subscription` and `too_many_subscriptions`. It's closed after `not_json`, `wrong_token`, `try_later`, `fell_behind`, `too_long`, `idle` and `full`.
 - A request is limited to 4,096 bytes, an `id` to 64 bytes and a connection to 100 subscriptions. A subscriber that falls more than 10,000 sightings behind all that its role may hear is disconnected. Released sightings don't count toward that, unless they leave it over 110,000 behind.
