@@ -9,17 +9,53 @@ import time
 import server/scenarios { checkpoint, move_clock, run_command, send_sigterm, wait, write_bytes }
 import ./samples { example_hold, holding_policy_file, policy_file }
 
-const arguments = "--listen 127.0.0.1:8090 --policy policy.json --tokens tokens.txt"
+const plain_policy = policy_file.utf8_lossy()
+const holding_policy = holding_policy_file.utf8_lossy()
 const tokens_file = "ann 1 token-of-ann-0123456789\nrewi 2 token-of-rewi-0123456789\n"
-const example_files: List<(Str, [u8])> = [("policy.json", policy_file), ("tokens.txt", tokens_file)]
+const data_folder = "saved/here"
 
 const ok = `{"type":"ok"}`
 
-fn with_server(scenario: fn()) {
-  scenarios.run(main, settings: arguments.words().list(), files: example_files, scenario)
+// What the server is started with.
+data Launch {
+  policy: Text = plain_policy,
+  tokens: Text = tokens_file,
+  is_piped: Bool = false,  // The tokens come through a pipe.
+  has_folder: Bool = false,
 }
 
-fn small_main(max_connections: Int, max_held: Size = 0, max_keys: Size = 300) -> u8 {
+const holding_launch = Launch { policy: holding_policy, has_folder: true }
+
+// The simulated disk has no pipes, but the server treats a device in the same way.
+fn Launch.tokens_path(self) -> Str {
+  if @is_piped { "/dev/tokens" } else { "tokens.txt" }
+}
+
+fn Launch.files(self) -> List<(Str, [u8])> { [("policy.json", @policy), (@tokens_path(), @tokens)] }
+
+fn Launch.command(self) -> Text {
+  "--listen 127.0.0.1:8090 --policy policy.json --tokens {@tokens_path()}"
+    + if @has_folder { " --data {data_folder}" } else { "" }
+}
+
+fn with_server(launch: Launch = Launch {}, autostart: Bool = true, scenario: fn()) {
+  command = launch.command()
+  scenarios.run(main, autostart, command.words().list(), launch.files(), scenario)
+}
+
+// What the server prints as it refuses to start, and exits with 2.
+fn complaint_about(launch: Launch) -> Text {
+  var complaint = ""
+  with_server(launch, autostart: false, () => {
+    outcome = run_command(launch.command())
+    expect outcome.exit_code == 2
+    complaint = outcome.stderr
+  })
+
+  complaint
+}
+
+fn small_main(max_connections: Int, max_held: Size, max_keys: Size) -> u8 {
   run(100, max_held, max_keys, listener.Options { ..talk.options, max_connections }) catch _ {
     return 1
   }
@@ -28,16 +64,21 @@ fn small_main(max_connections: Int, max_held: Size = 0, max_keys: Size = 300) ->
 }
 
 // Its feed holds 100 sightings.
-fn with_server_for(max_connections: Int, scenario: fn()) {
+fn with_small_server(
+  launch: Launch = Launch {},
+  max_connections: Int = 4,
+  max_held: Size = 300,
+  max_keys: Size = 300,
+  scenario: fn(),
+) {
+  command = launch.command()
   scenarios.run(
-    () => small_main(max_connections),
-    settings: arguments.words().list(),
-    files: example_files,
+    () => small_main(max_connections, max_held, max_keys),
+    settings: command.words().list(),
+    files: launch.files(),
     scenario,
   )
 }
-
-fn with_small_server(scenario: fn()) { with_server_for(4, scenario) }
 
 // Writes on the named connection, and returns what arrives within a second, followed by "[closed]"
 // if the server then closes it.
@@ -229,9 +270,7 @@ test "the other refusals come before out_of_bounds, and a subscription can be an
 }
 
 test "without bounds, any place is accepted" with scenarios {
-  text = samples.policy_file_without_bounds()
-  files: List<(Str, [u8])> = [("policy.json", text), ("tokens.txt", tokens_file)]
-  scenarios.run(main, settings: arguments.words().list(), files: files, () => {
+  with_server(Launch { policy: samples.policy_file_without_bounds() }, () => {
     gather_audience()
     expect send("volunteer", sighting("tui", "0", "0")) == ok
     for name in ["public", "ranger"] {
@@ -555,49 +594,31 @@ test "the server doesn't start with an invalid policy or role" with scenarios {
     (`{"taxa": []}`, "ann\t7\tanother-0123456789\nann 1 token-of-ann-0123456789\n", "1 or 2"),
     (`{"taxa": []}`, "ann 1 token-of-ann-0123456789\nrewi 2 token-of-ann-0123456789\n", "token"),
   )
-  files: List<(Str, [u8])> = [("policy.json", policy_text), ("tokens.txt", tokens_text)]
-  scenarios.run(main, autostart: false, files: files, () => {
-    outcome = run_command(arguments)
-    expect outcome.exit_code == 2
-    expect outcome.stderr.contains(complaint)
-  })
+  expect complaint_about(Launch { policy: policy_text, tokens: tokens_text }).contains(complaint)
 }
 
 test "the server doesn't start with faulty bounds, or a site outside them" with scenarios {
-  example = policy_file.utf8_lossy()
   faults: List<(Text, Str)> = [
     (`{"taxa": [], "bounds": []}`, "can't be empty"),
     (
-      example.replace(
+      plain_policy.replace(
         `-177.0, "north": -43.5, "east": -175.7`,
         `-175.7, "north": -43.5, "east": -177.0`,
       ),
       "west and east swapped",
     ),
-    (example.replace("-176.19", "176.16").replace("-176.16", "176.19"), "Rangatira Island"),
+    (plain_policy.replace("-176.19", "176.16").replace("-176.16", "176.19"), "Rangatira Island"),
   ]
   (text, complaint) = each(faults)
-  files: List<(Str, [u8])> = [("policy.json", text), ("tokens.txt", tokens_file)]
-  scenarios.run(main, autostart: false, files: files, () => {
-    outcome = run_command(arguments)
-    expect outcome.exit_code == 2
-    expect outcome.stderr.contains(complaint)
-  })
+  expect complaint_about(Launch { policy: text }).contains(complaint)
 }
 
 // What the server prints as it refuses this policy, after the words that it always begins with.
 fn policy_complaint(text: Str) -> Text {
-  files: List<(Str, [u8])> = [("policy.json", text), ("tokens.txt", tokens_file)]
-  var complaint = ""
-  scenarios.run(main, autostart: false, files: files, () => {
-    outcome = run_command(holding_arguments)
-    start = "error: the policy is invalid: "
-    expect outcome.exit_code == 2 and outcome.stderr.starts_with(start)
-    expect outcome.stderr.lines().size == 1
-    complaint = outcome.stderr.trim_prefix(start).trim_suffix("\n")
-  })
-
-  complaint
+  complaint = complaint_about(Launch { ..holding_launch, policy: text })
+  start = "error: the policy is invalid: "
+  expect complaint.starts_with(start) and complaint.lines().size == 1
+  complaint.trim_prefix(start).trim_suffix("\n")
 }
 
 fn policy_with_stray_site(name: Str) -> Text {
@@ -622,16 +643,15 @@ test "a refused policy's reason is plain text, on one line" with scenarios {
 }
 
 test "the server doesn't start without its tokens file" with scenarios {
-  scenarios.run(main, autostart: false, files: example_files, () => {
-    expect run_command(arguments.replace("tokens.txt", "missing.txt")).exit_code == 2
+  with_server(autostart: false, () => {
+    expect run_command(Launch {}.command().replace("tokens.txt", "missing.txt")).exit_code == 2
   })
 }
 
 test "the tokens file can have comments, tabs and several tokens for a name" with scenarios {
   text = "# our 3 tokens\r\n\r\n  # indented note\nann\t1\ttoken-of-ann-0123456789\r\n"
     + "rewi  2  token-of-rewi-0123456789\n rewi 02 token-of-phone-0123456789\n"
-  files: List<(Str, [u8])> = [("policy.json", policy_file), ("tokens.txt", text)]
-  scenarios.run(main, settings: arguments.words().list(), files: files, () => {
+  with_server(Launch { tokens: text }, () => {
     expect sign_in("a", "ann") == `{"type":"signed_in","name":"ann","role":"volunteer"}`
     for owner in ["rewi", "phone"] {
       expect sign_in("a", owner) == `{"type":"signed_in","name":"rewi","role":"ranger"}`
@@ -639,30 +659,22 @@ test "the tokens file can have comments, tabs and several tokens for a name" wit
   })
 }
 
-// The simulated disk has no pipes, but the server treats a device in the same way.
-fn with_piped_tokens(text: Str, scenario: fn()) {
-  files: List<(Str, [u8])> = [("policy.json", policy_file), ("/dev/tokens", text)]
-  piped_arguments = arguments.replace("tokens.txt", "/dev/tokens")
-  scenarios.run(main, settings: piped_arguments.words().list(), files: files, scenario)
-}
-
 test "a piped token with an unknown role doesn't sign in as its namesake" with scenarios {
-  with_piped_tokens("{tokens_file}rewi 0 token-of-phone-0123456789\n", () => {
-    expect sign_in("a", "rewi") == `{"type":"signed_in","name":"rewi","role":"ranger"}`
-    expect is_last_error(sign_in("b", "phone"), "wrong_token")
-  })
+  with_server(
+    Launch { tokens: "{tokens_file}rewi 0 token-of-phone-0123456789\n", is_piped: true },
+    () => {
+      expect sign_in("a", "rewi") == `{"type":"signed_in","name":"rewi","role":"ranger"}`
+      expect is_last_error(sign_in("b", "phone"), "wrong_token")
+    },
+  )
 }
 
 test "the server doesn't start with a 15-byte token, and names only its owner" with scenarios {
   text = each("", "\u{feff}", "ann 1 token-of-ann-0123456789\n")
     + each("rewi 2 abcdefghijklmno", " rewi\t2\tabcdefghijklmno ")
     + each("\n", "\r\n", "")
-  files: List<(Str, [u8])> = [("policy.json", policy_file), ("tokens.txt", text)]
-  scenarios.run(main, autostart: false, files: files, () => {
-    outcome = run_command(arguments)
-    expect outcome.exit_code == 2
-    expect outcome.stderr.contains("rewi") and not outcome.stderr.contains("abcdefghijklmno")
-  })
+  complaint = complaint_about(Launch { tokens: text })
+  expect complaint.contains("rewi") and not complaint.contains("abcdefghijklmno")
 }
 
 fn try_token(token: Str) -> Text { send("a", `{"type":"sign_in","token":"` + token + `"}`) }
@@ -670,7 +682,7 @@ fn try_token(token: Str) -> Text { send("a", `{"type":"sign_in","token":"` + tok
 test "a piped token under 16 bytes doesn't sign in, even if it's padded" with scenarios {
   token = each("4821", "abcdefghijklmno")
   padding = each("", " ", `\n`, `\u0000`).repeat(12)
-  with_piped_tokens("rewi 2 {token}\n", () => {
+  with_server(Launch { tokens: "rewi 2 {token}\n", is_piped: true }, () => {
     expect is_last_error(try_token(token + padding), "wrong_token")
     expect is_last_error(try_token(padding + token), "wrong_token")
   })
@@ -678,8 +690,7 @@ test "a piped token under 16 bytes doesn't sign in, even if it's padded" with sc
 
 test "a short token doesn't sign in when the file has only its hash" with scenarios {
   text = "rewi 2 sha256:{codec.hex(sha256.sha256("4821"))}\n"
-  files: List<(Str, [u8])> = [("policy.json", policy_file), ("tokens.txt", text)]
-  scenarios.run(main, settings: arguments.words().list(), files: files, () => {
+  with_server(Launch { tokens: text }, () => {
     expect is_last_error(try_token("4821"), "wrong_token")
   })
 }
@@ -687,10 +698,7 @@ test "a short token doesn't sign in when the file has only its hash" with scenar
 test "a token of 16 bytes signs in, from a file or a pipe" with scenarios {
   token = each("abcdefghijklmnop", "ō".repeat(8))
   text = "\u{feff}# 1 token\nrewi 2 {token}\n"
-  path = each("tokens.txt", "/dev/tokens")
-  command = arguments.replace("tokens.txt", path)
-  files: List<(Str, [u8])> = [("policy.json", policy_file), (path, text)]
-  scenarios.run(main, settings: command.words().list(), files: files, () => {
+  with_server(Launch { tokens: text, is_piped: each(false, true) }, () => {
     expect try_token(token) == `{"type":"signed_in","name":"rewi","role":"ranger"}`
   })
 }
@@ -698,12 +706,11 @@ test "a token of 16 bytes signs in, from a file or a pipe" with scenarios {
 // Returns whether the server starts with this name. If it does, the name has to sign in, and if it
 // doesn't, it has to give the name and not the token.
 fn starts_with_name(name: Str, role: access.Role, is_piped: Bool) -> Bool {
-  path = if is_piped { "/dev/tokens" } else { "tokens.txt" }
-  text = "{tokens_file}{name} {role.number} ann-example-token-0003\n"
-  files: List<(Str, [u8])> = [("policy.json", policy_file), (path, text)]
+  tokens = "{tokens_file}{name} {role.number} ann-example-token-0003\n"
+  launch = Launch { tokens, is_piped }
   var has_started = false
-  scenarios.run(main, autostart: false, files: files, () => {
-    server = scenarios.start_command(arguments.replace("tokens.txt", path))
+  with_server(launch, autostart: false, () => {
+    server = scenarios.start_command(launch.command())
     if server.wait_for_exit(1s) is some(code) {
       expect code == 2 and server.stderr().contains(name)
       expect not server.stderr().contains("ann-example-token")
@@ -761,16 +768,14 @@ test "a token gives just the name and the role on its own line" (lines: TokenLin
     text.add("{line.owner.name} {line.role} token-of-{at}-0123456789\n")
   }
 
-  path = if is_piped { "/dev/tokens" } else { "tokens.txt" }
-  command = arguments.replace("tokens.txt", path)
-  files: List<(Str, [u8])> = [("policy.json", policy_file), (path, text)]
-  scenarios.run(main, autostart: false, files: files, () => {
+  launch = Launch { tokens: text, is_piped }
+  with_server(launch, autostart: false, () => {
     if not model_accepts(lines, is_piped) {
-      expect run_command(command).exit_code == 2
+      expect run_command(launch.command()).exit_code == 2
       return
     }
 
-    scenarios.start(command.words().map(word => "{word}"))
+    scenarios.start([])
     for at, line in lines {
       reply = sign_in("{at}", "{at}")
       signed_in = `{"type":"signed_in","name":"` + line.owner.name
@@ -798,7 +803,7 @@ test "a shutdown doesn't wait for an idle client" with scenarios {
 // ## The public's share
 
 test "the public gets 240 of 320 connections, and gets back each that it gives up" with scenarios {
-  with_server_for(320, () => {
+  with_small_server(max_connections: 320, () => {
     for i in 0..240 { expect subscribe("{i}") == ok }
     for request in [`{"type":"subscribe","id":"all"}`, `{"type":"taxa"}`, `{"type":"shout"}`] {
       expect is_last_error(send("next", request), "full")
@@ -845,7 +850,7 @@ fn expect_room_for(count: Int) {
 test "the public holds just its share, whatever its clients do" (capacity: Capacity, visits: Visits)
     with scenarios {
   share = [0, 1, 2, 3, 3, 4, 5, 6, 6][capacity - 1]
-  with_server_for(capacity, () => {
+  with_small_server(max_connections: capacity, () => {
     var public = Set<Int>(), members = Set<Int>()
     for visit in visits {
       match visit {
@@ -883,7 +888,7 @@ test "the public holds just its share, whatever its clients do" (capacity: Capac
 }
 
 test "clients that race for the public's last connection don't both get it" with scenarios {
-  with_server_for(12, () => {
+  with_small_server(max_connections: 12, () => {
     for i in 0..8 { expect subscribe("early {i}") == ok }
     replies = simulate(only: [], () => tasks.map_index(3, i => subscribe("{i}")))
     expect replies.count(reply => reply == ok) == 1
@@ -892,7 +897,7 @@ test "clients that race for the public's last connection don't both get it" with
 }
 
 test "the public gets back a connection that was idle, stalled or too far behind" with scenarios {
-  with_server_for(8, () => {
+  with_small_server(max_connections: 8, () => {
     _ = send("idle", `{"type":"taxa"}`)
     for name in ["stalled", "behind"] { expect subscribe(name) == ok }
     for _ in 0..2 { _ = publish_backlog() }
@@ -1313,9 +1318,7 @@ fn strictest(entries: [Entry], client: Client, kind: DeepKind, spot: Spot, day: 
 
 test "the server agrees with the model on any policy" (entries: Entries, spot: Spot, day: Day)
     with scenarios {
-  text = policy_with(entries)
-  files: List<(Str, [u8])> = [("policy.json", text), ("tokens.txt", tokens_file)]
-  scenarios.run(main, settings: arguments.words().list(), files: files, () => {
+  with_server(Launch { policy: policy_with(entries) }, () => {
     _ = sign_in("volunteer", "ann")
     _ = sign_in("ranger", "rewi")
     for client in Client.all { expect subscribe(client.name) == ok }
@@ -1340,9 +1343,6 @@ test "the server agrees with the model on any policy" (entries: Entries, spot: S
 
 // ## Holding
 
-const holding_arguments = "{arguments} --data saved/here"
-const holding_policy = holding_policy_file.utf8_lossy()
-
 // Its feed holds 100 sightings, and the audience is already gathered.
 fn with_holding_server(
   policy_text: Str = holding_policy,
@@ -1350,16 +1350,11 @@ fn with_holding_server(
   max_keys: Size = 300,
   scenario: fn(),
 ) {
-  files: List<(Str, [u8])> = [("policy.json", policy_text), ("tokens.txt", tokens_file)]
-  scenarios.run(
-    () => small_main(20, max_held, max_keys),
-    settings: holding_arguments.words().list(),
-    files: files,
-    () => {
-      gather_audience()
-      scenario()
-    },
-  )
+  launch = Launch { ..holding_launch, policy: policy_text }
+  with_small_server(launch, max_connections: 20, max_held, max_keys, () => {
+    gather_audience()
+    scenario()
+  })
 }
 
 fn publish(request: Str) { expect send("volunteer", request) == ok }
@@ -1400,20 +1395,15 @@ test "with neither a hold nor a folder, the public hears a whole walk at once" w
 
 test "the server doesn't start with a faulty hold, or just one of a hold and a folder"
     with scenarios {
-  faults: List<(Text, Str, Str)> = [
-    (holding_policy, arguments, "--data is needed"),
-    (policy_file.utf8_lossy(), holding_arguments, "--data needs"),
-    (holding_policy.replace(example_hold, "null"), holding_arguments, "hold"),
-    (holding_policy.replace(`"days": 7`, `"days": 366`), holding_arguments, "hold.days"),
-    (holding_policy.replace("86400", "0"), holding_arguments, "hold.every_seconds"),
+  faults: List<(Text, Bool, Str)> = [
+    (holding_policy, false, "--data is needed"),
+    (plain_policy, true, "--data needs"),
+    (holding_policy.replace(example_hold, "null"), true, "hold"),
+    (holding_policy.replace(`"days": 7`, `"days": 366`), true, "hold.days"),
+    (holding_policy.replace("86400", "0"), true, "hold.every_seconds"),
   ]
-  (text, command, complaint) = each(faults)
-  files: List<(Str, [u8])> = [("policy.json", text), ("tokens.txt", tokens_file)]
-  scenarios.run(main, autostart: false, files: files, () => {
-    outcome = run_command(command)
-    expect outcome.exit_code == 2
-    expect outcome.stderr.contains(complaint)
-  })
+  (text, has_folder, complaint) = each(faults)
+  expect complaint_about(Launch { policy: text, has_folder }).contains(complaint)
 }
 
 test "only the public's version of a held sighting is written to disk" with scenarios {
@@ -1685,13 +1675,12 @@ test "the present hold applies to what's already held" with scenarios {
 
 test "the server doesn't start without a held sighting's taxon, and keeps the sighting"
     with scenarios {
-  files: List<(Str, [u8])> = [("policy.json", holding_policy), ("tokens.txt", tokens_file)]
-  scenarios.run(main, settings: holding_arguments.words().list(), files: files, () => {
+  with_server(holding_launch, () => {
     gather_audience()
     publish(sighting("kea"))
     send_sigterm()
     scenarios.write_file("policy.json", policy_without_kea)
-    outcome = run_command(holding_arguments)
+    outcome = run_command(holding_launch.command())
     expect outcome.exit_code == 2 and outcome.stderr.contains("kea")
 
     restart()
@@ -1962,7 +1951,7 @@ test "without a hold, a key is remembered until the server stops" with scenarios
     expect_repeat(keyed(a_kea, "1"))
     expect receive("public") == blurred_kea and receive("ranger") == exact_kea
 
-    restart(policy_file.utf8_lossy())
+    restart(plain_policy)
     publish(keyed(a_kea, "1"))
     expect receive("public") == blurred_kea and receive("ranger") == exact_kea
   })
@@ -2160,24 +2149,17 @@ test "neither a key nor its token is written to disk" with scenarios {
 const folder_before_keys = embed "../test/before_keys/"
 
 test "a folder from before there were keys opens, and loses nothing" with scenarios {
-  files: List<(Str, [u8])> = [("policy.json", holding_policy), ("tokens.txt", tokens_file)]
-  scenarios.run(
-    main,
-    autostart: false,
-    settings: holding_arguments.words().list(),
-    files: files,
-    () => {
-      for (name, bytes) in folder_before_keys { scenarios.write_file("saved/here/{name}", bytes) }
-      scenarios.start([])
-      gather_audience()
-      publish(keyed(a_korora, "1"))
-      restart()
-      expect_repeat(keyed(a_korora, "1"))
-      expect replay("public", "2027-01-01") == as_replay(blurred_kea)
-      expect taxa_in(release_of("2027-03-09")) == ["korora"]
-      expect taxa_in(release_of("2027-04-08")) == ["kakapo"]
-    },
-  )
+  with_server(holding_launch, autostart: false, () => {
+    for (name, bytes) in folder_before_keys { scenarios.write_file("{data_folder}/{name}", bytes) }
+    scenarios.start([])
+    gather_audience()
+    publish(keyed(a_korora, "1"))
+    restart()
+    expect_repeat(keyed(a_korora, "1"))
+    expect replay("public", "2027-01-01") == as_replay(blurred_kea)
+    expect taxa_in(release_of("2027-03-09")) == ["korora"]
+    expect taxa_in(release_of("2027-04-08")) == ["kakapo"]
+  })
 }
 
 // ## Resending at once
