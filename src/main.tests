@@ -98,9 +98,24 @@ fn is_last_error(reply: Str, code: Str) -> Bool {
   is_error(reply, code) and reply.ends_with("[closed]")
 }
 
-fn sign_in(connection: Str, name: Str) -> Text {
-  send(connection, `{"type":"sign_in","token":"token-of-` + name + `-0123456789"}`)
+// A connection that the test reads and writes itself.
+fn connect() -> net.Conn {
+  net.connect("127.0.0.1", 8090) catch _ { panic("the server is listening") }
 }
+
+const taxa_request = `{"type":"taxa"}`
+
+fn token_of(name: Str) -> Text { "token-of-{name}-0123456789" }
+
+fn sign_in_request(token: Str) -> Text { `{"type":"sign_in","token":"` + token + `"}` }
+
+fn signed_in(name: Str, role: Str) -> Text {
+  `{"type":"signed_in","name":"` + name + `","role":"` + role + `"}`
+}
+
+fn sign_in_with(connection: Str, token: Str) -> Text { send(connection, sign_in_request(token)) }
+
+fn sign_in(connection: Str, name: Str) -> Text { sign_in_with(connection, token_of(name)) }
 
 // A request to publish, with both kinds of note.
 fn sighting(
@@ -121,13 +136,27 @@ fn sighting(
 }
 
 // `fields` is the rest of the request's JSON, such as `,"taxon":"kea"`.
+fn subscribe_request(id: Str = "all", fields: Str = "") -> Text {
+  `{"type":"subscribe","id":"` + id + `"` + fields + `}`
+}
+
+fn unsubscribe_request(id: Str = "all") -> Text { `{"type":"unsubscribe","id":"` + id + `"}` }
+
+fn replay_request(since: Str, fields: Str = "") -> Text {
+  `{"type":"replay","since":"` + since + `"` + fields + `}`
+}
+
 fn subscribe(connection: Str, id: Str = "all", fields: Str = "") -> Text {
-  send(connection, `{"type":"subscribe","id":"` + id + `"` + fields + `}`)
+  send(connection, subscribe_request(id, fields))
+}
+
+fn unsubscribe(connection: Str, id: Str = "all") -> Text {
+  send(connection, unsubscribe_request(id))
 }
 
 test "anyone can ask for the species tree" with scenarios {
   with_server(() => {
-    reply = send("a", `{"type":"taxa"}`)
+    reply = send("a", taxa_request)
     expect reply.starts_with(`{"type":"taxa","taxa":[{"name":"birds","members":[{"name":"parrots",`)
     expect not reply.contains("Rangatira") and not reply.contains("south")
   })
@@ -135,8 +164,8 @@ test "anyone can ask for the species tree" with scenarios {
 
 test "a token gives its owner's role, and a wrong one closes the connection" with scenarios {
   with_server(() => {
-    expect sign_in("a", "ann") == `{"type":"signed_in","name":"ann","role":"volunteer"}`
-    expect sign_in("b", "rewi") == `{"type":"signed_in","name":"rewi","role":"ranger"}`
+    expect sign_in("a", "ann") == signed_in("ann", "volunteer")
+    expect sign_in("b", "rewi") == signed_in("rewi", "ranger")
     expect is_last_error(sign_in("c", "eve"), "wrong_token")
   })
 }
@@ -152,22 +181,21 @@ test "only a whole token signs in, and a wrong one ends even a ranger's connecti
   with_server(() => {
     if each(false, true) { _ = sign_in("a", "rewi") }
     expect subscribe("public") == ok
-    attempt = `{"type":"sign_in","token":"` + token + `"}`
-    expect is_last_error(send("a", "{attempt}\n{sighting("kea")}"), "wrong_token")
+    expect is_last_error(send("a", "{sign_in_request(token)}\n{a_kea}"), "wrong_token")
     expect receive("public") == ""
 
     // This opens a new connection, which inherits nothing.
-    expect is_error(send("a", sighting("kea")), "not_signed_in")
+    expect is_error(send("a", a_kea), "not_signed_in")
   })
 }
 
 // Only addresses on the Internet are limited in their guesses.
 fn sign_in_from_afar(token: Str) -> Text {
   fake_net.at(fake_net.nth_address(1))
-  socket = net.connect("127.0.0.1", 8090) catch _ { panic("the server is listening") }
+  socket = connect()
   var client = listener.wrap_outgoing(socket.id(), 1s)
   {
-    client.send(`{"type":"sign_in","token":"` + token + "\"\}\n")
+    client.send("{sign_in_request(token)}\n")
     client.read_line(4096).utf8_lossy()
   } catch _ {
     panic("every request gets a reply")
@@ -179,17 +207,16 @@ test "a guesser is told to try later, which doesn't shut out a ranger at that ad
   with_server(() => {
     for _ in 0..30 { expect is_error(sign_in_from_afar("guess"), "wrong_token") }
     expect is_error(sign_in_from_afar("guess"), "try_later")
-    expect sign_in_from_afar("token-of-rewi-0123456789")
-      == `{"type":"signed_in","name":"rewi","role":"ranger"}`
+    expect sign_in_from_afar(token_of("rewi")) == signed_in("rewi", "ranger")
   })
 }
 
 test "volunteers and rangers can publish, and the public can't" with scenarios {
   with_server(() => {
     expect subscribe("public") == ok
-    expect is_error(send("a", sighting("kea")), "not_signed_in")
+    expect is_error(send("a", a_kea), "not_signed_in")
     _ = sign_in("a", each("ann", "rewi"))
-    expect send("a", sighting("kea")) == ok
+    expect send("a", a_kea) == ok
     expect receive("public") == blurred_kea
   })
 }
@@ -204,9 +231,9 @@ test "a faulty sighting is refused and reaches nobody, and the connection carrie
     (sighting("kea", date: "2026-02-29"), "bad_request"),
     (sighting("kea", date: "2027-03-02"), "future_date"),
     (sighting("kea", date: "9999-12-31"), "future_date"),
-    (sighting("kea").replace("ranger_note", "note"), "bad_request"),
-    (sighting("kea").replace(`"place"`, `"taxon":"tui","place"`), "bad_request"),
-    (sighting("kea").replace(`"lon"`, `"lat":-41,"lon"`), "bad_request"),
+    (a_kea.replace("ranger_note", "note"), "bad_request"),
+    (a_kea.replace(`"place"`, `"taxon":"tui","place"`), "bad_request"),
+    (a_kea.replace(`"lon"`, `"lat":-41,"lon"`), "bad_request"),
     (`{"type":"shout"}`, "bad_request"),
   )
   with_server(() => {
@@ -214,7 +241,7 @@ test "a faulty sighting is refused and reaches nobody, and the connection carrie
     _ = sign_in("ranger", "rewi")
     for name in ["public", "ranger"] { expect subscribe(name) == ok }
     expect is_error(send("a", request), code)
-    expect send("a", sighting("kea")) == ok
+    expect send("a", a_kea) == ok
     expect receive("public") == blurred_kea
     expect receive("ranger") == exact_kea
   })
@@ -236,7 +263,7 @@ test "a black robin that has lost a minus sign is refused, and reaches nobody" w
       expect is_error(reply, "out_of_bounds")
     }
 
-    expect send("volunteer", sighting("black-robin", "-44.345", "-176.175")) == ok
+    publish(sighting("black-robin", "-44.345", "-176.175"))
     expect receive("public").contains(`"taxon":"black-robin","blur":"district"`)
     expect receive("ranger").contains(`"taxon":"black-robin","blur":"exact"`)
   })
@@ -249,7 +276,7 @@ test "bounds include their edges, and don't trim a cell" with scenarios {
       expect is_error(send("volunteer", sighting("kakapo", lat, lon)), "out_of_bounds")
     }
 
-    expect send("volunteer", sighting("kakapo", "-34.0", "178.7")) == ok
+    publish(sighting("kakapo", "-34.0", "178.7"))
     expect receive("public")
       == `{"type":"sighting","taxon":"kakapo","blur":"region",`
         + `"area":{"south":-34.000000,"west":178.000000,"north":-33.000001,"east":178.999999},`
@@ -272,7 +299,7 @@ test "the other refusals come before out_of_bounds, and a subscription can be an
 test "without bounds, any place is accepted" with scenarios {
   with_server(Launch { policy: samples.policy_file_without_bounds() }, () => {
     gather_audience()
-    expect send("volunteer", sighting("tui", "0", "0")) == ok
+    publish(sighting("tui", "0", "0"))
     for name in ["public", "ranger"] {
       expect receive(name).contains(`"blur":"exact",` + square(0, 0, 1))
     }
@@ -304,13 +331,13 @@ test "only rangers get the exact version of a breeding kea" with scenarios {
     _ = sign_in("volunteer", "ann")
     _ = sign_in("ranger", "rewi")
     for name in ["public", "volunteer", "ranger"] { expect subscribe(name) == ok }
-    expect send("volunteer", sighting("kea")) == "{ok}\n{blurred_kea}"
+    expect send("volunteer", a_kea) == "{ok}\n{blurred_kea}"
     expect receive("public") == blurred_kea
     expect receive("ranger") == exact_kea
 
     // The role is looked at for each sighting, and not kept with the subscription.
     _ = sign_in("ranger", "ann")
-    _ = send("volunteer", sighting("kea"))
+    _ = send("volunteer", a_kea)
     expect receive("ranger") == blurred_kea
   })
 }
@@ -342,7 +369,7 @@ test "a tiny area on the nest hears the same as one elsewhere in the cell" with 
     expect subscribe("off", fields: `,"area":{"south":-43,"west":171.5,"north":-43,"east":171.5}`)
       == ok
     _ = sign_in("a", "ann")
-    _ = send("a", sighting("kea"))
+    _ = send("a", a_kea)
     _ = send("a", sighting("kea", lat: "-42.91", lon: "171.51", date: "2026-11-01"))
     expect receive(each("on", "off")) == "{blurred_kea}\n{blurred_kea}"
   })
@@ -351,16 +378,16 @@ test "a tiny area on the nest hears the same as one elsewhere in the cell" with 
 test "a subscription lasts from its ok until it's ended, however quiet it is" with scenarios {
   with_server(() => {
     _ = sign_in("a", "ann")
-    _ = send("a", sighting("kea"))
+    _ = send("a", a_kea)
     expect is_error(subscribe("b", fields: `,"taxon":"moa"`), "unknown_taxon")
     expect subscribe("b", fields: `,"taxon":"parrots"`) == ok
     wait(5m)
     for taxon in ["tui", "kea"] { expect send("a", sighting(taxon)) == ok }
     expect receive("b") == blurred_kea
 
-    expect send("b", `{"type":"unsubscribe","id":"all"}`) == ok
-    _ = send("a", sighting("kea"))
-    expect is_error(send("b", `{"type":"unsubscribe","id":"all"}`), "unknown_subscription")
+    expect unsubscribe("b") == ok
+    _ = send("a", a_kea)
+    expect is_error(unsubscribe("b"), "unknown_subscription")
     expect subscribe("b") == ok
   })
 }
@@ -399,9 +426,7 @@ test "the 101st subscription is refused, and pushes none of the others out" with
     expect is_error(subscribe("b", "one more"), "too_many_subscriptions")
     for taxon in ["tui", "kea"] { expect send("a", sighting(taxon)) == ok }
     expect receive("b") == blurred_kea
-    for i in 0..100 {
-      expect send("b", `{"type":"unsubscribe","id":"` + i.zero_pad(64) + `"}`) == ok
-    }
+    for i in 0..100 { expect unsubscribe("b", i.zero_pad(64)) == ok }
   })
 }
 
@@ -419,7 +444,7 @@ test "sightings that are published at once reach everyone once, in one order" wi
     for name in ["0", "1", "2"] { _ = sign_in(name, "ann") }
     for name in ["a", "b"] { _ = subscribe(name) }
     requests = ["tui", "kaka", "korora"].map(taxon => sighting(taxon))
-    replies = simulate(only: [], () => tasks.map_index(3, i => send("{i}", requests[i])))
+    replies = simulate(only: [], () => send_at_once(requests))
     expect replies == [ok, ok, ok]
 
     heard = receive("a")
@@ -432,9 +457,9 @@ test "changing a subscription while others publish loses and repeats nothing" wi
   with_server(() => {
     for name in ["0", "1"] { _ = sign_in(name, "ann") }
     expect subscribe("2") == ok
-    changes = `{"type":"subscribe","id":"new"}` + "\n" + `{"type":"unsubscribe","id":"all"}`
-    requests = [sighting("kea"), sighting("kea"), changes]
-    replies = simulate(only: [], () => tasks.map_index(3, i => send("{i}", requests[i])))
+    changes = "{subscribe_request("new")}\n{unsubscribe_request()}"
+    requests = [a_kea, a_kea, changes]
+    replies = simulate(only: [], () => send_at_once(requests))
     expect replies[0] == ok and replies[1] == ok
     heard = "{replies[2]}\n{receive("2")}"
     expect heard.trim().lines().sorted() == [ok, ok, blurred_kea, blurred_kea]
@@ -448,7 +473,7 @@ fn publish_backlog() -> List<Text> {
   expect subscribe("keeping up") == ok
   List.filled_by(100, number => {
     note = "{number} ".pad_end(3500, 'x')
-    expect send("volunteer", sighting("tui").replace("by the hut", note)) == ok
+    publish(sighting("tui").replace("by the hut", note))
     heard = receive("keeping up")
     expect heard.ends_with("\"public_note\":\"{note}\"\}")
     heard
@@ -457,18 +482,15 @@ fn publish_backlog() -> List<Text> {
 
 test "a request doesn't affect the sightings that a slow client is still owed" with scenarios {
   (request, reply) = each(
-    (`{"type":"unsubscribe","id":"all"}`, ok),
+    (unsubscribe_request(), ok),
     (`{"type":"subscribe","id":"all","taxon":"kea"}`, ok),
     (`{"type":"subscribe","id":"new","taxon":"kea"}`, ok),
-    (
-      `{"type":"sign_in","token":"token-of-rewi-0123456789"}`,
-      `{"type":"signed_in","name":"rewi","role":"ranger"}`,
-    ),
+    (sign_in_request(token_of("rewi")), signed_in("rewi", "ranger")),
   )
   with_server(() => {
     expect subscribe("slow", fields: `,"taxon":"tui"`) == ok
     owed = publish_backlog()
-    expect send("volunteer", sighting("kea")) == ok
+    publish(a_kea)
     heard = send("slow", request)
     expect heard.lines().size == owed.size + 1
     expect heard == "{owed.join("\n")}\n{reply}"
@@ -483,7 +505,7 @@ test "a slow client gets everything, or else a run with no gaps and is disconnec
     expect receive("slow") == owed.join("\n")
 
     _ = publish_backlog()
-    heard = send("slower", `{"type":"taxa"}`)
+    heard = send("slower", taxa_request)
     (sightings, last_line) = heard.cut_last('\n')
     expect sightings == owed.first_items(sightings.lines().size).join("\n")
     expect is_last_error(last_line else "", "fell_behind")
@@ -493,22 +515,22 @@ test "a slow client gets everything, or else a run with no gaps and is disconnec
 test "newcomers are served once the feed has begun to drop sightings" with scenarios {
   with_small_server(() => {
     _ = sign_in("a", "ann")
-    for _ in 0..101 { expect send("a", sighting("kea")) == ok }
-    expect sign_in("b", "ann") == `{"type":"signed_in","name":"ann","role":"volunteer"}`
+    for _ in 0..101 { expect send("a", a_kea) == ok }
+    expect sign_in("b", "ann") == signed_in("ann", "volunteer")
     expect subscribe("c") == ok
-    expect send("b", sighting("kea")) == ok
+    expect send("b", a_kea) == ok
     expect receive("c") == blurred_kea
   })
 }
 
 test "requests that arrive together each affect only the sightings after them" with scenarios {
   requests: List<Text> = [
-    sighting("kea"),
-    `{"type":"subscribe","id":"all"}`,
-    sighting("kea"),
-    `{"type":"unsubscribe","id":"all"}`,
-    sighting("kea"),
-    `{"type":"subscribe","id":"all"}`,
+    a_kea,
+    subscribe_request(),
+    a_kea,
+    unsubscribe_request(),
+    a_kea,
+    subscribe_request(),
   ]
   with_server(() => {
     _ = sign_in("a", "ann")
@@ -519,13 +541,13 @@ test "requests that arrive together each affect only the sightings after them" w
 test "a line that isn't JSON, or is too long, closes the connection" with scenarios {
   (line, code) = each(("hello", "not_json"), ("x".repeat(4097), "too_long"))
   with_server(() => {
-    expect is_last_error(send("a", "{line}\n" + `{"type":"taxa"}`), code)
+    expect is_last_error(send("a", "{line}\n{taxa_request}"), code)
   })
 }
 
 test "a silent client is disconnected" with scenarios {
   with_server(() => {
-    _ = send("a", `{"type":"taxa"}`)
+    _ = send("a", taxa_request)
     wait(61s)
     expect is_last_error(receive("a"), "idle")
   })
@@ -533,16 +555,16 @@ test "a silent client is disconnected" with scenarios {
 
 test "a visitor may be silent for a minute, and a member or a subscriber for ever" with scenarios {
   with_server(() => {
-    tree = send("visitor", `{"type":"taxa"}`)
+    tree = send("visitor", taxa_request)
     _ = sign_in("volunteer", "ann")
     expect subscribe("subscriber") == ok
     wait(58s)
-    expect send("visitor", `{"type":"taxa"}`) == tree
+    expect send("visitor", taxa_request) == tree
     wait(48h)
-    expect send("volunteer", sighting("kea")) == ok
+    publish(a_kea)
     expect receive("subscriber") == blurred_kea
 
-    expect send("subscriber", `{"type":"unsubscribe","id":"all"}`) == ok
+    expect unsubscribe("subscriber") == ok
     wait(61s)
     expect is_last_error(receive("subscriber"), "idle")
   })
@@ -553,7 +575,7 @@ test "a sighting can arrive partway through a request, but the rest has to follo
     _ = sign_in("a", "ann")
     expect subscribe("b") == ok
     expect exchange("b", `{"type":"unsubscribe",`) == ""
-    expect send("a", sighting("kea")) == ok
+    expect send("a", a_kea) == ok
     expect receive("b") == blurred_kea
     if each(false, true) {
       wait(55s)
@@ -580,7 +602,7 @@ test "a full server turns a newcomer away, and keeps its subscribers" with scena
     _ = sign_in("a", "ann")
     for name in ["b", "c", "d"] { expect subscribe(name) == ok }
     expect is_last_error(subscribe("e"), "full")
-    expect send("a", sighting("kea")) == ok
+    expect send("a", a_kea) == ok
     for name in ["b", "c", "d"] { expect receive(name) == blurred_kea }
   })
 }
@@ -652,10 +674,8 @@ test "the tokens file can have comments, tabs and several tokens for a name" wit
   text = "# our 3 tokens\r\n\r\n  # indented note\nann\t1\ttoken-of-ann-0123456789\r\n"
     + "rewi  2  token-of-rewi-0123456789\n rewi 02 token-of-phone-0123456789\n"
   with_server(Launch { tokens: text }, () => {
-    expect sign_in("a", "ann") == `{"type":"signed_in","name":"ann","role":"volunteer"}`
-    for owner in ["rewi", "phone"] {
-      expect sign_in("a", owner) == `{"type":"signed_in","name":"rewi","role":"ranger"}`
-    }
+    expect sign_in("a", "ann") == signed_in("ann", "volunteer")
+    for owner in ["rewi", "phone"] { expect sign_in("a", owner) == signed_in("rewi", "ranger") }
   })
 }
 
@@ -663,7 +683,7 @@ test "a piped token with an unknown role doesn't sign in as its namesake" with s
   with_server(
     Launch { tokens: "{tokens_file}rewi 0 token-of-phone-0123456789\n", is_piped: true },
     () => {
-      expect sign_in("a", "rewi") == `{"type":"signed_in","name":"rewi","role":"ranger"}`
+      expect sign_in("a", "rewi") == signed_in("rewi", "ranger")
       expect is_last_error(sign_in("b", "phone"), "wrong_token")
     },
   )
@@ -677,21 +697,19 @@ test "the server doesn't start with a 15-byte token, and names only its owner" w
   expect complaint.contains("rewi") and not complaint.contains("abcdefghijklmno")
 }
 
-fn try_token(token: Str) -> Text { send("a", `{"type":"sign_in","token":"` + token + `"}`) }
-
 test "a piped token under 16 bytes doesn't sign in, even if it's padded" with scenarios {
   token = each("4821", "abcdefghijklmno")
   padding = each("", " ", `\n`, `\u0000`).repeat(12)
   with_server(Launch { tokens: "rewi 2 {token}\n", is_piped: true }, () => {
-    expect is_last_error(try_token(token + padding), "wrong_token")
-    expect is_last_error(try_token(padding + token), "wrong_token")
+    expect is_last_error(sign_in_with("a", token + padding), "wrong_token")
+    expect is_last_error(sign_in_with("a", padding + token), "wrong_token")
   })
 }
 
 test "a short token doesn't sign in when the file has only its hash" with scenarios {
   text = "rewi 2 sha256:{codec.hex(sha256.sha256("4821"))}\n"
   with_server(Launch { tokens: text }, () => {
-    expect is_last_error(try_token("4821"), "wrong_token")
+    expect is_last_error(sign_in_with("a", "4821"), "wrong_token")
   })
 }
 
@@ -699,7 +717,7 @@ test "a token of 16 bytes signs in, from a file or a pipe" with scenarios {
   token = each("abcdefghijklmnop", "ō".repeat(8))
   text = "\u{feff}# 1 token\nrewi 2 {token}\n"
   with_server(Launch { tokens: text, is_piped: each(false, true) }, () => {
-    expect try_token(token) == `{"type":"signed_in","name":"rewi","role":"ranger"}`
+    expect sign_in_with("a", token) == signed_in("rewi", "ranger")
   })
 }
 
@@ -718,8 +736,7 @@ fn starts_with_name(name: Str, role: access.Role, is_piped: Bool) -> Bool {
     }
 
     has_started = true
-    expect try_token("ann-example-token-0003")
-      == "\{\"type\":\"signed_in\",\"name\":\"{name}\",\"role\":\"{role.name}\"\}"
+    expect sign_in_with("a", "ann-example-token-0003") == signed_in(name, role.name)
     server.signal(:term)
     expect server.wait_for_exit(1s) == 0
   })
@@ -765,7 +782,7 @@ test "a token gives just the name and the role on its own line" (lines: TokenLin
     with scenarios {
   var text = "#\n"
   for at, line in lines {
-    text.add("{line.owner.name} {line.role} token-of-{at}-0123456789\n")
+    text.add("{line.owner.name} {line.role} {token_of("{at}")}\n")
   }
 
   launch = Launch { tokens: text, is_piped }
@@ -778,10 +795,9 @@ test "a token gives just the name and the role on its own line" (lines: TokenLin
     scenarios.start([])
     for at, line in lines {
       reply = sign_in("{at}", "{at}")
-      signed_in = `{"type":"signed_in","name":"` + line.owner.name
       match line.role {
-        1 => expect reply == signed_in + `","role":"volunteer"}`
-        2 => expect reply == signed_in + `","role":"ranger"}`
+        1 => expect reply == signed_in(line.owner.name, "volunteer")
+        2 => expect reply == signed_in(line.owner.name, "ranger")
         else => expect is_last_error(reply, "wrong_token")
       }
     }
@@ -791,12 +807,8 @@ test "a token gives just the name and the role on its own line" (lines: TokenLin
 test "a shutdown doesn't wait for an idle client" with scenarios {
   with_server(() => {
     gather_audience()
-    _ = send("a", `{"type":"taxa"}`)
-    since = checkpoint()
-    send_sigterm()
-    expect since.exit_codes() == [0]
-    elapsed_ms = checkpoint().at - since.at
-    expect elapsed_ms < 1000
+    _ = send("a", taxa_request)
+    stop_within(1s)
   })
 }
 
@@ -805,17 +817,17 @@ test "a shutdown doesn't wait for an idle client" with scenarios {
 test "the public gets 240 of 320 connections, and gets back each that it gives up" with scenarios {
   with_small_server(max_connections: 320, () => {
     for i in 0..240 { expect subscribe("{i}") == ok }
-    for request in [`{"type":"subscribe","id":"all"}`, `{"type":"taxa"}`, `{"type":"shout"}`] {
+    for request in [subscribe_request(), taxa_request, `{"type":"shout"}`] {
       expect is_last_error(send("next", request), "full")
     }
 
-    expect sign_in("ranger", "rewi") == `{"type":"signed_in","name":"rewi","role":"ranger"}`
+    expect sign_in("ranger", "rewi") == signed_in("rewi", "ranger")
     expect send("ranger", sighting("tui", "-41.29", "174.75")) == ok
     for i in 0..240 {
       expect receive("{i}").contains(square(-41_290_000, 174_750_000, 1))
     }
 
-    expect sign_in("0", "ann") == `{"type":"signed_in","name":"ann","role":"volunteer"}`
+    expect sign_in("0", "ann") == signed_in("ann", "volunteer")
     scenarios.close("1")
     expect is_last_error(send("2", "x".repeat(4097)), "too_long")
     for name in ["a", "b", "c"] { expect subscribe(name) == ok }
@@ -823,17 +835,17 @@ test "the public gets 240 of 320 connections, and gets back each that it gives u
   })
 }
 
-table Act     | line: Text                                    | closes_with: Str? {
-  subscribe   | `{"type":"subscribe","id":"a","taxon":"tui"}` | none
-  unsubscribe | `{"type":"unsubscribe","id":"a"}`             | none
-  taxa        | `{"type":"taxa"}`                             | none
-  replay      | `{"type":"replay","since":"2027-01-01"}`      | none
-  bad_request | `{"type":"sign_in"}`                          | none
-  publish     | sighting("kea")                               | none
-  sign_in     | `{"type":"sign_in","token":"token-of-ann-0123456789"}` | none
-  guess       | `{"type":"sign_in","token":"guess"}`          | "wrong_token"
-  not_json    | "hello"                                       | "not_json"
-  too_long    | "x".repeat(4097)                              | "too_long"
+table Act     | line: Text                               | closes_with: Str? {
+  subscribe   | subscribe_request("a", `,"taxon":"tui"`) | none
+  unsubscribe | unsubscribe_request("a")                 | none
+  taxa        | taxa_request                             | none
+  replay      | replay_request("2027-01-01")             | none
+  bad_request | `{"type":"sign_in"}`                     | none
+  publish     | a_kea                                    | none
+  sign_in     | sign_in_request(token_of("ann"))         | none
+  guess       | sign_in_request("guess")                 | "wrong_token"
+  not_json    | "hello"                                  | "not_json"
+  too_long    | "x".repeat(4097)                         | "too_long"
 }
 
 type Caller = Int where 0 <= it < 8
@@ -882,7 +894,7 @@ test "the public holds just its share, whatever its clients do" (capacity: Capac
     for caller in members { scenarios.close("{caller}") }
     wait(10ms)
     expect_room_for(share - public.size)
-    expect sign_in("ranger", "rewi") == `{"type":"signed_in","name":"rewi","role":"ranger"}`
+    expect sign_in("ranger", "rewi") == signed_in("rewi", "ranger")
     for caller in public { expect subscribe("{caller}") == ok }
   })
 }
@@ -890,7 +902,7 @@ test "the public holds just its share, whatever its clients do" (capacity: Capac
 test "clients that race for the public's last connection don't both get it" with scenarios {
   with_small_server(max_connections: 12, () => {
     for i in 0..8 { expect subscribe("early {i}") == ok }
-    replies = simulate(only: [], () => tasks.map_index(3, i => subscribe("{i}")))
+    replies = simulate(only: [], () => send_at_once(List.filled(3, subscribe_request())))
     expect replies.count(reply => reply == ok) == 1
     expect replies.count(reply => is_last_error(reply, "full")) == 2
   })
@@ -898,7 +910,7 @@ test "clients that race for the public's last connection don't both get it" with
 
 test "the public gets back a connection that was idle, stalled or too far behind" with scenarios {
   with_small_server(max_connections: 8, () => {
-    _ = send("idle", `{"type":"taxa"}`)
+    _ = send("idle", taxa_request)
     for name in ["stalled", "behind"] { expect subscribe(name) == ok }
     for _ in 0..2 { _ = publish_backlog() }
     expect receive("behind").contains("fell_behind")
@@ -925,10 +937,10 @@ test "a connection still counts while its last replies are unread" with scenario
   with_small_server(() => {
     ending = each(Act.guess, Act.not_json, Act.too_long)
     padding = " ".repeat(each(0, 60, 150, 300))  // This changes what the server reads at once.
-    socket = net.connect("127.0.0.1", 8090) catch _ { panic("the server is listening") }
+    socket = connect()
 
     // The replies to one batch fit in the socket, and those to the second are left with the server.
-    batch = "{Act.taxa.line}{padding}\n".repeat(100)
+    batch = "{taxa_request}{padding}\n".repeat(100)
     _ = Net.write(socket, batch)
     wait(1s)
     _ = Net.write(socket, "{batch}{ending.line}\nmore\n")
@@ -994,7 +1006,7 @@ fn outsiders_hear(secrets: Secrets) -> List<Text> {
     sighting("hoiho", secrets.lat, secrets.lon, secrets.date).replace("by the hut", secrets.note)
   on_nest = square(-45_871_500, 170_732_000, 1)
   probes: List<Text> = [
-    `{"type":"taxa"}`,
+    taxa_request,
     `{"type":"sites"}`,
     `{"type":"subscribe","id":"a",` + on_nest + `}`,
     `{"type":"subscribe","id":"a","taxon":"North Bay"}`,
@@ -1003,7 +1015,7 @@ fn outsiders_hear(secrets: Secrets) -> List<Text> {
     sighting("hoiho", "-45.8715", "170.732"),
     sighting("hoiho", "-45.8715", "170.732", "9999-11-14"),
     sighting("North Bay"),
-    `{"type":"sign_in","token":"ann"}`,
+    sign_in_request("ann"),
   ]
   var heard = List<Text>()
   heard.push(sign_in("volunteer", "ann"))
@@ -1062,6 +1074,10 @@ table Day  | date: Str    | month_start: Str | quarter_start: Str {
   may      | "2026-05-20" | "2026-05-01"     | "2026-04-01"
   august   | "2026-08-31" | "2026-08-01"     | "2026-07-01"
   november | "2026-11-14" | "2026-11-01"     | "2026-10-01"
+}
+
+fn sighting_at(taxon: Str, spot: Spot, day: Day) -> Text {
+  sighting(taxon, degrees(spot.lat), degrees(spot.lon), day.date)
 }
 
 type Client = visitor | ranger
@@ -1149,12 +1165,11 @@ fn check_against_model(steps: [Step]) {
         watching[Int(client)][slot] = interest
       }
       :unwatch(client, slot) => {
-        reply = send(client.name, `{"type":"unsubscribe","id":"` + slot.name + `"}`)
+        reply = unsubscribe(client.name, slot.name)
         expect (reply == ok) == (watching[Int(client)].swap_remove(slot) is not none)
       }
       :see(kind, spot, day) => {
-        request = sighting(kind.name, degrees(spot.lat), degrees(spot.lon), day.date)
-        expect send("volunteer", request) == ok
+        publish(sighting_at(kind.name, spot, day))
         for client in Client.all {
           check_delivery(client, watching[Int(client)].values(), kind, spot, day)
         }
@@ -1323,8 +1338,7 @@ test "the server agrees with the model on any policy" (entries: Entries, spot: S
     _ = sign_in("ranger", "rewi")
     for client in Client.all { expect subscribe(client.name) == ok }
     for kind in DeepKind.all {
-      expect send("volunteer", sighting(kind.name, degrees(spot.lat), degrees(spot.lon), day.date))
-        == ok
+      publish(sighting_at(kind.name, spot, day))
       for client in Client.all {
         heard = receive(client.name)
         expect heard.lines().size == 1
@@ -1369,8 +1383,8 @@ fn taxa_in(heard: Str) -> List<Text> {
 }
 
 fn publish_walk() {
-  publish(sighting("tui", "-42.9455", "171.565"))
-  publish(sighting("kea"))
+  publish(a_tui)
+  publish(a_kea)
   publish(sighting("kaka", "-42.9448", "171.5658"))
 }
 
@@ -1427,13 +1441,13 @@ test "only the public's version of a held sighting is written to disk" with scen
 test "with a full disk, nobody hears a sighting that should be held" with scenarios {
   with_holding_server(() => {
     scenarios.set_disk_fault(:full)
-    expect is_error(send("volunteer", sighting("kea")), "not_saved")
+    expect is_error(send("volunteer", a_kea), "not_saved")
     publish(sighting("tui"))
     for name in ["public", "ranger"] { expect taxa_in(receive(name)) == ["tui"] }
 
     scenarios.set_disk_fault(:ok)
     wait(10s)
-    publish(sighting("kea"))
+    publish(a_kea)
     expect scenarios.stored_rows("held").size == 1
   })
 }
@@ -1450,16 +1464,16 @@ test "a sighting that may have been saved gets no reply, though earlier requests
 
 test "a held sighting's ok doesn't wait for the saves after it" with scenarios {
   with_holding_server(() => {
-    publish(sighting("kea"))
+    publish(a_kea)
     scenarios.set_disk_fault(:slow(700ms))
-    expect exchange("volunteer", "{sighting("kea")}\n".repeat(3)) == ok
+    expect exchange("volunteer", "{a_kea}\n".repeat(3)) == ok
   })
 }
 
 test "held sightings don't put a slow client of the public any further behind" with scenarios {
   with_holding_server(() => {
     owed = publish_backlog()
-    publish_many(101, sighting("kea"))
+    publish_many(101, a_kea)
     expect receive("public") == owed.join("\n")
   })
 }
@@ -1573,17 +1587,17 @@ fn restart(policy_text: Str = holding_policy) {
 
 test "a full ledger refuses only what would be held, until a release empties it" with scenarios {
   with_holding_server(() => {
-    publish_many(300, sighting("kea"))
+    publish_many(300, a_kea)
     expect receive("ranger").lines().size == 300
-    expect is_error(send("volunteer", sighting("kea")), "not_saved")
+    expect is_error(send("volunteer", a_kea), "not_saved")
     expect is_error(send("volunteer", sighting("kea", "0", "0")), "out_of_bounds")
     expect is_error(send("volunteer", sighting("kea", date: "2027-11-14")), "future_date")
-    expect is_error(send("public", sighting("kea")), "not_signed_in")
+    expect is_error(send("public", a_kea), "not_signed_in")
     publish(sighting("tui"))
     for name in ["public", "ranger"] { expect taxa_in(receive(name)) == ["tui"] }
 
     expect release_of("2027-03-02") == "{blurred_kea}\n".repeat(300).trim_end()
-    publish(sighting("kea"))
+    publish(a_kea)
     expect receive("ranger") == exact_kea
     expect release_of("2027-03-03") == blurred_kea
   })
@@ -1591,10 +1605,10 @@ test "a full ledger refuses only what would be held, until a release empties it"
 
 test "volunteers who race for the ledger's last place don't both get it" with scenarios {
   with_holding_server(max_held: 2, () => {
-    publish(sighting("kea"))
+    publish(a_kea)
     _ = receive("ranger")
     for i in 0..3 { _ = sign_in("{i}", "ann") }
-    replies = simulate(only: [], () => tasks.map_index(3, i => send("{i}", sighting("kea"))))
+    replies = simulate(only: [], () => send_at_once(List.filled(3, a_kea)))
     expect replies.count(reply => reply == ok) == 1
     expect replies.count(reply => is_error(reply, "not_saved")) == 2
     expect receive("ranger") == exact_kea
@@ -1603,7 +1617,7 @@ test "volunteers who race for the ledger's last place don't both get it" with sc
 
 test "the largest release doesn't make a slow client fall behind, even a ranger" with scenarios {
   with_holding_server(() => {
-    publish_many(300, sighting("kea"))
+    publish_many(300, a_kea)
     _ = receive("ranger")
     owed = publish_backlog()
     jump_to("2027-03-02", "00:00:01")
@@ -1615,7 +1629,7 @@ test "the largest release doesn't make a slow client fall behind, even a ranger"
 test "a release that the disk refuses is skipped, and its sightings wait for the next"
     with scenarios {
   with_holding_server(() => {
-    publish(sighting("kea"))
+    publish(a_kea)
     jump_to("2027-03-01", "23:59:58")
     scenarios.set_disk_fault(each(:full, :error))
     wait(5s)
@@ -1629,11 +1643,11 @@ test "a release that the disk refuses is skipped, and its sightings wait for the
 
 test "setting the clock back neither repeats a release nor stops the next" with scenarios {
   with_holding_server(() => {
-    publish(sighting("kea"))
+    publish(a_kea)
     jump_to("2037-03-01", "12:00:00")
     expect receive("public") == blurred_kea
     jump_to("2027-03-01", "12:00:00")
-    publish(sighting("kea"))
+    publish(a_kea)
     expect release_of("2027-03-02") == blurred_kea
   })
 }
@@ -1677,7 +1691,7 @@ test "the server doesn't start without a held sighting's taxon, and keeps the si
     with scenarios {
   with_server(holding_launch, () => {
     gather_audience()
-    publish(sighting("kea"))
+    publish(a_kea)
     send_sigterm()
     scenarios.write_file("policy.json", policy_without_kea)
     outcome = run_command(holding_launch.command())
@@ -1691,7 +1705,7 @@ test "the server doesn't start without a held sighting's taxon, and keeps the si
 // ## Catching up
 
 fn replay(connection: Str, since: Str = "2027-03-01", fields: Str = "") -> Text {
-  send(connection, `{"type":"replay","since":"` + since + `"` + fields + `}`)
+  send(connection, replay_request(since, fields))
 }
 
 // The whole reply to a replay of these sightings.
@@ -1722,7 +1736,7 @@ test "a replay gives anyone the released version, matched as a subscription is" 
 test "a replay leaves out just what the present policy would blur more, or can't name"
     with scenarios {
   with_holding_server(() => {
-    publish(sighting("kea"))
+    publish(a_kea)
     _ = release_of("2027-03-02")
     for policy_text in [stricter_policy, policy_without_kea] {
       restart(policy_text)
@@ -1751,10 +1765,10 @@ test "only the latest are kept, but a slow replay loses none of them" with scena
     scenarios.close("ranger")
     publish_many(300, sighting(taxon))
     first = release_of("2027-03-02")
-    socket = net.connect("127.0.0.1", 8090) catch _ { panic("the server is listening") }
-    _ = Net.write(socket, "{Act.replay.line}\n")
+    socket = connect()
+    _ = Net.write(socket, "{replay_request("2027-01-01")}\n")
 
-    publish_many(299, sighting("kea"))
+    publish_many(299, a_kea)
     second = release_of("2027-03-03")
     latest = as_replay("{first.lines()[299]}\n{second}")
     expect replay("public") == latest
@@ -1777,10 +1791,10 @@ test "only the latest are kept, but a slow replay loses none of them" with scena
 test "whatever fails, a sighting that got ok is in exactly one release, and no early one"
     with scenarios {
   with_holding_server(() => {
-    publish(sighting("kakapo", date: "2027-03-01"))
+    publish(todays_kakapo)
     publish(sighting("korora"))
     _ = receive("ranger")
-    expect send("ranger", `{"type":"unsubscribe","id":"all"}`) == ok
+    expect unsubscribe("ranger") == ok
     jump_to("2027-03-01", "23:59:59.9")
     attempts = [("volunteer", "kea"), ("ranger", "tuatara")]
     (replies, heard) = simulate(() => {
@@ -1807,11 +1821,11 @@ test "whatever fails, a sighting that got ok is in exactly one release, and no e
 test "a client that subscribes and catches up while a release is being saved gets it once"
     with scenarios {
   with_holding_server(() => {
-    publish(sighting("kea"))
+    publish(a_kea)
     jump_to("2027-03-01", "23:59:59.9")
     scenarios.set_disk_fault(:slow(200ms))
     wait(each(0ms, 99ms, 101ms, 200ms, 400ms))
-    first = send("newcomer", `{"type":"subscribe","id":"all"}` + "\n{Act.replay.line}")
+    first = send("newcomer", "{subscribe_request()}\n{replay_request("2027-01-01")}")
     expect (first + receive("newcomer")).count("kea") == 1
   })
 }
@@ -1885,7 +1899,7 @@ test "a holding server agrees with the model, across policies" (first: Regime, e
     for event in events + [Event.pass(90)] {
       match event {
         :see(kind, spot, day, label) => {
-          var request = sighting(kind.name, degrees(spot.lat), degrees(spot.lon), day.date)
+          var request = sighting_at(kind.name, spot, day)
           kept = regime.tighten(Kept { kind, spot, day, blur: :exact })
           if label is some(key) {
             request = keyed(request, "{key}")
@@ -2065,7 +2079,9 @@ test "a resend isn't heard again, and a held sighting's key outlasts its release
   })
 }
 
-const a_korora = sighting("korora", "-41.29", "174.75", "2027-03-01")
+// These are dated the day on which a scene begins, so they aren't due yet.
+const todays_kakapo = sighting("kakapo", date: "2027-03-01")
+const todays_korora = sighting("korora", "-41.29", "174.75", "2027-03-01")
 
 test "a resend is recognized under a stricter policy, or one that wouldn't hold it" with scenarios {
   district = square(-41_300_000, 174_700_000, 100_000)
@@ -2084,9 +2100,9 @@ test "a resend is recognized under a stricter policy, or one that wouldn't hold 
   ]
   (policy_text, date, line) = each(outcomes)
   with_holding_server(() => {
-    publish(keyed(a_korora, "1"))
+    publish(keyed(todays_korora, "1"))
     restart(policy_text)
-    expect_repeat(keyed(a_korora, "1"))
+    expect_repeat(keyed(todays_korora, "1"))
     expect release_of(date) == line
     expect release_of("2027-07-08") == "" and receive("ranger") == ""
   })
@@ -2153,9 +2169,9 @@ test "a folder from before there were keys opens, and loses nothing" with scenar
     for (name, bytes) in folder_before_keys { scenarios.write_file("{data_folder}/{name}", bytes) }
     scenarios.start([])
     gather_audience()
-    publish(keyed(a_korora, "1"))
+    publish(keyed(todays_korora, "1"))
     restart()
-    expect_repeat(keyed(a_korora, "1"))
+    expect_repeat(keyed(todays_korora, "1"))
     expect replay("public", "2027-01-01") == as_replay(blurred_kea)
     expect taxa_in(release_of("2027-03-09")) == ["korora"]
     expect taxa_in(release_of("2027-04-08")) == ["kakapo"]
@@ -2262,13 +2278,13 @@ test "a save in doubt counts as accepted just if it's released" with scenarios {
 test "a sighting whose reply was lost in a power cut can be resent, and is released once"
     with scenarios {
   hourly_policy = holding_policy.replace("86400", "3600")
-  request = keyed(a_korora, "1")
+  request = keyed(todays_korora, "1")
   (pause, reply) = each((0ms, ok), (500ms, ok), (5s, already_published))
   with_holding_server(hourly_policy, () => {
-    publish(keyed(sighting("kakapo", date: "2027-03-01"), "0"))
+    publish(keyed(todays_kakapo, "0"))
     scenarios.set_disk_fault(:slow(1s), optional: true)
-    socket = net.connect("127.0.0.1", 8090) catch _ { panic("the server is listening") }
-    _ = Net.write(socket, "{Act.sign_in.line}\n{request}\n")
+    socket = connect()
+    _ = Net.write(socket, "{sign_in_request(token_of("ann"))}\n{request}\n")
     wait(pause)
     scenarios.power_loss()
     scenarios.set_disk_fault(:ok)
@@ -2402,8 +2418,8 @@ test "a stop during an upload loses no nest, and the rest can be resent" with sc
 table Habit | sends: Text {
   listening | ""
   mid_line  | `{"type":"subscribe",`
-  asking    | "{Act.subscribe.line}\n".repeat(50)
-  replaying | "{Act.replay.line}\n"
+  asking    | "{subscribe_request("a", `,"taxon":"tui"`)}\n".repeat(50)
+  replaying | "{replay_request("2027-01-01")}\n"
 }
 
 table Pace  | sync: Duration {
@@ -2436,7 +2452,7 @@ fn walk_requests(walk: Walk, walker: Int) -> List<Text> {
 test "whenever a stop comes, subscribers hear just what was accepted or released" (stop: Stop)
     with scenarios {
   with_holding_server(() => {
-    for request in [a_kea, sighting("kakapo", date: "2027-03-01")] { publish(request) }
+    for request in [a_kea, todays_kakapo] { publish(request) }
     backlog = if stop.are_behind { 30 } else { 0 }
     long_kaka = sighting("kaka").replace("by the hut", "x".repeat(3500))
     _ = exchange("volunteer", "{long_kaka}\n".repeat(backlog))
@@ -2516,13 +2532,12 @@ fn warnings_since(since: scenarios.Checkpoint, max_held: Int) -> Int {
 }
 
 test "a full ledger is logged once, and again after a restart" with scenarios {
-  kakapo = sighting("kakapo", date: "2027-03-01")
   with_holding_server(max_held: 10, () => {
     since = checkpoint()
-    publish_many(9, kakapo)
+    publish_many(9, todays_kakapo)
     wait(5s)
     expect warnings_since(since, 10) == 0
-    publish(kakapo)
+    publish(todays_kakapo)
     wait(4s)
     expect warnings_since(since, 10) == 1
 
@@ -2554,7 +2569,7 @@ test "each time that the ledger fills, or starts full, it's logged just once" (s
       var was_full = keas + kakapo == 2
       match step {
         :add(is_due) => {
-          request = if is_due { a_kea } else { sighting("kakapo", date: "2027-03-01") }
+          request = if is_due { a_kea } else { todays_kakapo }
           expect is_error(send("volunteer", request), "not_saved") == was_full
           if not was_full {
             if is_due { keas += 1 } else { kakapo += 1 }
