@@ -5,16 +5,32 @@ import json
 import net
 import sha256
 import tasks
-import time
-import server/scenarios { checkpoint, move_clock, run_command, send_sigterm, wait, write_bytes }
+import server/scenarios { checkpoint, move_clock, run_command, send_sigterm, wait }
 import ./samples { example_hold, holding_policy_file, policy_file }
+import ./scenes/support/calendar { days_after, jump_to, release_of }
+import ./scenes/support/clients {
+  connect, exchange, expect_repeat, gather_audience, hear_to_the_end, publish, publish_backlog,
+  publish_in_wellington, publish_many, publish_walk, receive, replay, send, send_at_once, sign_in,
+  sign_in_with, subscribe, unsubscribe,
+}
+import ./scenes/support/messages {
+  a_kea, a_tui, already_published, as_replay, blurred_kea, degrees, exact_kea, is_error,
+  is_last_error, keyed, ok, regional_kea, replay_request, report, sighting, sign_in_request,
+  signed_in, square, subscribe_request, taxa_in, taxa_request, todays_kakapo, todays_korora,
+  token_of, unsubscribe_request,
+}
+
+// ## What it's started with
 
 const plain_policy = policy_file.utf8_lossy()
 const holding_policy = holding_policy_file.utf8_lossy()
-const tokens_file = "ann 1 token-of-ann-0123456789\nrewi 2 token-of-rewi-0123456789\n"
+const stricter_policy = holding_policy.replace(`"taxon": "kakapo"`, `"taxon": "kea"`)
+const unprotected_policy = `{"taxa":[{"name":"kea"}],"hold":` + example_hold + `}`
+const policy_without_kea = unprotected_policy.replace("kea", "tui")
 const data_folder = "saved/here"
+const tokens_file = "ann 1 token-of-ann-0123456789\nrewi 2 token-of-rewi-0123456789\n"
 
-const ok = `{"type":"ok"}`
+type Owner = ann | rewi  // the names in that file
 
 // What the server is started with.
 data Launch {
@@ -23,8 +39,6 @@ data Launch {
   is_piped: Bool = false,  // The tokens come through a pipe.
   has_folder: Bool = false,
 }
-
-const holding_launch = Launch { policy: holding_policy, has_folder: true }
 
 // The simulated disk has no pipes, but the server treats a device in the same way.
 fn Launch.tokens_path(self) -> Str {
@@ -37,6 +51,10 @@ fn Launch.command(self) -> Text {
   "--listen 127.0.0.1:8090 --policy policy.json --tokens {@tokens_path()}"
     + if @has_folder { " --data {data_folder}" } else { "" }
 }
+
+const holding_launch = Launch { policy: holding_policy, has_folder: true }
+
+// ## Starting and stopping it
 
 fn with_server(launch: Launch = Launch {}, autostart: Bool = true, scenario: fn()) {
   command = launch.command()
@@ -80,79 +98,35 @@ fn with_small_server(
   )
 }
 
-// Writes on the named connection, and returns what arrives within a second, followed by "[closed]"
-// if the server then closes it.
-fn exchange(connection: Str, text: Str) -> Text {
-  reply = write_bytes(connection, text, 1s)
-  reply.bytes().utf8_lossy().trim_end() + if reply.is_closed() { "[closed]" } else { "" }
+// Its feed holds 100 sightings, and the audience is already gathered.
+fn with_holding_server(
+  policy_text: Str = holding_policy,
+  max_held: Size = 300,
+  max_keys: Size = 300,
+  scenario: fn(),
+) {
+  launch = Launch { ..holding_launch, policy: policy_text }
+  with_small_server(launch, max_connections: 20, max_held, max_keys, () => {
+    gather_audience()
+    scenario()
+  })
 }
 
-fn send(connection: Str, line: Str) -> Text { exchange(connection, "{line}\n") }
-fn receive(connection: Str) -> Text { exchange(connection, "") }
-
-fn is_error(reply: Str, code: Str) -> Bool {
-  reply.starts_with(`{"type":"error","code":"` + code + `"`) and reply.lines().size == 1
+fn restart(policy_text: Str = holding_policy) {
+  for name in ["volunteer", "ranger", "public"] { scenarios.close(name) }
+  scenarios.write_file("policy.json", policy_text)
+  scenarios.start([])
+  gather_audience()
 }
 
-fn is_last_error(reply: Str, code: Str) -> Bool {
-  is_error(reply, code) and reply.ends_with("[closed]")
+fn stop_within(limit: Duration) {
+  since = checkpoint()
+  send_sigterm()
+  expect since.exit_codes() == [0]
+  expect Duration.from_ms(checkpoint().at - since.at) < limit
 }
 
-// A connection that the test reads and writes itself.
-fn connect() -> net.Conn {
-  net.connect("127.0.0.1", 8090) catch _ { panic("the server is listening") }
-}
-
-const taxa_request = `{"type":"taxa"}`
-
-fn token_of(name: Str) -> Text { "token-of-{name}-0123456789" }
-
-fn sign_in_request(token: Str) -> Text { `{"type":"sign_in","token":"` + token + `"}` }
-
-fn signed_in(name: Str, role: Str) -> Text {
-  `{"type":"signed_in","name":"` + name + `","role":"` + role + `"}`
-}
-
-fn sign_in_with(connection: Str, token: Str) -> Text { send(connection, sign_in_request(token)) }
-
-fn sign_in(connection: Str, name: Str) -> Text { sign_in_with(connection, token_of(name)) }
-
-// A request to publish, with both kinds of note.
-fn sighting(
-  taxon: Str,
-  lat: Str = "-42.945123",
-  lon: Str = "171.565432",
-  date: Str = "2026-11-14",
-) -> Text {
-  `{"type":"publish","taxon":"`
-    + taxon
-    + `","place":{"lat":`
-    + lat
-    + `,"lon":`
-    + lon
-    + `},"date":"`
-    + date
-    + `","public_note":"by the hut","ranger_note":"nest 12"}`
-}
-
-// `fields` is the rest of the request's JSON, such as `,"taxon":"kea"`.
-fn subscribe_request(id: Str = "all", fields: Str = "") -> Text {
-  `{"type":"subscribe","id":"` + id + `"` + fields + `}`
-}
-
-fn unsubscribe_request(id: Str = "all") -> Text { `{"type":"unsubscribe","id":"` + id + `"}` }
-
-fn replay_request(since: Str, fields: Str = "") -> Text {
-  `{"type":"replay","since":"` + since + `"` + fields + `}`
-}
-
-fn subscribe(connection: Str, id: Str = "all", fields: Str = "") -> Text {
-  send(connection, subscribe_request(id, fields))
-}
-
-fn unsubscribe(connection: Str, id: Str = "all") -> Text {
-  send(connection, unsubscribe_request(id))
-}
+// ## Tests
 
 test "anyone can ask for the species tree" with scenarios {
   with_server(() => {
@@ -247,13 +221,6 @@ test "a faulty sighting is refused and reaches nobody, and the connection carrie
   })
 }
 
-// Signs in "volunteer", and subscribes "public" and "ranger" to everything.
-fn gather_audience() {
-  _ = sign_in("volunteer", "ann")
-  _ = sign_in("ranger", "rewi")
-  for name in ["public", "ranger"] { expect subscribe(name) == ok }
-}
-
 test "a black robin that has lost a minus sign is refused, and reaches nobody" with scenarios {
   with_server(() => {
     gather_audience()
@@ -316,15 +283,6 @@ test "a date is accepted once it has begun in the Chatham Islands" with scenario
     expect send("a", sighting("kea", date: "2027-03-02")) == ok
   })
 }
-
-const blurred_kea = `{"type":"sighting","taxon":"kea","blur":"district",`
-  + `"area":{"south":-43.000000,"west":171.500000,"north":-42.900001,"east":171.599999},`
-  + `"dates":{"from":"2026-11-01","to":"2026-11-30"}}`
-
-const exact_kea = `{"type":"sighting","taxon":"kea","blur":"exact",`
-  + `"area":{"south":-42.945123,"west":171.565432,"north":-42.945123,"east":171.565432},`
-  + `"dates":{"from":"2026-11-14","to":"2026-11-14"},`
-  + `"public_note":"by the hut","ranger_note":"nest 12","observer":"ann"}`
 
 test "only rangers get the exact version of a breeding kea" with scenarios {
   with_server(() => {
@@ -463,20 +421,6 @@ test "changing a subscription while others publish loses and repeats nothing" wi
     expect replies[0] == ok and replies[1] == ok
     heard = "{replies[2]}\n{receive("2")}"
     expect heard.trim().lines().sorted() == [ok, ok, blurred_kea, blurred_kea]
-  })
-}
-
-// Publishes tui until the server can't send any more to a client that isn't reading, and then
-// several batches more. Returns the lines that the public is owed.
-fn publish_backlog() -> List<Text> {
-  _ = sign_in("volunteer", "ann")
-  expect subscribe("keeping up") == ok
-  List.filled_by(100, number => {
-    note = "{number} ".pad_end(3500, 'x')
-    publish(sighting("tui").replace("by the hut", note))
-    heard = receive("keeping up")
-    expect heard.ends_with("\"public_note\":\"{note}\"\}")
-    heard
   })
 }
 
@@ -766,7 +710,6 @@ test "every name that the server starts with can sign in" (
   expect starts_with_name(each("{start.name}-{end}", "x{end}:{start.name}:"), role, is_piped)
 }
 
-type Owner = ann | rewi
 type RoleNumber = Int where 0 <= it <= 3
 data TokenLine { owner: Owner, role: RoleNumber }
 type TokenLines = List<TokenLine> where it.size <= 5
@@ -811,8 +754,6 @@ test "a shutdown doesn't wait for an idle client" with scenarios {
     stop_within(1s)
   })
 }
-
-// ## The public's share
 
 test "the public gets 240 of 320 connections, and gets back each that it gives up" with scenarios {
   with_small_server(max_connections: 320, () => {
@@ -952,9 +893,6 @@ test "a connection still counts while its last replies are unread" with scenario
   })
 }
 
-// ## Two worlds
-// They differ only in what's secret. `two_worlds` doesn't compare raw connections, so this does.
-
 data Secrets {
   colony: Str,  // the site's name and area, in one cell
   lat: Str,
@@ -1048,10 +986,6 @@ test "nothing that an outsider is told depends on a secret" with scenarios {
   })
 }
 
-// ## A model
-// This works out the example policy by hand, and uses none of the server's code. Places are in
-// millionths of a degree.
-
 table Kind | is_parrot: Bool | may_be_kakapo: Bool {
   kea      | true            | false
   kakapo   | true            | true
@@ -1095,16 +1029,6 @@ fn model_blur(client: Client, kind: Kind, spot: Spot, day: Day) -> Str {
   if spot is :rangatira or (kind is :kea and day is not :may) { return "district" }
   if kind is :hoiho and day is :november and spot is :colony | :near_colony { return "district" }
   if kind is :hoiho and day is not :may { "local" } else { "exact" }
-}
-
-fn degrees(millionths: Int) -> Text {
-  sign = if millionths < 0 { "-" } else { "" }
-  "{sign}{millionths.abs() / 1_000_000}.{(millionths.abs() % 1_000_000).zero_pad(6)}"
-}
-
-fn square(south: Int, west: Int, size: Int) -> Text {
-  "\"area\":\{\"south\":{degrees(south)},\"west\":{degrees(west)},"
-    + "\"north\":{degrees(south + size - 1)},\"east\":{degrees(west + size - 1)}\}"
 }
 
 fn share_a_cell(first: Spot, second: Spot, size: Int) -> Bool {
@@ -1247,9 +1171,6 @@ test "a sighting is heard only from within the bounds, whatever its signs" (
   })
 }
 
-// ## A model of any policy
-// The policy's entries are generated here, over a deeper tree than the example's.
-
 const deep_tree = `[{"name":"birds","members":[{"name":"tui"},{"name":"parrots","members":[`
   + `{"name":"nestor","members":[{"name":"kea"},`
   + `{"name":"kaka","members":[{"name":"northern"},{"name":"southern"}]}]}]}]},{"name":"tuatara"}]`
@@ -1355,39 +1276,6 @@ test "the server agrees with the model on any policy" (entries: Entries, spot: S
   })
 }
 
-// ## Holding
-
-// Its feed holds 100 sightings, and the audience is already gathered.
-fn with_holding_server(
-  policy_text: Str = holding_policy,
-  max_held: Size = 300,
-  max_keys: Size = 300,
-  scenario: fn(),
-) {
-  launch = Launch { ..holding_launch, policy: policy_text }
-  with_small_server(launch, max_connections: 20, max_held, max_keys, () => {
-    gather_audience()
-    scenario()
-  })
-}
-
-fn publish(request: Str) { expect send("volunteer", request) == ok }
-
-fn publish_many(count: Int, request: Str) {
-  for _ in 0..count { publish(request) }
-}
-
-// The taxon of each line, or else the whole line.
-fn taxa_in(heard: Str) -> List<Text> {
-  heard.lines().map(line => "{line.cut_text(`"taxon":"`).1?.cut('"').0 else line}")
-}
-
-fn publish_walk() {
-  publish(a_tui)
-  publish(a_kea)
-  publish(sighting("kaka", "-42.9448", "171.5658"))
-}
-
 test "rangers hear a whole walk at once, and the public only its exact sightings" with scenarios {
   with_holding_server(() => {
     publish_walk()
@@ -1478,23 +1366,6 @@ test "held sightings don't put a slow client of the public any further behind" w
   })
 }
 
-// ## Releasing
-
-// Sets the clock, and gives the server time to notice.
-fn jump_to(date: Str, time_of_day: Str) {
-  moment = time.parse("{date}T{time_of_day}Z") else panic("that's a time")
-  move_clock(moment - Moment.from_ms(checkpoint().at) - 3s)
-  wait(3s)
-}
-
-// What the public hears as this date begins. It has to have heard nothing until then.
-fn release_of(date: Str) -> Text {
-  eve = time.Date.read(date)?.plus_days(-1) else panic("that's a date")
-  jump_to("{eve}", "23:59:58.5")
-  expect receive("public") == ""
-  receive("public")
-}
-
 test "a release goes by the roles and subscriptions at that moment, and not to rangers"
     with scenarios {
   with_holding_server(() => {
@@ -1513,12 +1384,6 @@ test "a release goes by the roles and subscriptions at that moment, and not to r
     for name in ["ranger", "promoted", "gone"] { expect receive(name) == "" }
     expect subscribe("late") == ok
   })
-}
-
-fn publish_in_wellington() {
-  for taxon in ["tuatara", "korora", "kakapo"] {
-    publish(sighting(taxon, "-41.29", "174.75", "2027-03-01"))
-  }
 }
 
 test "a sighting is released once its period and the hold's days have ended" with scenarios {
@@ -1553,11 +1418,6 @@ test "a release is the same in whatever order it was published" with scenarios {
   })
 }
 
-fn report(taxon: Str, blur: Str, area: Str, from: Str, to: Str) -> Text {
-  "\{\"type\":\"sighting\",\"taxon\":\"{taxon}\",\"blur\":\"{blur}\",{area},"
-    + "\"dates\":\{\"from\":\"{from}\",\"to\":\"{to}\"\}\}"
-}
-
 test "held sightings outlast a power cut, wait for the next release, and are in no other"
     with scenarios {
   with_holding_server(() => {
@@ -1576,13 +1436,6 @@ test "held sightings outlast a power cut, wait for the next release, and are in 
     expect taxa_in(replay("public", "2027-04-11", `,"taxon":"birds"`)) == ["kakapo", "korora", ok]
     expect replay("public", "2027-04-12") == ok
   })
-}
-
-fn restart(policy_text: Str = holding_policy) {
-  for name in ["volunteer", "ranger", "public"] { scenarios.close(name) }
-  scenarios.write_file("policy.json", policy_text)
-  scenarios.start([])
-  gather_audience()
 }
 
 test "a full ledger refuses only what would be held, until a release empties it" with scenarios {
@@ -1652,15 +1505,6 @@ test "setting the clock back neither repeats a release nor stops the next" with 
   })
 }
 
-// ## Restarting with another policy
-
-const stricter_policy = holding_policy.replace(`"taxon": "kakapo"`, `"taxon": "kea"`)
-const unprotected_policy = `{"taxa":[{"name":"kea"}],"hold":` + example_hold + `}`
-const policy_without_kea = unprotected_policy.replace("kea", "tui")
-
-const regional_kea =
-  report("kea", "region", square(-43_000_000, 171_000_000, 1_000_000), "2027-01-01", "2027-03-31")
-
 test "a held sighting falls due and goes out at a stricter policy's level" with scenarios {
   with_holding_server(() => {
     publish(sighting("kea", date: "2027-01-20"))
@@ -1700,17 +1544,6 @@ test "the server doesn't start without a held sighting's taxon, and keeps the si
     restart()
     expect release_of("2027-03-02") == blurred_kea
   })
-}
-
-// ## Catching up
-
-fn replay(connection: Str, since: Str = "2027-03-01", fields: Str = "") -> Text {
-  send(connection, replay_request(since, fields))
-}
-
-// The whole reply to a replay of these sightings.
-fn as_replay(heard: Str) -> Text {
-  "{heard.replace(`"sighting"`, `"past_sighting"`)}\n{ok}".trim_start()
 }
 
 test "a replay gives anyone the released version, matched as a subscription is" with scenarios {
@@ -1786,8 +1619,6 @@ test "only the latest are kept, but a slow replay loses none of them" with scena
   })
 }
 
-// ## Crashes and races
-
 test "whatever fails, a sighting that got ok is in exactly one release, and no early one"
     with scenarios {
   with_holding_server(() => {
@@ -1829,9 +1660,6 @@ test "a client that subscribes and catches up while a release is being saved get
     expect (first + receive("newcomer")).count("kea") == 1
   })
 }
-
-// ## A model of holding
-// Unlike the server, it keeps each sighting's real place and day, and blurs those again.
 
 type HoldDays = Int where 0 <= it <= 365
 type Pause = Int where 1 <= it <= 90
@@ -1887,10 +1715,6 @@ fn Kept.line(self) -> Text {
   report(taxon, @blur.name, square(south, west, model_precision(@blur.name, @day).0), from, to)
 }
 
-fn days_after(date: Str, days: Int) -> Text {
-  "{time.Date.read(date)?.plus_days(days) else panic("that's a date")}"
-}
-
 test "a holding server agrees with the model, across policies" (first: Regime, events: Events)
     with scenarios {
   with_holding_server(first.policy_text(), max_keys: 2, () => {
@@ -1944,19 +1768,6 @@ test "a holding server agrees with the model, across policies" (first: Regime, e
     }
   })
 }
-
-// ## Resending
-
-const a_kea = sighting("kea")
-const a_tui = sighting("tui", "-42.9455", "171.565")
-
-// `key` is as it's written in JSON, between its quotes.
-fn keyed(request: Str, key: Str) -> Text { "{request.trim_suffix("\}")},\"key\":\"{key}\"\}" }
-
-const already_published = `{"type":"error","code":"already_published",`
-  + `"reason":"a sighting with that key has been accepted"}`
-
-fn expect_repeat(request: Str) { expect send("volunteer", request) == already_published }
 
 test "without a hold, a key is remembered until the server stops" with scenarios {
   with_server(() => {
@@ -2079,10 +1890,6 @@ test "a resend isn't heard again, and a held sighting's key outlasts its release
   })
 }
 
-// These are dated the day on which a scene begins, so they aren't due yet.
-const todays_kakapo = sighting("kakapo", date: "2027-03-01")
-const todays_korora = sighting("korora", "-41.29", "174.75", "2027-03-01")
-
 test "a resend is recognized under a stricter policy, or one that wouldn't hold it" with scenarios {
   district = square(-41_300_000, 174_700_000, 100_000)
   local = square(-41_290_000, 174_750_000, 10_000)
@@ -2178,13 +1985,6 @@ test "a folder from before there were keys opens, and loses nothing" with scenar
   })
 }
 
-// ## Resending at once
-
-// Sends each request on a connection of its own, all at the same time.
-fn send_at_once(requests: [Text]) -> List<Text> {
-  tasks.map_index(requests.size, i => send("{i}", requests[i]))
-}
-
 test "of the sightings that are sent at once with one key, just one is published" with scenarios {
   taxa = each("kea kea kea", "kea tui tuatara", "tui kaka kea").words().list()
   with_holding_server(() => {
@@ -2227,8 +2027,6 @@ test "a sighting that can't be saved leaves its key to one that was sent at the 
     }
   })
 }
-
-// ## Resending after a failure
 
 test "a key whose save is in doubt gets no reply until the disk can tell, and other keys do"
     with scenarios {
@@ -2318,9 +2116,6 @@ test "whatever fails, resending until there's an answer publishes a sighting jus
   })
 }
 
-// ## A model of keys
-// It has few keys and small limits, so that they're often repeated, forgotten and refused.
-
 type Upload = send(Owner, Label?, is_kea: Bool) | stray(Owner, Label) | next_day | cut_power
 type Uploads = List<Upload> where it.size <= 40
 
@@ -2367,22 +2162,6 @@ test "the server agrees with the model of keys" (uploads: Uploads) with scenario
       expect taxa_in(receive("public")) == public and taxa_in(receive("ranger")) == rangers
     }
   })
-}
-
-// ## Stopping
-
-// Keeps reading until the server closes the connection, and returns the whole lines.
-fn hear_to_the_end(connection: Str, text: Str = "") -> List<Text> {
-  reply = scenarios.write_bytes_until(connection, text, 10s, _ => false)
-  expect reply.is_closed()
-  reply.bytes().utf8_lossy().lines().map(line => "{line}")
-}
-
-fn stop_within(limit: Duration) {
-  since = checkpoint()
-  send_sigterm()
-  expect since.exit_codes() == [0]
-  expect Duration.from_ms(checkpoint().at - since.at) < limit
 }
 
 fn notes_in(heard: [Text]) -> List<Text> {
@@ -2522,8 +2301,6 @@ test "a stop while a release is being saved loses nothing, even with nobody conn
   })
 }
 
-// ## Warning that the ledger is full
-
 fn warnings_since(since: scenarios.Checkpoint, max_held: Int) -> Int {
   warning = "{max_held} sightings are held, which is the limit, so more will get not_saved"
   lines = since.log_lines().filter(line => line.contains("limit"))
@@ -2558,6 +2335,7 @@ test "a full ledger is logged once, and again after a restart" with scenarios {
 
 // A release can be followed at once by enough keas to fill the room that it made.
 type Filling = add(is_due: Bool) | release(refills: Bool) | restart | cut_power
+
 type Fillings = List<Filling> where it.size <= 12
 
 test "each time that the ledger fills, or starts full, it's logged just once" (steps: Fillings)
