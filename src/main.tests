@@ -1,17 +1,15 @@
 // These tests run the real main on a simulated network and clock.
 import codec
-import fake_net
-import json
 import net
-import sha256
 import tasks
 import server/scenarios { checkpoint, move_clock, run_command, send_sigterm, wait }
 import ./samples { example_hold, holding_policy_file, policy_file }
+import ./scenes/models/keys { Label, Remembered }
 import ./scenes/support/calendar { days_after, jump_to, release_of }
 import ./scenes/support/clients {
   connect, exchange, expect_repeat, gather_audience, hear_to_the_end, publish, publish_backlog,
   publish_in_wellington, publish_many, publish_walk, receive, replay, send, send_at_once, sign_in,
-  sign_in_with, subscribe, unsubscribe,
+  subscribe, unsubscribe,
 }
 import ./scenes/support/messages {
   a_kea, a_tui, already_published, as_replay, blurred_kea, degrees, exact_kea, is_error,
@@ -22,18 +20,18 @@ import ./scenes/support/messages {
 
 // ## What it's started with
 
-const plain_policy = policy_file.utf8_lossy()
-const holding_policy = holding_policy_file.utf8_lossy()
+pub const plain_policy = policy_file.utf8_lossy()
+pub const holding_policy = holding_policy_file.utf8_lossy()
 const stricter_policy = holding_policy.replace(`"taxon": "kakapo"`, `"taxon": "kea"`)
 const unprotected_policy = `{"taxa":[{"name":"kea"}],"hold":` + example_hold + `}`
 const policy_without_kea = unprotected_policy.replace("kea", "tui")
 const data_folder = "saved/here"
-const tokens_file = "ann 1 token-of-ann-0123456789\nrewi 2 token-of-rewi-0123456789\n"
+pub const tokens_file = "ann 1 token-of-ann-0123456789\nrewi 2 token-of-rewi-0123456789\n"
 
-type Owner = ann | rewi  // the names in that file
+pub type Owner = ann | rewi  // the names in that file
 
 // What the server is started with.
-data Launch {
+pub data Launch {
   policy: Text = plain_policy,
   tokens: Text = tokens_file,
   is_piped: Bool = false,  // The tokens come through a pipe.
@@ -47,22 +45,22 @@ fn Launch.tokens_path(self) -> Str {
 
 fn Launch.files(self) -> List<(Str, [u8])> { [("policy.json", @policy), (@tokens_path(), @tokens)] }
 
-fn Launch.command(self) -> Text {
+pub fn Launch.command(self) -> Text {
   "--listen 127.0.0.1:8090 --policy policy.json --tokens {@tokens_path()}"
     + if @has_folder { " --data {data_folder}" } else { "" }
 }
 
-const holding_launch = Launch { policy: holding_policy, has_folder: true }
+pub const holding_launch = Launch { policy: holding_policy, has_folder: true }
 
 // ## Starting and stopping it
 
-fn with_server(launch: Launch = Launch {}, autostart: Bool = true, scenario: fn()) {
+pub fn with_server(launch: Launch = Launch {}, autostart: Bool = true, scenario: fn()) {
   command = launch.command()
   scenarios.run(main, autostart, command.words().list(), launch.files(), scenario)
 }
 
 // What the server prints as it refuses to start, and exits with 2.
-fn complaint_about(launch: Launch) -> Text {
+pub fn complaint_about(launch: Launch) -> Text {
   var complaint = ""
   with_server(launch, autostart: false, () => {
     outcome = run_command(launch.command())
@@ -133,55 +131,6 @@ test "anyone can ask for the species tree" with scenarios {
     reply = send("a", taxa_request)
     expect reply.starts_with(`{"type":"taxa","taxa":[{"name":"birds","members":[{"name":"parrots",`)
     expect not reply.contains("Rangatira") and not reply.contains("south")
-  })
-}
-
-test "a token gives its owner's role, and a wrong one closes the connection" with scenarios {
-  with_server(() => {
-    expect sign_in("a", "ann") == signed_in("ann", "volunteer")
-    expect sign_in("b", "rewi") == signed_in("rewi", "ranger")
-    expect is_last_error(sign_in("c", "eve"), "wrong_token")
-  })
-}
-
-test "only a whole token signs in, and a wrong one ends even a ranger's connection" with scenarios {
-  token = each(
-    "",
-    "rewi",
-    "token-of-rewi-012345678",
-    "token-of-rewi-01234567890",
-    "TOKEN-OF-REWI-0123456789",
-  )
-  with_server(() => {
-    if each(false, true) { _ = sign_in("a", "rewi") }
-    expect subscribe("public") == ok
-    expect is_last_error(send("a", "{sign_in_request(token)}\n{a_kea}"), "wrong_token")
-    expect receive("public") == ""
-
-    // This opens a new connection, which inherits nothing.
-    expect is_error(send("a", a_kea), "not_signed_in")
-  })
-}
-
-// Only addresses on the Internet are limited in their guesses.
-fn sign_in_from_afar(token: Str) -> Text {
-  fake_net.at(fake_net.nth_address(1))
-  socket = connect()
-  var client = listener.wrap_outgoing(socket.id(), 1s)
-  {
-    client.send("{sign_in_request(token)}\n")
-    client.read_line(4096).utf8_lossy()
-  } catch _ {
-    panic("every request gets a reply")
-  }
-}
-
-test "a guesser is told to try later, which doesn't shut out a ranger at that address"
-    with scenarios {
-  with_server(() => {
-    for _ in 0..30 { expect is_error(sign_in_from_afar("guess"), "wrong_token") }
-    expect is_error(sign_in_from_afar("guess"), "try_later")
-    expect sign_in_from_afar(token_of("rewi")) == signed_in("rewi", "ranger")
   })
 }
 
@@ -548,202 +497,6 @@ test "a full server turns a newcomer away, and keeps its subscribers" with scena
     expect is_last_error(subscribe("e"), "full")
     expect send("a", a_kea) == ok
     for name in ["b", "c", "d"] { expect receive(name) == blurred_kea }
-  })
-}
-
-test "the server doesn't start with an invalid policy or role" with scenarios {
-  (policy_text, tokens_text, complaint) = each(
-    (`{"taxa": [], "season": []}`, "#\n", "the policy is invalid"),
-    (`{"taxa": []}`, "ann 3 token-of-ann-0123456789\n", "has to be 1 or 2"),
-    (`{"taxa": []}`, "ann 1 token-of-ann-0123456789\nann 2 another-0123456789\n", "two roles"),
-    (`{"taxa": []}`, "rewi 2 token-of-rewi-0123456789\nrewi 0 another-0123456789\n", "1 or 2"),
-    (`{"taxa": []}`, "ann\t7\tanother-0123456789\nann 1 token-of-ann-0123456789\n", "1 or 2"),
-    (`{"taxa": []}`, "ann 1 token-of-ann-0123456789\nrewi 2 token-of-ann-0123456789\n", "token"),
-  )
-  expect complaint_about(Launch { policy: policy_text, tokens: tokens_text }).contains(complaint)
-}
-
-test "the server doesn't start with faulty bounds, or a site outside them" with scenarios {
-  faults: List<(Text, Str)> = [
-    (`{"taxa": [], "bounds": []}`, "can't be empty"),
-    (
-      plain_policy.replace(
-        `-177.0, "north": -43.5, "east": -175.7`,
-        `-175.7, "north": -43.5, "east": -177.0`,
-      ),
-      "west and east swapped",
-    ),
-    (plain_policy.replace("-176.19", "176.16").replace("-176.16", "176.19"), "Rangatira Island"),
-  ]
-  (text, complaint) = each(faults)
-  expect complaint_about(Launch { policy: text }).contains(complaint)
-}
-
-// What the server prints as it refuses this policy, after the words that it always begins with.
-fn policy_complaint(text: Str) -> Text {
-  complaint = complaint_about(Launch { ..holding_launch, policy: text })
-  start = "error: the policy is invalid: "
-  expect complaint.starts_with(start) and complaint.lines().size == 1
-  complaint.trim_prefix(start).trim_suffix("\n")
-}
-
-fn policy_with_stray_site(name: Str) -> Text {
-  holding_policy
-    .replace(`"Rangatira Island"`, json.encode(copy name))
-    .replace(
-      `"south": -44.36, "west": -176.19, "north": -44.33, "east": -176.16`,
-      `"south": 44, "west": 170, "north": 45, "east": 171`,
-    )
-}
-
-test "a refused policy's reason is plain text, on one line" with scenarios {
-  cases: List<(Text, Str)> = [
-    (`{"taxa": [], "bounds": []}`, `"bounds": can't be empty`),
-    (holding_policy.replace(`"days": 7`, `"days": 400`), `"hold.days": must be 0 to 365`),
-    (holding_policy.replace(`"taxon": "kakapo"`, `"taxon": "keaa"`), "keaa isn't in the tree"),
-    (policy_with_stray_site(`Ōkārito "north"`), `the site Ōkārito "north" is out of bounds`),
-    (policy_with_stray_site("Ōkārito\nnorth"), `the site Ōkārito\x0anorth is out of bounds`),
-  ]
-  (text, reason) = each(cases)
-  expect policy_complaint(text) == reason
-}
-
-test "the server doesn't start without its tokens file" with scenarios {
-  with_server(autostart: false, () => {
-    expect run_command(Launch {}.command().replace("tokens.txt", "missing.txt")).exit_code == 2
-  })
-}
-
-test "the tokens file can have comments, tabs and several tokens for a name" with scenarios {
-  text = "# our 3 tokens\r\n\r\n  # indented note\nann\t1\ttoken-of-ann-0123456789\r\n"
-    + "rewi  2  token-of-rewi-0123456789\n rewi 02 token-of-phone-0123456789\n"
-  with_server(Launch { tokens: text }, () => {
-    expect sign_in("a", "ann") == signed_in("ann", "volunteer")
-    for owner in ["rewi", "phone"] { expect sign_in("a", owner) == signed_in("rewi", "ranger") }
-  })
-}
-
-test "a piped token with an unknown role doesn't sign in as its namesake" with scenarios {
-  with_server(
-    Launch { tokens: "{tokens_file}rewi 0 token-of-phone-0123456789\n", is_piped: true },
-    () => {
-      expect sign_in("a", "rewi") == signed_in("rewi", "ranger")
-      expect is_last_error(sign_in("b", "phone"), "wrong_token")
-    },
-  )
-}
-
-test "the server doesn't start with a 15-byte token, and names only its owner" with scenarios {
-  text = each("", "\u{feff}", "ann 1 token-of-ann-0123456789\n")
-    + each("rewi 2 abcdefghijklmno", " rewi\t2\tabcdefghijklmno ")
-    + each("\n", "\r\n", "")
-  complaint = complaint_about(Launch { tokens: text })
-  expect complaint.contains("rewi") and not complaint.contains("abcdefghijklmno")
-}
-
-test "a piped token under 16 bytes doesn't sign in, even if it's padded" with scenarios {
-  token = each("4821", "abcdefghijklmno")
-  padding = each("", " ", `\n`, `\u0000`).repeat(12)
-  with_server(Launch { tokens: "rewi 2 {token}\n", is_piped: true }, () => {
-    expect is_last_error(sign_in_with("a", token + padding), "wrong_token")
-    expect is_last_error(sign_in_with("a", padding + token), "wrong_token")
-  })
-}
-
-test "a short token doesn't sign in when the file has only its hash" with scenarios {
-  text = "rewi 2 sha256:{codec.hex(sha256.sha256("4821"))}\n"
-  with_server(Launch { tokens: text }, () => {
-    expect is_last_error(sign_in_with("a", "4821"), "wrong_token")
-  })
-}
-
-test "a token of 16 bytes signs in, from a file or a pipe" with scenarios {
-  token = each("abcdefghijklmnop", "ō".repeat(8))
-  text = "\u{feff}# 1 token\nrewi 2 {token}\n"
-  with_server(Launch { tokens: text, is_piped: each(false, true) }, () => {
-    expect sign_in_with("a", token) == signed_in("rewi", "ranger")
-  })
-}
-
-// Returns whether the server starts with this name. If it does, the name has to sign in, and if it
-// doesn't, it has to give the name and not the token.
-fn starts_with_name(name: Str, role: access.Role, is_piped: Bool) -> Bool {
-  tokens = "{tokens_file}{name} {role.number} ann-example-token-0003\n"
-  launch = Launch { tokens, is_piped }
-  var has_started = false
-  with_server(launch, autostart: false, () => {
-    server = scenarios.start_command(launch.command())
-    if server.wait_for_exit(1s) is some(code) {
-      expect code == 2 and server.stderr().contains(name)
-      expect not server.stderr().contains("ann-example-token")
-      return
-    }
-
-    has_started = true
-    expect sign_in_with("a", "ann-example-token-0003") == signed_in(name, role.name)
-    server.signal(:term)
-    expect server.wait_for_exit(1s) == 0
-  })
-
-  has_started
-}
-
-test "the server doesn't start with a reserved name, but does with those like it" with scenarios {
-  (name, starts) =
-    each(("key:ann", false), ("visitor:ann", false), ("doc:ann", true), ("Key:1", true))
-  expect starts_with_name(name, each(access.Role.all), each(false, true)) == starts
-}
-
-// The library gives some names a meaning, so these begin with its words for kinds of caller.
-type NameStart = key | visitor | member | api_key | sender | job | server | guest | sha256 | doc
-
-type NameEnd = Text
-  where it.size <= 200 and it.chars.all(c => not (c.is_unsafe_to_print() or c is ' ' | '"' | '\\'))
-
-test "every name that the server starts with can sign in" (
-  start: NameStart,
-  end: NameEnd,
-  role: access.Role,
-  is_piped: Bool,
-) with scenarios {
-  _ = starts_with_name("{start.name}:{end}", role, is_piped)
-  expect starts_with_name(each("{start.name}-{end}", "x{end}:{start.name}:"), role, is_piped)
-}
-
-type RoleNumber = Int where 0 <= it <= 3
-data TokenLine { owner: Owner, role: RoleNumber }
-type TokenLines = List<TokenLine> where it.size <= 5
-
-fn model_accepts(lines: [TokenLine], is_piped: Bool) -> Bool {
-  valid = lines.filter(line => line.role is 1 | 2)
-  (is_piped or valid.size == lines.size) and lines.all(line => {
-    Set.of(valid.filter(other => other.owner == line.owner).map(other => other.role)).size == 1
-  })
-}
-
-test "a token gives just the name and the role on its own line" (lines: TokenLines, is_piped: Bool)
-    with scenarios {
-  var text = "#\n"
-  for at, line in lines {
-    text.add("{line.owner.name} {line.role} {token_of("{at}")}\n")
-  }
-
-  launch = Launch { tokens: text, is_piped }
-  with_server(launch, autostart: false, () => {
-    if not model_accepts(lines, is_piped) {
-      expect run_command(launch.command()).exit_code == 2
-      return
-    }
-
-    scenarios.start([])
-    for at, line in lines {
-      reply = sign_in("{at}", "{at}")
-      match line.role {
-        1 => expect reply == signed_in(line.owner.name, "volunteer")
-        2 => expect reply == signed_in(line.owner.name, "ranger")
-        else => expect is_last_error(reply, "wrong_token")
-      }
-    }
   })
 }
 
@@ -1295,19 +1048,6 @@ test "with neither a hold nor a folder, the public hears a whole walk at once" w
   })
 }
 
-test "the server doesn't start with a faulty hold, or just one of a hold and a folder"
-    with scenarios {
-  faults: List<(Text, Bool, Str)> = [
-    (holding_policy, false, "--data is needed"),
-    (plain_policy, true, "--data needs"),
-    (holding_policy.replace(example_hold, "null"), true, "hold"),
-    (holding_policy.replace(`"days": 7`, `"days": 366`), true, "hold.days"),
-    (holding_policy.replace("86400", "0"), true, "hold.every_seconds"),
-  ]
-  (text, has_folder, complaint) = each(faults)
-  expect complaint_about(Launch { policy: text, has_folder }).contains(complaint)
-}
-
 test "only the public's version of a held sighting is written to disk" with scenarios {
   with_holding_server(() => {
     _ = sign_in("volunteer", "rewi")
@@ -1668,19 +1408,6 @@ type Event = see(DeepKind, Spot, Day, Label?) | pass(Pause) | cut_power(Pause, R
 type Events = List<Event> where it.size <= 16
 
 data Kept { kind: DeepKind, spot: Spot, day: Day, blur: Blur }
-
-type Label = Int where 1 <= it <= 3
-
-// Each list has the latest two keys of its kind, with their senders.
-data Remembered { held: List<Text> = [], others: List<Text> = [] }
-
-fn Remembered.has(self, key: Text) -> Bool { @held.has(key) or @others.has(key) }
-
-fn Remembered.add(edit self, key: Text, is_held: Bool) {
-  edit list = if is_held { @held } else { @others }
-  list.push(key)
-  if list.size > 2 { _ = list.remove(0) }
-}
 
 fn Regime.policy_text(self) -> Text {
   "\{\"hold\":\{\"days\":{@days},\"every_seconds\":86400\},{policy_with(@entries)[1..]}"
