@@ -4,6 +4,10 @@ import net
 import tasks
 import server/scenarios { checkpoint, move_clock, run_command, send_sigterm, wait }
 import ./samples { example_hold, holding_policy_file, policy_file }
+import ./scenes/models/blurring {
+  Blur, Day, DeepKind, Entries, Kind, Spot, model_last_day, model_precision, policy_with,
+  sighting_at, strictest,
+}
 import ./scenes/models/keys { Label, Remembered }
 import ./scenes/support/calendar { days_after, jump_to, release_of }
 import ./scenes/support/clients {
@@ -230,55 +234,6 @@ test "a date is accepted once it has begun in the Chatham Islands" with scenario
     expect is_error(send("a", sighting("kea", date: "2027-03-02")), "future_date")
     move_clock(6m)
     expect send("a", sighting("kea", date: "2027-03-02")) == ok
-  })
-}
-
-test "only rangers get the exact version of a breeding kea" with scenarios {
-  with_server(() => {
-    _ = sign_in("volunteer", "ann")
-    _ = sign_in("ranger", "rewi")
-    for name in ["public", "volunteer", "ranger"] { expect subscribe(name) == ok }
-    expect send("volunteer", a_kea) == "{ok}\n{blurred_kea}"
-    expect receive("public") == blurred_kea
-    expect receive("ranger") == exact_kea
-
-    // The role is looked at for each sighting, and not kept with the subscription.
-    _ = sign_in("ranger", "ann")
-    _ = send("volunteer", a_kea)
-    expect receive("ranger") == blurred_kea
-  })
-}
-
-test "a kakapo is blurred even for rangers, and found by an area across the meridian"
-    with scenarios {
-  with_server(() => {
-    new_zealand = `,"area":{"south":-53,"west":165,"north":-29,"east":-175}`
-    for name in ["public", "ranger"] { expect subscribe(name, fields: new_zealand) == ok }
-    expect subscribe("chathams", fields: new_zealand.replace("165", "179")) == ok
-    for name in ["a", "ranger"] { _ = sign_in(name, "rewi") }
-    expect send("a", sighting("kakapo")) == ok
-    expect receive("chathams") == ""
-    expect receive("public")
-      == `{"type":"sighting","taxon":"kakapo","blur":"region",`
-        + `"area":{"south":-43.000000,"west":171.000000,"north":-42.000001,"east":171.999999},`
-        + `"dates":{"from":"2026-10-01","to":"2026-12-31"}}`
-    expect receive("ranger")
-      == `{"type":"sighting","taxon":"kakapo","blur":"local",`
-        + `"area":{"south":-42.950000,"west":171.560000,"north":-42.940001,"east":171.569999},`
-        + `"dates":{"from":"2026-11-14","to":"2026-11-14"}}`
-  })
-}
-
-test "a tiny area on the nest hears the same as one elsewhere in the cell" with scenarios {
-  with_server(() => {
-    on_nest = `,"area":{"south":-42.945123,"west":171.565432,"north":-42.945123,"east":171.565432}`
-    expect subscribe("on", fields: on_nest) == ok
-    expect subscribe("off", fields: `,"area":{"south":-43,"west":171.5,"north":-43,"east":171.5}`)
-      == ok
-    _ = sign_in("a", "ann")
-    _ = send("a", a_kea)
-    _ = send("a", sighting("kea", lat: "-42.91", lon: "171.51", date: "2026-11-01"))
-    expect receive(each("on", "off")) == "{blurred_kea}\n{blurred_kea}"
   })
 }
 
@@ -646,230 +601,6 @@ test "a connection still counts while its last replies are unread" with scenario
   })
 }
 
-data Secrets {
-  colony: Str,  // the site's name and area, in one cell
-  lat: Str,
-  lon: Str,
-  date: Str,
-  note: Str,
-  observer: Str,
-  watched_by_ranger: Str,
-}
-
-const first_world = Secrets {
-  colony: `"name":"North Bay","area":{"south":-45.872,"west":170.731,"north":-45.871,"east":170.733}`,
-  lat: "-45.8715",
-  lon: "170.732",
-  date: "2026-11-14",
-  note: "nest 12",
-  observer: "ann",
-  watched_by_ranger: "hoiho",
-}
-
-// Here the bird isn't even in the colony.
-const second_world = Secrets {
-  colony: `"name":"The Spit","area":{"south":-45.81,"west":170.79,"north":-45.81,"east":170.79}`,
-  lat: "-45.9",
-  lon: "170.7",
-  date: "2026-11-30",
-  note: "a longer note about another nest",
-  observer: "rewi",
-  watched_by_ranger: "tui",
-}
-
-// Restarts the server, and returns all that it tells a visitor and a volunteer who probe it. It
-// has to log and print nothing.
-fn outsiders_hear(secrets: Secrets) -> List<Text> {
-  scenarios.write_file(
-    "policy.json",
-    `{"taxa":[{"name":"hoiho"},{"name":"tui"}],"sites":[{"taxon":"hoiho",`
-      + `"blur":{"public":"district","rangers":"exact"},`
-      + secrets.colony
-      + `}]}`,
-  )
-  scenarios.start([])
-  since = checkpoint()
-  _ = sign_in("observer", secrets.observer)
-  _ = sign_in("ranger", "rewi")
-  expect subscribe("ranger", "secret", ",\"taxon\":\"{secrets.watched_by_ranger}\"") == ok
-
-  hoiho =
-    sighting("hoiho", secrets.lat, secrets.lon, secrets.date).replace("by the hut", secrets.note)
-  on_nest = square(-45_871_500, 170_732_000, 1)
-  probes: List<Text> = [
-    taxa_request,
-    `{"type":"sites"}`,
-    `{"type":"subscribe","id":"a",` + on_nest + `}`,
-    `{"type":"subscribe","id":"a","taxon":"North Bay"}`,
-    `{"type":"subscribe","id":"a"}`,
-    `{"type":"unsubscribe","id":"secret"}`,
-    sighting("hoiho", "-45.8715", "170.732"),
-    sighting("hoiho", "-45.8715", "170.732", "9999-11-14"),
-    sighting("North Bay"),
-    sign_in_request("ann"),
-  ]
-  var heard = List<Text>()
-  heard.push(sign_in("volunteer", "ann"))
-  for probe in probes {
-    for request in [hoiho, sighting("tui")] {
-      expect send("observer", request.replace("nest 12", secrets.note)) == ok
-    }
-
-    for outsider in ["visitor", "volunteer"] { heard.push(send(outsider, probe)) }
-  }
-
-  for name in ["ranger", "observer"] { scenarios.close(name) }
-  wait(1s)
-  expect since.log_lines() == [] and since.output() == ""
-  heard
-}
-
-test "nothing that an outsider is told depends on a secret" with scenarios {
-  with_server(() => {
-    heard = outsiders_hear(first_world)
-    expect heard == outsiders_hear(second_world)
-    for part in [
-      `"hoiho","blur":"district"`,
-      `"tui","blur":"exact"`,
-      "future_date",
-      "wrong_token",
-    ] {
-      expect heard.any(text => text.contains(part))
-    }
-  })
-}
-
-table Kind | is_parrot: Bool | may_be_kakapo: Bool {
-  kea      | true            | false
-  kakapo   | true            | true
-  parrots  | true            | true
-  birds    | false           | true
-  tui      | false           | false
-  hoiho    | false           | false
-}
-
-table Spot    | lat: Int    | lon: Int {
-  pass        | -42_945_123 | 171_565_432
-  near_pass   | -42_900_001 | 171_500_000
-  colony      | -45_871_500 | 170_732_000
-  near_colony | -45_800_001 | 170_799_999
-  past_colony | -45_800_000 | 170_799_999
-  rangatira   | -44_345_000 | -176_175_000
-}
-
-table Day  | date: Str    | month_start: Str | quarter_start: Str {
-  may      | "2026-05-20" | "2026-05-01"     | "2026-04-01"
-  august   | "2026-08-31" | "2026-08-01"     | "2026-07-01"
-  november | "2026-11-14" | "2026-11-01"     | "2026-10-01"
-}
-
-fn sighting_at(taxon: Str, spot: Spot, day: Day) -> Text {
-  sighting(taxon, degrees(spot.lat), degrees(spot.lon), day.date)
-}
-
-type Client = visitor | ranger
-type Slot = first | second
-data Interest { is_for_parrots: Bool, pinpoint: Spot? }
-type Step = watch(Client, Slot, Interest) | unwatch(Client, Slot) | see(Kind, Spot, Day)
-type Steps = List<Step> where it.size <= 24
-
-fn model_blur(client: Client, kind: Kind, spot: Spot, day: Day) -> Str {
-  if client is :ranger {
-    return if kind.may_be_kakapo { "local" } else { "exact" }
-  }
-
-  if kind.may_be_kakapo { return "region" }
-  if spot is :rangatira or (kind is :kea and day is not :may) { return "district" }
-  if kind is :hoiho and day is :november and spot is :colony | :near_colony { return "district" }
-  if kind is :hoiho and day is not :may { "local" } else { "exact" }
-}
-
-fn share_a_cell(first: Spot, second: Spot, size: Int) -> Bool {
-  first.lat.floor_div(size) == second.lat.floor_div(size)
-    and first.lon.floor_div(size) == second.lon.floor_div(size)
-}
-
-// Returns the size of the cell, and the first day of the period.
-fn model_precision(blur: Str, day: Day) -> (Int, Text) {
-  match blur {
-    "exact" => (1, day.date)
-    "local" => (10_000, day.date)
-    "district" => (100_000, day.month_start)
-    else => (1_000_000, day.quarter_start)
-  }
-}
-
-fn check_delivery(client: Client, interests: [Interest], kind: Kind, spot: Spot, day: Day) {
-  blur = model_blur(client, kind, spot, day)
-  (size, _) = model_precision(blur, day)
-  is_wanted = interests.any(interest => {
-    (kind.is_parrot or not interest.is_for_parrots)
-      and (interest.pinpoint is not some(pin) or share_a_cell(pin, spot, size))
-  })
-
-  heard = receive(client.name)
-  expect heard.lines().size == if is_wanted { 1 } else { 0 }
-  if is_wanted { check_version(heard, client, blur, kind.name, spot, day) }
-}
-
-fn check_version(heard: Str, client: Client, blur: Str, taxon: Str, spot: Spot, day: Day) {
-  (size, from) = model_precision(blur, day)
-  south = spot.lat - spot.lat.floor_mod(size)
-  west = spot.lon - spot.lon.floor_mod(size)
-  expect heard.contains("\"{taxon}\",\"blur\":\"{blur}\",{square(south, west, size)}")
-  expect heard.contains("\"from\":\"{from}\"")
-  expect heard.contains("by the hut") == (blur == "exact")
-  for secret in ["nest 12", "ann"] {
-    expect heard.contains(secret) == (blur == "exact" and client is :ranger)
-  }
-}
-
-fn watch(client: Client, slot: Slot, interest: Interest) {
-  var fields = if interest.is_for_parrots { `,"taxon":"parrots"` } else { "" }
-  if interest.pinpoint is some(pin) { fields.add(",{square(pin.lat, pin.lon, 1)}") }
-  expect subscribe(client.name, slot.name, fields) == ok
-}
-
-fn check_against_model(steps: [Step]) {
-  _ = sign_in("volunteer", "ann")
-  _ = sign_in("ranger", "rewi")
-  _ = sign_in("visitor", "ann")  // A volunteer hears what the public does, and is never idle.
-  var watching = [Map<Slot, Interest>(), Map<Slot, Interest>()]
-  for step in steps {
-    match step {
-      :watch(client, slot, interest) => {
-        watch(client, slot, interest)
-        watching[Int(client)][slot] = interest
-      }
-      :unwatch(client, slot) => {
-        reply = unsubscribe(client.name, slot.name)
-        expect (reply == ok) == (watching[Int(client)].swap_remove(slot) is not none)
-      }
-      :see(kind, spot, day) => {
-        publish(sighting_at(kind.name, spot, day))
-        for client in Client.all {
-          check_delivery(client, watching[Int(client)].values(), kind, spot, day)
-        }
-      }
-    }
-  }
-}
-
-test "the server agrees with the model" (steps: Steps) with scenarios {
-  with_server(() => check_against_model(steps))
-}
-
-test "the server agrees with the model on every kind, spot and day" with scenarios {
-  everything = Interest { is_for_parrots: false, pinpoint: none }
-  kind = each(Kind.all)
-  var steps = Client.all.map(client => Step.watch(client, :first, everything))
-  for spot in Spot.all {
-    for day in Day.all { steps.push(:see(kind, spot, day)) }
-  }
-
-  with_server(() => check_against_model(steps))
-}
-
 // The example's bounds, as south, west, north and east.
 const model_bounds: List<(Int, Int, Int, Int)> = [
   (-41_700_000, 172_000_000, -34_000_000, 178_700_000),
@@ -920,111 +651,6 @@ test "a sighting is heard only from within the bounds, whatever its signs" (
       }
 
       expect accepted <= 1  // So a wrong sign always takes a place out of these bounds.
-    }
-  })
-}
-
-const deep_tree = `[{"name":"birds","members":[{"name":"tui"},{"name":"parrots","members":[`
-  + `{"name":"nestor","members":[{"name":"kea"},`
-  + `{"name":"kaka","members":[{"name":"northern"},{"name":"southern"}]}]}]}]},{"name":"tuatara"}]`
-
-table DeepKind | path: Str {
-  birds        | "birds/"
-  tui          | "birds/tui/"
-  parrots      | "birds/parrots/"
-  nestor       | "birds/parrots/nestor/"
-  kea          | "birds/parrots/nestor/kea/"
-  kaka         | "birds/parrots/nestor/kaka/"
-  northern     | "birds/parrots/nestor/kaka/northern/"
-  southern     | "birds/parrots/nestor/kaka/southern/"
-  tuatara      | "tuatara/"
-}
-
-table Months | json: Str            | months: List<Int> {
-  may        | `{"from":5,"to":5}`  | [5]
-  winter     | `{"from":6,"to":8}`  | [6, 7, 8]
-  summer     | `{"from":12,"to":2}` | [12, 1, 2]
-  long       | `{"from":11,"to":4}` | [11, 12, 1, 2, 3, 4]
-}
-
-type Blur = exact | local | district | region
-type Scope = sensitive(DeepKind) | season(DeepKind, Months) | site(Spot, DeepKind?, Months?)
-data Entry { scope: Scope, public: Blur, rangers: Blur } where Int(rangers) <= Int(public)
-type Entries = List<Entry> where it.size <= 5
-
-fn policy_with(entries: [Entry]) -> Text {
-  var sensitive = List<Text>(), seasons = List<Text>(), sites = List<Text>()
-  for entry in entries {
-    var fields =
-      "\"blur\":\{\"public\":\"{entry.public.name}\",\"rangers\":\"{entry.rangers.name}\"\}"
-    (kind, months, site) = entry.scope.parts()
-    if kind is some(given) { fields.add(",\"taxon\":\"{given.name}\"") }
-    if months is some(given) { fields.add(",\"months\":{given.json}") }
-    if site is some(given) {
-      fields.add(",\"name\":\"\",{square(given.lat, given.lon, 1)}")
-    }
-
-    match entry.scope {
-      :sensitive(_) => sensitive.push("\{{fields}\}")
-      :season(_, _) => seasons.push("\{{fields}\}")
-      :site(_, _, _) => sites.push("\{{fields}\}")
-    }
-  }
-
-  "\{\"taxa\":{deep_tree},\"sensitive\":[{sensitive.join(",")}],"
-    + "\"seasons\":[{seasons.join(",")}],\"sites\":[{sites.join(",")}]\}"
-}
-
-fn Scope.parts(self) -> (DeepKind?, Months?, Spot?) {
-  match self {
-    :sensitive(kind) => (kind, none, none)
-    :season(kind, months) => (kind, months, none)
-    :site(spot, kind, months) => (kind, months, spot)
-  }
-}
-
-fn Entry.applies(self, blur: Blur, kind: DeepKind, spot: Spot, day: Day) -> Bool {
-  (size, _) = model_precision(blur.name, day)
-  month = day.date[5..7].to_int() else panic("that's a month")
-  period = if blur is :region { 3 } else { 1 }
-  (taxon, season, site) = @scope.parts()
-  (taxon is not some(other)
-      or kind.path.starts_with(other.path)
-      or other.path.starts_with(kind.path))
-    and (season is not some(given)
-      or given.months.any(it => (it - 1) / period == (month - 1) / period))
-    and (site is not some(nest) or share_a_cell(nest, spot, size))
-}
-
-fn strictest(entries: [Entry], client: Client, kind: DeepKind, spot: Spot, day: Day) -> Blur {
-  applying = entries.filter_map(entry => {
-    blur = if client is :ranger { entry.rangers } else { entry.public }
-    if entry.applies(blur, kind, spot, day) { blur } else { none }
-  })
-
-  applying.max_by(blur => Int(blur)) else :exact
-}
-
-test "the server agrees with the model on any policy" (entries: Entries, spot: Spot, day: Day)
-    with scenarios {
-  with_server(Launch { policy: policy_with(entries) }, () => {
-    _ = sign_in("volunteer", "ann")
-    _ = sign_in("ranger", "rewi")
-    for client in Client.all { expect subscribe(client.name) == ok }
-    for kind in DeepKind.all {
-      publish(sighting_at(kind.name, spot, day))
-      for client in Client.all {
-        heard = receive(client.name)
-        expect heard.lines().size == 1
-        check_version(
-          heard,
-          client,
-          strictest(entries, client, kind, spot, day).name,
-          kind.name,
-          spot,
-          day,
-        )
-      }
     }
   })
 }
@@ -1416,17 +1042,6 @@ fn Regime.policy_text(self) -> Text {
 fn Regime.tighten(self, kept: Kept) -> Kept {
   blur = strictest(@entries, :visitor, kept.kind, kept.spot, kept.day)
   if Int(blur) > Int(kept.blur) { Kept { ..kept, blur } } else { kept }
-}
-
-table model_last_day(blur: Blur, day: Day) -> Str {
-  :district | :may      => "2026-05-31"
-  :district | :november => "2026-11-30"
-  :region   | :may      => "2026-06-30"
-  :region   | :august   => "2026-09-30"
-  :region   | :november => "2026-12-31"
-  _         | :may      => "2026-05-20"
-  _         | :august   => "2026-08-31"
-  _         | :november => "2026-11-14"
 }
 
 // Its first date, last date, taxon, south and west.
