@@ -2,11 +2,11 @@
 import codec
 import net
 import tasks
-import server/scenarios { checkpoint, move_clock, run_command, send_sigterm, wait }
+import server/scenarios { checkpoint, run_command, send_sigterm, wait }
 import ./samples { example_hold, holding_policy_file, policy_file }
 import ./scenes/models/blurring {
-  Blur, Day, DeepKind, Entries, Kind, Spot, model_last_day, model_precision, policy_with,
-  sighting_at, strictest,
+  Blur, Day, DeepKind, Entries, Spot, model_last_day, model_precision, policy_with, sighting_at,
+  strictest,
 }
 import ./scenes/models/keys { Label, Remembered }
 import ./scenes/support/calendar { days_after, jump_to, release_of }
@@ -16,10 +16,10 @@ import ./scenes/support/clients {
   subscribe, unsubscribe,
 }
 import ./scenes/support/messages {
-  a_kea, a_tui, already_published, as_replay, blurred_kea, degrees, exact_kea, is_error,
-  is_last_error, keyed, ok, regional_kea, replay_request, report, sighting, sign_in_request,
-  signed_in, square, subscribe_request, taxa_in, taxa_request, todays_kakapo, todays_korora,
-  token_of, unsubscribe_request,
+  a_kea, a_tui, already_published, as_replay, blurred_kea, exact_kea, is_error, is_last_error,
+  keyed, ok, regional_kea, replay_request, report, sighting, sign_in_request, signed_in, square,
+  subscribe_request, taxa_in, taxa_request, todays_kakapo, todays_korora, token_of,
+  unsubscribe_request,
 }
 
 // ## What it's started with
@@ -84,7 +84,7 @@ fn small_main(max_connections: Int, max_held: Size, max_keys: Size) -> u8 {
 }
 
 // Its feed holds 100 sightings.
-fn with_small_server(
+pub fn with_small_server(
   launch: Launch = Launch {},
   max_connections: Int = 4,
   max_held: Size = 300,
@@ -129,262 +129,6 @@ fn stop_within(limit: Duration) {
 }
 
 // ## Tests
-
-test "anyone can ask for the species tree" with scenarios {
-  with_server(() => {
-    reply = send("a", taxa_request)
-    expect reply.starts_with(`{"type":"taxa","taxa":[{"name":"birds","members":[{"name":"parrots",`)
-    expect not reply.contains("Rangatira") and not reply.contains("south")
-  })
-}
-
-test "volunteers and rangers can publish, and the public can't" with scenarios {
-  with_server(() => {
-    expect subscribe("public") == ok
-    expect is_error(send("a", a_kea), "not_signed_in")
-    _ = sign_in("a", each("ann", "rewi"))
-    expect send("a", a_kea) == ok
-    expect receive("public") == blurred_kea
-  })
-}
-
-test "a faulty sighting is refused and reaches nobody, and the connection carries on"
-    with scenarios {
-  (request, code) = each(
-    (sighting("moa"), "unknown_taxon"),
-    (sighting("kea", lat: "171.5", lon: "-42.9"), "bad_request"),
-    (sighting("kea", lat: "-42.9451234"), "bad_request"),
-    (sighting("kea", lat: "1e400"), "bad_request"),
-    (sighting("kea", date: "2026-02-29"), "bad_request"),
-    (sighting("kea", date: "2027-03-02"), "future_date"),
-    (sighting("kea", date: "9999-12-31"), "future_date"),
-    (a_kea.replace("ranger_note", "note"), "bad_request"),
-    (a_kea.replace(`"place"`, `"taxon":"tui","place"`), "bad_request"),
-    (a_kea.replace(`"lon"`, `"lat":-41,"lon"`), "bad_request"),
-    (`{"type":"shout"}`, "bad_request"),
-  )
-  with_server(() => {
-    _ = sign_in("a", "ann")
-    _ = sign_in("ranger", "rewi")
-    for name in ["public", "ranger"] { expect subscribe(name) == ok }
-    expect is_error(send("a", request), code)
-    expect send("a", a_kea) == ok
-    expect receive("public") == blurred_kea
-    expect receive("ranger") == exact_kea
-  })
-}
-
-test "a black robin that has lost a minus sign is refused, and reaches nobody" with scenarios {
-  with_server(() => {
-    gather_audience()
-    for (lat, lon) in [("-44.345", "176.175"), ("44.345", "-176.175")] {
-      reply = send("volunteer", sighting("black-robin", lat, lon))
-      for name in ["public", "ranger"] { expect receive(name) == "" }
-      expect is_error(reply, "out_of_bounds")
-    }
-
-    publish(sighting("black-robin", "-44.345", "-176.175"))
-    expect receive("public").contains(`"taxon":"black-robin","blur":"district"`)
-    expect receive("ranger").contains(`"taxon":"black-robin","blur":"exact"`)
-  })
-}
-
-test "bounds include their edges, and don't trim a cell" with scenarios {
-  with_server(() => {
-    gather_audience()
-    for (lat, lon) in [("-33.999999", "178.7"), ("-34.0", "178.700001")] {
-      expect is_error(send("volunteer", sighting("kakapo", lat, lon)), "out_of_bounds")
-    }
-
-    publish(sighting("kakapo", "-34.0", "178.7"))
-    expect receive("public")
-      == `{"type":"sighting","taxon":"kakapo","blur":"region",`
-        + `"area":{"south":-34.000000,"west":178.000000,"north":-33.000001,"east":178.999999},`
-        + `"dates":{"from":"2026-10-01","to":"2026-12-31"}}`
-  })
-}
-
-test "the other refusals come before out_of_bounds, and a subscription can be anywhere"
-    with scenarios {
-  with_server(() => {
-    gather_audience()
-    expect is_error(send("volunteer", sighting("moa", "0", "0")), "unknown_taxon")
-    expect is_error(send("volunteer", sighting("tui", "0", "0", "2999-01-01")), "future_date")
-    expect is_error(send("public", sighting("tui", "0", "0")), "not_signed_in")
-    expect subscribe("public", "far", `,"area":{"south":-1,"west":-1,"north":1,"east":1}`) == ok
-    expect receive("ranger") == ""
-  })
-}
-
-test "without bounds, any place is accepted" with scenarios {
-  with_server(Launch { policy: samples.policy_file_without_bounds() }, () => {
-    gather_audience()
-    publish(sighting("tui", "0", "0"))
-    for name in ["public", "ranger"] {
-      expect receive(name).contains(`"blur":"exact",` + square(0, 0, 1))
-    }
-  })
-}
-
-// A test's clock starts just after 09:00 UTC on 2027-03-01.
-test "a date is accepted once it has begun in the Chatham Islands" with scenarios {
-  with_server(() => {
-    _ = sign_in("a", "ann")
-    move_clock(70m)
-    expect is_error(send("a", sighting("kea", date: "2027-03-02")), "future_date")
-    move_clock(6m)
-    expect send("a", sighting("kea", date: "2027-03-02")) == ok
-  })
-}
-
-test "a subscription lasts from its ok until it's ended, however quiet it is" with scenarios {
-  with_server(() => {
-    _ = sign_in("a", "ann")
-    _ = send("a", a_kea)
-    expect is_error(subscribe("b", fields: `,"taxon":"moa"`), "unknown_taxon")
-    expect subscribe("b", fields: `,"taxon":"parrots"`) == ok
-    wait(5m)
-    for taxon in ["tui", "kea"] { expect send("a", sighting(taxon)) == ok }
-    expect receive("b") == blurred_kea
-
-    expect unsubscribe("b") == ok
-    _ = send("a", a_kea)
-    expect is_error(unsubscribe("b"), "unknown_subscription")
-    expect subscribe("b") == ok
-  })
-}
-
-test "a refused request leaves the subscriptions and the role as they were" with scenarios {
-  (request, code) = each(
-    (`{"type":"subscribe","id":"all","taxon":"moa"}`, "unknown_taxon"),
-    (`{"type":"subscribe","id":"new","taxon":"moa"}`, "unknown_taxon"),
-    (`{"type":"subscribe","id":"all","taxon":"tui","area":{}}`, "bad_request"),
-    (`{"type":"subscribe","id":"` + "x".repeat(65) + `"}`, "bad_request"),
-    (`{"type":"unsubscribe","id":"al"}`, "unknown_subscription"),
-    (`{"type":"unsubscribe","id":"all","taxon":"kea"}`, "bad_request"),
-    (`{"type":"subscribe","id":"all","taxon":"kea","taxon":"tui"}`, "bad_request"),
-    (`{"type":"subscribe","id":"all","type":"unsubscribe"}`, "bad_request"),
-    (`{"type":"taxa","type":"taxa"}`, "bad_request"),
-    (`{"type":"sign_in"}`, "bad_request"),
-    (sighting("moa"), "unknown_taxon"),
-  )
-  with_server(() => {
-    _ = sign_in("a", "ann")
-    _ = sign_in("ranger", "rewi")
-    expect subscribe("ranger", fields: `,"taxon":"kea"`) == ok
-    expect is_error(send("ranger", request), code)
-    for taxon in ["tui", "kea"] { expect send("a", sighting(taxon)) == ok }
-    expect receive("ranger") == exact_kea
-  })
-}
-
-test "the 101st subscription is refused, and pushes none of the others out" with scenarios {
-  with_server(() => {
-    _ = sign_in("a", "ann")
-    for i in 0..100 {
-      expect subscribe("b", i.zero_pad(64), `,"taxon":"kea"`) == ok
-    }
-
-    expect is_error(subscribe("b", "one more"), "too_many_subscriptions")
-    for taxon in ["tui", "kea"] { expect send("a", sighting(taxon)) == ok }
-    expect receive("b") == blurred_kea
-    for i in 0..100 { expect unsubscribe("b", i.zero_pad(64)) == ok }
-  })
-}
-
-test "a note can't pass for another message" with scenarios {
-  with_server(() => {
-    _ = sign_in("a", "ann")
-    _ = subscribe("b")
-    _ = send("a", sighting("tui").replace("by the hut", `kōkako?\"}\n{`))
-    expect receive("b").ends_with(`"to":"2026-11-14"},"public_note":"kōkako?\"}\n{"}`)
-  })
-}
-
-test "sightings that are published at once reach everyone once, in one order" with scenarios {
-  with_server(() => {
-    for name in ["0", "1", "2"] { _ = sign_in(name, "ann") }
-    for name in ["a", "b"] { _ = subscribe(name) }
-    requests = ["tui", "kaka", "korora"].map(taxon => sighting(taxon))
-    replies = simulate(only: [], () => send_at_once(requests))
-    expect replies == [ok, ok, ok]
-
-    heard = receive("a")
-    expect receive("b") == heard and heard.lines().size == 3
-    expect ["tui", "kaka", "korora"].all(taxon => heard.count(taxon) == 1)
-  })
-}
-
-test "changing a subscription while others publish loses and repeats nothing" with scenarios {
-  with_server(() => {
-    for name in ["0", "1"] { _ = sign_in(name, "ann") }
-    expect subscribe("2") == ok
-    changes = "{subscribe_request("new")}\n{unsubscribe_request()}"
-    requests = [a_kea, a_kea, changes]
-    replies = simulate(only: [], () => send_at_once(requests))
-    expect replies[0] == ok and replies[1] == ok
-    heard = "{replies[2]}\n{receive("2")}"
-    expect heard.trim().lines().sorted() == [ok, ok, blurred_kea, blurred_kea]
-  })
-}
-
-test "a request doesn't affect the sightings that a slow client is still owed" with scenarios {
-  (request, reply) = each(
-    (unsubscribe_request(), ok),
-    (`{"type":"subscribe","id":"all","taxon":"kea"}`, ok),
-    (`{"type":"subscribe","id":"new","taxon":"kea"}`, ok),
-    (sign_in_request(token_of("rewi")), signed_in("rewi", "ranger")),
-  )
-  with_server(() => {
-    expect subscribe("slow", fields: `,"taxon":"tui"`) == ok
-    owed = publish_backlog()
-    publish(a_kea)
-    heard = send("slow", request)
-    expect heard.lines().size == owed.size + 1
-    expect heard == "{owed.join("\n")}\n{reply}"
-  })
-}
-
-test "a slow client gets everything, or else a run with no gaps and is disconnected"
-    with scenarios {
-  with_small_server(() => {
-    for name in ["slow", "slower"] { expect subscribe(name) == ok }
-    owed = publish_backlog()
-    expect receive("slow") == owed.join("\n")
-
-    _ = publish_backlog()
-    heard = send("slower", taxa_request)
-    (sightings, last_line) = heard.cut_last('\n')
-    expect sightings == owed.first_items(sightings.lines().size).join("\n")
-    expect is_last_error(last_line else "", "fell_behind")
-  })
-}
-
-test "newcomers are served once the feed has begun to drop sightings" with scenarios {
-  with_small_server(() => {
-    _ = sign_in("a", "ann")
-    for _ in 0..101 { expect send("a", a_kea) == ok }
-    expect sign_in("b", "ann") == signed_in("ann", "volunteer")
-    expect subscribe("c") == ok
-    expect send("b", a_kea) == ok
-    expect receive("c") == blurred_kea
-  })
-}
-
-test "requests that arrive together each affect only the sightings after them" with scenarios {
-  requests: List<Text> = [
-    a_kea,
-    subscribe_request(),
-    a_kea,
-    unsubscribe_request(),
-    a_kea,
-    subscribe_request(),
-  ]
-  with_server(() => {
-    _ = sign_in("a", "ann")
-    expect send("a", requests.join("\n")) == "{ok}\n{ok}\n{ok}\n{blurred_kea}\n{ok}\n{ok}\n{ok}"
-  })
-}
 
 test "a line that isn't JSON, or is too long, closes the connection" with scenarios {
   (line, code) = each(("hello", "not_json"), ("x".repeat(4097), "too_long"))
@@ -598,60 +342,6 @@ test "a connection still counts while its last replies are unread" with scenario
     _ = take socket
     wait(1s)
     expect subscribe("next") == ok
-  })
-}
-
-// The example's bounds, as south, west, north and east.
-const model_bounds: List<(Int, Int, Int, Int)> = [
-  (-41_700_000, 172_000_000, -34_000_000, 178_700_000),
-  (-48_100_000, 166_300_000, -40_400_000, 174_500_000),
-  (-44_500_000, -177_000_000, -43_500_000, -175_700_000),
-]
-
-fn is_in_model_bounds(lat: Int, lon: Int) -> Bool {
-  model_bounds.any(((south, west, north, east)) => south <= lat <= north and west <= lon <= east)
-}
-
-type Percent = Int where -100 <= it <= 115
-type Along = before_start | start | part_way(Percent) | end | after_end
-
-fn Along.between(self, start: Int, end: Int) -> Int {
-  match self {
-    :before_start => start - 1
-    :start => start
-    :part_way(percent) => start + (end - start) * percent / 100
-    :end => end
-    :after_end => end + 1
-  }
-}
-
-test "a sighting is heard only from within the bounds, whatever its signs" (
-  kind: Kind,
-  northward: Along,
-  eastward: Along,
-) with scenarios {
-  with_server(() => {
-    gather_audience()
-    for (south, west, north, east) in model_bounds {
-      var accepted = 0
-      for (lat_sign, lon_sign) in [(1, 1), (1, -1), (-1, 1), (-1, -1)] {
-        lat = lat_sign * northward.between(south, north)
-        lon = lon_sign * eastward.between(west, east)
-        reply = send("volunteer", sighting(kind.name, degrees(lat), degrees(lon)))
-        heard = ["public", "ranger"].map(name => receive(name).lines().size)
-        if is_in_model_bounds(lat, lon) {
-          accepted += 1
-          expect reply == ok and heard == [1, 1]
-        } else {
-          expect heard == [0, 0]
-          expect reply
-            == `{"type":"error","code":"out_of_bounds",`
-              + `"reason":"that place is out of bounds, so check its minus signs"}`
-        }
-      }
-
-      expect accepted <= 1  // So a wrong sign always takes a place out of these bounds.
-    }
   })
 }
 
