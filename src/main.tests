@@ -27,8 +27,8 @@ pub const plain_policy = policy_file.utf8_lossy()
 pub const holding_policy = holding_policy_file.utf8_lossy()
 const stricter_policy = holding_policy.replace(`"taxon": "kakapo"`, `"taxon": "kea"`)
 const unprotected_policy = `{"taxa":[{"name":"kea"}],"hold":` + example_hold + `}`
-const policy_without_kea = unprotected_policy.replace("kea", "tui")
-const data_folder = "saved/here"
+pub const policy_without_kea = unprotected_policy.replace("kea", "tui")
+pub const data_folder = "saved/here"
 pub const tokens_file = "ann 1 token-of-ann-0123456789\nrewi 2 token-of-rewi-0123456789\n"
 
 pub type Owner = ann | rewi  // the names in that file
@@ -100,7 +100,7 @@ pub fn with_small_server(
 }
 
 // Its feed holds 100 sightings, and the audience is already gathered.
-fn with_holding_server(
+pub fn with_holding_server(
   policy_text: Str = holding_policy,
   max_held: Size = 300,
   max_keys: Size = 300,
@@ -113,7 +113,7 @@ fn with_holding_server(
   })
 }
 
-fn restart(policy_text: Str = holding_policy) {
+pub fn restart(policy_text: Str = holding_policy) {
   for name in ["volunteer", "ranger", "public"] { scenarios.close(name) }
   scenarios.write_file("policy.json", policy_text)
   scenarios.start([])
@@ -134,83 +134,6 @@ test "a shutdown doesn't wait for an idle client" with scenarios {
     gather_audience()
     _ = send("a", taxa_request)
     stop_within(1s)
-  })
-}
-
-test "rangers hear a whole walk at once, and the public only its exact sightings" with scenarios {
-  with_holding_server(() => {
-    publish_walk()
-    heard = receive("ranger")
-    expect taxa_in(heard) == ["tui", "kea", "kaka"] and heard.lines()[1] == exact_kea
-    expect taxa_in(receive("public")) == ["tui", "kaka"]
-  })
-}
-
-test "with neither a hold nor a folder, the public hears a whole walk at once" with scenarios {
-  with_server(() => {
-    gather_audience()
-    publish_walk()
-    expect taxa_in(receive("public")) == ["tui", "kea", "kaka"]
-    expect replay("public", "2027-01-01") == ok
-    expect is_error(replay("public", "2027-01-01", `,"taxon":"moa"`), "unknown_taxon")
-  })
-}
-
-test "only the public's version of a held sighting is written to disk" with scenarios {
-  with_holding_server(() => {
-    _ = sign_in("volunteer", "rewi")
-    publish_walk()
-    publish(sighting("kakapo"))
-
-    // Those days are 2026-11-01 and 2026-10-01.
-    expect scenarios.stored_rows("held").map(row => row.value) == [
-      `{"corner":{"lat":-43,"lon":171.5},"first_day":20758,"taxon":"kea","level":"district"}`,
-      `{"corner":{"lat":-43,"lon":171},"first_day":20727,"taxon":"kakapo","level":"region"}`,
-    ]
-    expect scenarios.count_writes_containing("kakapo") > 0
-    for secret in ["by the hut", "nest 12", "rewi", "tui"] {
-      expect scenarios.count_writes_containing(secret) == 0
-    }
-  })
-}
-
-test "with a full disk, nobody hears a sighting that should be held" with scenarios {
-  with_holding_server(() => {
-    scenarios.set_disk_fault(:full)
-    expect is_error(send("volunteer", a_kea), "not_saved")
-    publish(sighting("tui"))
-    for name in ["public", "ranger"] { expect taxa_in(receive(name)) == ["tui"] }
-
-    scenarios.set_disk_fault(:ok)
-    wait(10s)
-    publish(a_kea)
-    expect scenarios.stored_rows("held").size == 1
-  })
-}
-
-test "a sighting that may have been saved gets no reply, though earlier requests do"
-    with scenarios {
-  with_holding_server(() => {
-    scenarios.set_disk_fault(:error)
-    requests = ["tui", "kea", "kaka"].map(taxon => sighting(taxon))
-    expect send("volunteer", requests.join("\n")) == "{ok}[closed]"
-    for name in ["public", "ranger"] { expect taxa_in(receive(name)) == ["tui"] }
-  })
-}
-
-test "a held sighting's ok doesn't wait for the saves after it" with scenarios {
-  with_holding_server(() => {
-    publish(a_kea)
-    scenarios.set_disk_fault(:slow(700ms))
-    expect exchange("volunteer", "{a_kea}\n".repeat(3)) == ok
-  })
-}
-
-test "held sightings don't put a slow client of the public any further behind" with scenarios {
-  with_holding_server(() => {
-    owed = publish_backlog()
-    publish_many(101, a_kea)
-    expect receive("public") == owed.join("\n")
   })
 }
 
@@ -286,36 +209,6 @@ test "held sightings outlast a power cut, wait for the next release, and are in 
   })
 }
 
-test "a full ledger refuses only what would be held, until a release empties it" with scenarios {
-  with_holding_server(() => {
-    publish_many(300, a_kea)
-    expect receive("ranger").lines().size == 300
-    expect is_error(send("volunteer", a_kea), "not_saved")
-    expect is_error(send("volunteer", sighting("kea", "0", "0")), "out_of_bounds")
-    expect is_error(send("volunteer", sighting("kea", date: "2027-11-14")), "future_date")
-    expect is_error(send("public", a_kea), "not_signed_in")
-    publish(sighting("tui"))
-    for name in ["public", "ranger"] { expect taxa_in(receive(name)) == ["tui"] }
-
-    expect release_of("2027-03-02") == "{blurred_kea}\n".repeat(300).trim_end()
-    publish(a_kea)
-    expect receive("ranger") == exact_kea
-    expect release_of("2027-03-03") == blurred_kea
-  })
-}
-
-test "volunteers who race for the ledger's last place don't both get it" with scenarios {
-  with_holding_server(max_held: 2, () => {
-    publish(a_kea)
-    _ = receive("ranger")
-    for i in 0..3 { _ = sign_in("{i}", "ann") }
-    replies = simulate(only: [], () => send_at_once(List.filled(3, a_kea)))
-    expect replies.count(reply => reply == ok) == 1
-    expect replies.count(reply => is_error(reply, "not_saved")) == 2
-    expect receive("ranger") == exact_kea
-  })
-}
-
 test "the largest release doesn't make a slow client fall behind, even a ranger" with scenarios {
   with_holding_server(() => {
     publish_many(300, a_kea)
@@ -376,21 +269,6 @@ test "the present hold applies to what's already held" with scenarios {
     publish_in_wellington()
     restart(holding_policy.replace(example_hold, `{"days": 0, "every_seconds": 604800}`))
     expect taxa_in(release_of("2027-03-04")) == ["korora"]
-  })
-}
-
-test "the server doesn't start without a held sighting's taxon, and keeps the sighting"
-    with scenarios {
-  with_server(holding_launch, () => {
-    gather_audience()
-    publish(a_kea)
-    send_sigterm()
-    scenarios.write_file("policy.json", policy_without_kea)
-    outcome = run_command(holding_launch.command())
-    expect outcome.exit_code == 2 and outcome.stderr.contains("kea")
-
-    restart()
-    expect release_of("2027-03-02") == blurred_kea
   })
 }
 
@@ -792,23 +670,6 @@ test "neither a key nor its token is written to disk" with scenarios {
   })
 }
 
-// The server wrote this before there were keys. It has a released kea and a held kakapo.
-const folder_before_keys = embed "../test/before_keys/"
-
-test "a folder from before there were keys opens, and loses nothing" with scenarios {
-  with_server(holding_launch, autostart: false, () => {
-    for (name, bytes) in folder_before_keys { scenarios.write_file("{data_folder}/{name}", bytes) }
-    scenarios.start([])
-    gather_audience()
-    publish(keyed(todays_korora, "1"))
-    restart()
-    expect_repeat(keyed(todays_korora, "1"))
-    expect replay("public", "2027-01-01") == as_replay(blurred_kea)
-    expect taxa_in(release_of("2027-03-09")) == ["korora"]
-    expect taxa_in(release_of("2027-04-08")) == ["kakapo"]
-  })
-}
-
 test "of the sightings that are sent at once with one key, just one is published" with scenarios {
   taxa = each("kea kea kea", "kea tui tuatara", "tui kaka kea").words().list()
   with_holding_server(() => {
@@ -1122,79 +983,5 @@ test "a stop while a release is being saved loses nothing, even with nobody conn
     scenarios.set_disk_fault(:ok)
     scenarios.start([])
     expect replay("public") == as_replay(blurred_kea)
-  })
-}
-
-fn warnings_since(since: scenarios.Checkpoint, max_held: Int) -> Int {
-  warning = "{max_held} sightings are held, which is the limit, so more will get not_saved"
-  lines = since.log_lines().filter(line => line.contains("limit"))
-  expect lines.all(line => line == warning)
-  lines.size
-}
-
-test "a full ledger is logged once, and again after a restart" with scenarios {
-  with_holding_server(max_held: 10, () => {
-    since = checkpoint()
-    publish_many(9, todays_kakapo)
-    wait(5s)
-    expect warnings_since(since, 10) == 0
-    publish(todays_kakapo)
-    wait(4s)
-    expect warnings_since(since, 10) == 1
-
-    for _ in 0..3 { expect is_error(send("volunteer", a_kea), "not_saved") }
-    publish(a_tui)
-    wait(1m)
-    expect warnings_since(since, 10) == 1
-
-    restart()
-    wait(4s)
-    expect warnings_since(since, 10) == 2
-    expect release_of("2027-04-08").lines().size == 10
-    publish(a_kea)
-    wait(5s)
-    expect warnings_since(since, 10) == 2
-  })
-}
-
-// A release can be followed at once by enough keas to fill the room that it made.
-type Filling = add(is_due: Bool) | release(refills: Bool) | restart | cut_power
-
-type Fillings = List<Filling> where it.size <= 12
-
-test "each time that the ledger fills, or starts full, it's logged just once" (steps: Fillings)
-    with scenarios {
-  with_holding_server(max_held: 2, () => {
-    since = checkpoint()
-    var keas = 0, kakapo = 0, warnings = 0, today = "2027-03-01"
-    for step in steps {
-      var was_full = keas + kakapo == 2
-      match step {
-        :add(is_due) => {
-          request = if is_due { a_kea } else { todays_kakapo }
-          expect is_error(send("volunteer", request), "not_saved") == was_full
-          if not was_full {
-            if is_due { keas += 1 } else { kakapo += 1 }
-          }
-        }
-        :release(refills) => {
-          jump_to(today, "23:59:59.9")
-          wait(200ms)
-          today = days_after(today, 1)
-          was_full = kakapo == 2
-          keas = if refills { 2 - kakapo } else { 0 }
-          publish_many(keas, a_kea)
-        }
-        :restart | :cut_power => {
-          if step is :cut_power { scenarios.power_loss() }
-          restart()
-          was_full = false
-        }
-      }
-
-      if keas + kakapo == 2 and not was_full { warnings += 1 }
-      wait(4s)
-      expect warnings_since(since, 2) == warnings
-    }
   })
 }

@@ -1,0 +1,38 @@
+// Which data folders the server opens, and which it refuses.
+import server/scenarios { run_command, send_sigterm }
+import ../main { data_folder, holding_launch, policy_without_kea, restart, with_server }
+import ./support/calendar { release_of }
+import ./support/clients { expect_repeat, gather_audience, publish, replay }
+import ./support/messages { a_kea, as_replay, blurred_kea, keyed, taxa_in, todays_korora }
+
+// The server wrote this before there were keys. It has a released kea and a held kakapo.
+const folder_before_keys = embed "../../test/before_keys/"
+
+test "a folder from before there were keys opens, and loses nothing" with scenarios {
+  with_server(holding_launch, autostart: false, () => {
+    for (name, bytes) in folder_before_keys { scenarios.write_file("{data_folder}/{name}", bytes) }
+    scenarios.start([])
+    gather_audience()
+    publish(keyed(todays_korora, "1"))
+    restart()
+    expect_repeat(keyed(todays_korora, "1"))
+    expect replay("public", "2027-01-01") == as_replay(blurred_kea)
+    expect taxa_in(release_of("2027-03-09")) == ["korora"]
+    expect taxa_in(release_of("2027-04-08")) == ["kakapo"]
+  })
+}
+
+test "the server doesn't start without a held sighting's taxon, and keeps the sighting"
+    with scenarios {
+  with_server(holding_launch, () => {
+    gather_audience()
+    publish(a_kea)
+    send_sigterm()
+    scenarios.write_file("policy.json", policy_without_kea)
+    outcome = run_command(holding_launch.command())
+    expect outcome.exit_code == 2 and outcome.stderr.contains("kea")
+
+    restart()
+    expect release_of("2027-03-02") == blurred_kea
+  })
+}
