@@ -1,15 +1,45 @@
 // When the server ends a connection, and when it mustn't.
+import net
+import tasks
 import server/scenarios { wait }
-import ../main { with_server, with_small_server }
+import ../main { holding_launch, with_server, with_small_server }
 import ./support/clients {
-  exchange, publish, publish_backlog, receive, send, sign_in, subscribe, unsubscribe,
+  connect, exchange, publish, publish_backlog, receive, send, sign_in, subscribe, unsubscribe,
 }
-import ./support/messages { a_kea, blurred_kea, is_last_error, ok, taxa_request }
+import ./support/messages {
+  a_kea, a_tui, blurred_kea, is_last_error, ok, sign_in_request, signed_in, subscribe_request,
+  taxa_request, token_of,
+}
 
 test "a line that isn't JSON, or is too long, closes the connection" with scenarios {
-  (line, code) = each(("hello", "not_json"), ("x".repeat(4097), "too_long"))
+  (line, code) =
+    each(("hello", "not_json"), ("", "not_json"), (" ", "not_json"), ("x".repeat(4097), "too_long"))
   with_server(() => {
     expect is_last_error(send("a", "{line}\n{taxa_request}"), code)
+  })
+}
+
+// Closes the client's sending side, and returns all that it's sent until the server closes too.
+fn hear_after_shutdown(socket: net.Conn) -> Text {
+  Net.shutdown(socket)
+  var heard = List<u8>()
+  loop {
+    outcome = tasks.limit_waits(1s, () => Net.read(socket, edit heard, 4096))
+    if outcome is :closed { return heard.utf8_lossy() }
+    expect outcome is :ok(_)
+  }
+}
+
+test "closing its sending side ends a client, and a request without its line break is lost"
+    with scenarios {
+  with_server(holding_launch, () => {
+    (volunteer, ranger) = (connect(), connect())
+    _ = Net.write(ranger, "{sign_in_request(token_of("rewi"))}\n{subscribe_request()}\n")
+    wait(1s)
+    _ = Net.write(volunteer, "{sign_in_request(token_of("ann"))}\n{a_tui}")
+    expect hear_after_shutdown(volunteer) == "{signed_in("ann", "volunteer")}\n"
+    wait(1s)
+    expect hear_after_shutdown(ranger) == "{signed_in("rewi", "ranger")}\n{ok}\n"
   })
 }
 

@@ -3,7 +3,9 @@ import server/scenarios { run_command, send_sigterm }
 import ../main { data_folder, holding_launch, policy_without_kea, restart, with_server }
 import ./support/calendar { release_of }
 import ./support/clients { expect_repeat, gather_audience, publish, replay }
-import ./support/messages { a_kea, as_replay, blurred_kea, keyed, taxa_in, todays_korora }
+import ./support/messages {
+  a_kea, another_kea, as_replay, blurred_kea, keyed, taxa_in, todays_korora,
+}
 
 // The server wrote this before there were keys. It has a released kea and a held kakapo.
 const folder_before_keys = embed "../../test/before_keys/"
@@ -34,5 +36,34 @@ test "the server doesn't start without a held sighting's taxon, and keeps the si
 
     restart()
     expect release_of("2027-03-02") == blurred_kea
+  })
+}
+
+test "a second server on the same folder exits with 3, and doesn't disturb the first"
+    with scenarios {
+  with_server(holding_launch, () => {
+    gather_audience()
+    publish(keyed(another_kea, "1"))
+    expect run_command(holding_launch.command().replace("8090", "8091")).exit_code == 3
+    expect_repeat(keyed(another_kea, "1"))
+    publish(keyed(another_kea, "2"))
+  })
+}
+
+fn every_file() -> Map<Text, List<u8>> { scenarios.main_host().edit_disk(disk => copy disk.files) }
+
+test "the server exits with 4 if its folder is damaged, and leaves it as it was" with scenarios {
+  with_server(holding_launch, () => {
+    gather_audience()
+    publish(another_kea)
+    send_sigterm()
+    for name in ["state.0", "state.1"] {
+      scenarios.write_file("{data_folder}/{name}", "not a ledger\n")
+    }
+
+    before = every_file()
+    expect before.has("{data_folder}/state.end")
+    expect run_command(holding_launch.command()).exit_code == 4
+    expect every_file() == before
   })
 }

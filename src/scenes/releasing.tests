@@ -14,8 +14,8 @@ import ./support/clients {
   receive, replay, send, sign_in, subscribe, unsubscribe,
 }
 import ./support/messages {
-  a_kea, as_replay, blurred_kea, is_error, keyed, ok, regional_kea, report, sighting, square,
-  taxa_in, todays_kakapo,
+  a_kea, another_kea, as_replay, blurred_kea, is_error, keyed, ok, regional_kea, report, sighting,
+  square, taxa_in, todays_kakapo,
 }
 
 test "a release goes by the roles and subscriptions at that moment, and not to rangers"
@@ -109,6 +109,23 @@ test "a held sighting keeps its level under a looser policy, whatever came betwe
     restart(unprotected_policy)
     cell = square(-43_000_000, 171_500_000, 100_000)
     expect release_of("2027-03-02") == report("kea", "district", cell, "2027-01-01", "2027-01-31")
+  })
+}
+
+// The example with only the Chatham Islands in its bounds, and only Rangatira Island in its sites.
+fn chathams_policy() -> Text {
+  (start, _) = holding_policy.cut_text(",\n    \{\n      \"name\": \"An invented hoiho colony\"")
+  start.lines().filter(line => not line.contains(`"east": 17`)).join("\n") + "]\}"
+}
+
+test "a held sighting is released and replayed though the bounds no longer include it"
+    with scenarios {
+  with_holding_server(() => {
+    publish(another_kea)
+    restart(chathams_policy())
+    expect is_error(send("volunteer", another_kea), "out_of_bounds")
+    expect release_of("2027-03-02") == blurred_kea
+    expect replay("public", "2027-03-01") == as_replay(blurred_kea)
   })
 }
 

@@ -1,6 +1,7 @@
 // A sighting with a key is published just once, however often it's resent.
 import codec
 import net
+import sha256
 import server/scenarios { wait }
 import ../main {
   Owner, holding_policy, plain_policy, restart, tokens_file, unprotected_policy,
@@ -10,11 +11,12 @@ import ./models/keys { Label, Remembered }
 import ./support/calendar { days_after, jump_to, release_of }
 import ./support/clients {
   connect, expect_repeat, gather_audience, publish, publish_many, receive, replay, send,
-  send_at_once, sign_in,
+  send_at_once, sign_in, sign_in_with,
 }
 import ./support/messages {
-  a_kea, a_tui, already_published, as_replay, blurred_kea, exact_kea, is_error, keyed, ok, report,
-  sighting, sign_in_request, square, taxa_in, todays_kakapo, todays_korora, token_of,
+  a_kea, a_tui, already_published, another_kea, is_last_error, signed_in, as_replay, blurred_kea,
+  exact_kea, is_error, keyed, ok, report, sighting, sign_in_request, square, taxa_in, todays_kakapo,
+  todays_korora, token_of,
 }
 
 test "a key belongs to one token, and refuses any other sighting under it" with scenarios {
@@ -32,6 +34,22 @@ test "a key belongs to one token, and refuses any other sighting under it" with 
     expect_repeat(keyed(a_kea, "a"))
     for name in ["public", "ranger"] { expect taxa_in(receive(name)) == List.filled(6, "tui") }
     expect release_of("2027-03-02") == ""
+  })
+}
+
+test "a key stays with its token when that's renamed and listed by its hash, which is no token"
+    with scenarios {
+  digits = codec.hex(sha256.sha256(token_of("ann")))
+  with_holding_server(() => {
+    publish(keyed(another_kea, "1"))
+    scenarios.write_file("tokens.txt", "anne 1 sha256:{digits}\n")
+    scenarios.close("volunteer")
+    scenarios.start([])
+    expect sign_in("volunteer", "ann") == signed_in("anne", "volunteer")
+    expect_repeat(keyed(another_kea, "1"))
+    for token in [digits, "sha256:{digits}"] {
+      expect is_last_error(sign_in_with("guesser", token), "wrong_token")
+    }
   })
 }
 

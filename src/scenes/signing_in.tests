@@ -146,6 +146,14 @@ test "the server doesn't start with a reserved name, but does with those like it
   expect starts_with_name(name, each(access.Role.all), each(false, true)) == starts
 }
 
+test "a name can have 255 letters, and a longer one is refused by its line's number"
+    with scenarios {
+  expect starts_with_name("a".repeat(255), :volunteer, is_piped: false)
+  tokens = "{tokens_file}{"a".repeat(256)} 1 ann-example-token-0003\n"
+  complaint = complaint_about(Launch { tokens })
+  expect complaint.contains("line 3") and not complaint.contains("ann-example-token")
+}
+
 // The library gives some names a meaning, so these begin with its words for kinds of caller.
 type NameStart = key | visitor | member | api_key | sender | job | server | guest | sha256 | doc
 

@@ -1,10 +1,12 @@
-// The policies and options that the server refuses to start with.
+// What the server refuses to start with, and how it then exits.
 import json
 import server/scenarios { run_command }
 import ../main {
-  Launch, complaint_about, holding_launch, holding_policy, plain_policy, with_server,
+  Launch, complaint_about, data_folder, holding_launch, holding_policy, plain_policy, with_server,
 }
 import ../samples { example_hold }
+import ./support/clients { send }
+import ./support/messages { taxa_request }
 
 test "the server doesn't start with an invalid policy or role" with scenarios {
   (policy_text, tokens_text, complaint) = each(
@@ -74,6 +76,39 @@ test "a refused policy's reason is plain text, on one line" with scenarios {
   ]
   (text, reason) = each(cases)
   expect policy_complaint(text) == reason
+}
+
+fn launch_with_site(west: Str, east: Str) -> Launch {
+  area = "\{\"south\":-1,\"west\":{west},\"north\":1,\"east\":{east}\}"
+  site = `{"name":"wide","blur":{"public":"district","rangers":"exact"},"area":` + area + `}`
+  Launch { policy: `{"taxa":[],"sites":[` + site + `]}` }
+}
+
+test "the server starts with a site that's just under 180 degrees wide" with scenarios {
+  (west, east) = each(("0", "179.999999"), ("90.000001", "-90"))
+  with_server(launch_with_site(west, east), () => {
+    expect send("a", taxa_request) == `{"type":"taxa","taxa":[]}`
+  })
+}
+
+test "the server doesn't start with a site that's 180 degrees wide" with scenarios {
+  (west, east) = each(("0", "180"), ("90", "-90"))
+  expect complaint_about(launch_with_site(west, east))
+    == `error: the policy is invalid: "sites[0].area": goes halfway round the globe or more, `
+      + "so it may have its west and east swapped\n"
+}
+
+test "the server exits with 1 without its policy file" with scenarios {
+  with_server(holding_launch, autostart: false, () => {
+    expect run_command(holding_launch.command().replace("policy.json", "missing.json")).exit_code
+      == 1
+  })
+}
+
+test "the server exits with 1 if its port is in use" with scenarios {
+  with_server(holding_launch, () => {
+    expect run_command(holding_launch.command().replace(data_folder, "other")).exit_code == 1
+  })
 }
 
 test "the server doesn't start without its tokens file" with scenarios {

@@ -38,6 +38,7 @@ pub fn sighting(
 }
 
 pub const a_kea = sighting("kea")
+pub const another_kea = sighting("kea", "-42.9455", "171.565")  // in the same cell
 pub const a_tui = sighting("tui", "-42.9455", "171.565")
 
 // These are dated the day on which a scene begins, so they aren't due yet.
