@@ -7,17 +7,36 @@ import ./support/messages {
   a_kea, another_kea, as_replay, blurred_kea, keyed, taxa_in, todays_korora,
 }
 
-// The server wrote this before there were keys. It has a released kea and a held kakapo.
+// Earlier builds wrote these. Each has a released kea and a held kakapo, which in the second have
+// ann's keys "1" and "2".
 const folder_before_keys = embed "../../test/before_keys/"
+const folder_with_keys = embed "../../test/with_keys/"
 
-test "a folder from before there were keys opens, and loses nothing" with scenarios {
+fn with_server_on(folder: [(Str, [u8])], scenario: fn()) {
   with_server(holding_launch, autostart: false, () => {
-    for (name, bytes) in folder_before_keys { scenarios.write_file("{data_folder}/{name}", bytes) }
+    for (name, bytes) in folder { scenarios.write_file("{data_folder}/{name}", bytes) }
     scenarios.start([])
     gather_audience()
+    scenario()
+  })
+}
+
+test "a folder from before there were keys opens, and loses nothing" with scenarios {
+  with_server_on(folder_before_keys, () => {
     publish(keyed(todays_korora, "1"))
     restart()
     expect_repeat(keyed(todays_korora, "1"))
+    expect replay("public", "2027-01-01") == as_replay(blurred_kea)
+    expect taxa_in(release_of("2027-03-09")) == ["korora"]
+    expect taxa_in(release_of("2027-04-08")) == ["kakapo"]
+  })
+}
+
+test "a folder with keys opens, and still remembers them in their order" with scenarios {
+  with_server_on(folder_with_keys, () => {
+    publish(keyed(todays_korora, "3"))
+    for key in ["1", "2", "3"] { expect_repeat(keyed(a_kea, key)) }
+    expect scenarios.stored_rows("keys").map(row => row.key) == ["0", "1", "2"]
     expect replay("public", "2027-01-01") == as_replay(blurred_kea)
     expect taxa_in(release_of("2027-03-09")) == ["korora"]
     expect taxa_in(release_of("2027-04-08")) == ["kakapo"]
