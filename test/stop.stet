@@ -1,17 +1,20 @@
 // Stops the built server in the middle of uploads, over real sockets.
 import exec
 import net
-import settings
 import tasks
-import ./support/example { expect_lines, next_line, ok, sighting, sign_in, subscribe, wrap }
+import ./support/client {
+  ask, connect, new_subscriber, next_line, ok, reader_of, send, sighting, sign_in, with_field,
+}
+import ./support/server
 
 const count = 500
+const policy = server.example_policy(every_seconds: 604_800)
 
 // Keeps reading until the server ends the connection. `on_line` is told how many have come so far.
 fn read_to_end(socket: net.Conn, on_line: fn(Int)) -> List<Text> {
-  var client = wrap(socket), lines = List<Text>()
+  var reader = reader_of(socket), lines = List<Text>()
   loop {
-    lines.push(next_line(edit client) catch _ { return lines })
+    lines.push(next_line(edit reader) catch _ { return lines })
     on_line(lines.size)
   }
 }
@@ -20,8 +23,8 @@ fn hear_all(socket: net.Conn) -> List<Text> {
   read_to_end(socket, _ => {})
 }
 
-fn expect_exit(server: exec.Child, limit: Duration) {
-  if tasks.limit_waits(limit, () => exec.wait_for_end(server)) is not :exited(0) {
+fn expect_exit(running: exec.Child, limit: Duration) {
+  if tasks.limit_waits(limit, () => exec.wait_for_end(running)) is not :exited(0) {
     panic("the server didn't exit with 0 within {limit}")
   }
 }
@@ -36,17 +39,16 @@ fn check_nests(heard: [Text], start: Int, end: Int) {
   }
 }
 
-fn stop_during_keas(port: net.Port) {
+fn stop_during_keas() {
   requests = List
     .filled_by(count, at => {
-      sighting("kea")
-        .replace(`"date"`, "\"key\":\"{at + 1}\",\"ranger_note\":\"nest {at + 1}\",\"date\"")
+      with_field(with_field(sighting("kea"), "key", "{at + 1}"), "ranger_note", "nest {at + 1}")
     })
-    .join("")
+    .join("\n")
 
-  first = example.start(port, "keas", every_seconds: 604_800)
-  (volunteer, ranger) = (sign_in(port, "ann"), subscribe(port, "rewi"))
-  _ = Net.write(volunteer, requests)
+  first = server.start(policy, "keas")
+  (volunteer, ranger) = (sign_in("ann"), new_subscriber("rewi"))
+  send(volunteer, requests)
   (replies, heard) = tasks.all(
     () => read_to_end(volunteer, size => if size == 5 {
       _ = Exec.signal(first, :term, group: false)
@@ -57,46 +59,45 @@ fn stop_during_keas(port: net.Port) {
   if replies.any(reply => reply != ok) { panic("a kea was refused") }
   check_nests(heard, 0, replies.size)
 
-  second = example.start(port, "keas", every_seconds: 604_800)
-  (resender, ranger_again) = (sign_in(port, "ann"), subscribe(port, "rewi"))
-  _ = Net.write(resender, requests)
-  var client = wrap(resender)
+  second = server.start(policy, "keas")
+  (resender, ranger_again) = (sign_in("ann"), new_subscriber("rewi"))
+  send(resender, requests)
+  var reader = reader_of(resender)
   for at in 0..count {
     expected = if at < replies.size { "already_published" } else { ok }
-    if not next_line(edit client).contains(expected) { panic("a resend didn't get {expected}") }
+    if not next_line(edit reader).contains(expected) { panic("a resend didn't get {expected}") }
   }
 
   // Now every client is idle.
-  _idle = [subscribe(port), net.connect("127.0.0.1", port)]
+  _idle = [new_subscriber(), connect()]
   _ = Exec.signal(second, :term, group: false)
   (_, rest) = tasks.all(() => expect_exit(second, 1s), () => hear_all(ranger_again))
   check_nests(rest, replies.size, count)
 }
 
 // Sends a subscriber more than its socket holds.
-fn stall(port: net.Port) -> net.Conn {
-  (stalled, volunteer) = (subscribe(port), sign_in(port, "ann"))
-  request = sighting("tui").replace(`"date"`, "\"public_note\":\"{"x".repeat(3900)}\",\"date\"")
+fn stall() -> net.Conn {
+  (stalled, volunteer) = (new_subscriber(), sign_in("ann"))
+  request = with_field(sighting("tui"), "public_note", "x".repeat(3900))
   for _ in 0..5000 {
-    _ = Net.write(volunteer, request)
-    expect_lines(volunteer, 1, ok)
+    if ask(volunteer, request) != ok { panic("a tui was refused") }
   }
 
   stalled
 }
 
-fn stop_during_tui(port: net.Port) {
-  server = example.start(port, "tui", every_seconds: 604_800)
-  _stalled = stall(port)
-  subscribers = [subscribe(port), subscribe(port, "rewi")]
-  volunteers = [sign_in(port, "ann"), sign_in(port, "ann"), sign_in(port, "ann")]
-  nuisance = sign_in(port, "ann")
+fn stop_during_tui() {
+  running = server.start(policy, "tui")
+  _stalled = stall()
+  subscribers = [new_subscriber(), new_subscriber("rewi")]
+  volunteers = [sign_in("ann"), sign_in("ann"), sign_in("ann")]
+  nuisance = sign_in("ann")
   (replies, heard, _, _) = tasks.all(
     () => tasks.map_index(3, at => {
-      _ = Net.write(volunteers[at], sighting("tui").repeat(count))
+      send(volunteers[at], sighting("tui"), copies: count)
       read_to_end(volunteers[at], size => if at == 0 and size == 1 {
-        _ = Exec.signal(server, :int, group: false)
-        expect_exit(server, 5s)
+        _ = Exec.signal(running, :int, group: false)
+        expect_exit(running, 5s)
       })
     }),
     () => tasks.map_index(2, at => hear_all(subscribers[at])),
@@ -110,7 +111,6 @@ fn stop_during_tui(port: net.Port) {
 }
 
 fn main() {
-  port = settings.port("PORT") else panic("PORT isn't set")
-  stop_during_keas(port)
-  stop_during_tui(port)
+  stop_during_keas()
+  stop_during_tui()
 }
