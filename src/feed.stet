@@ -3,6 +3,7 @@
 import shared_state { KeyQueue, Queue, SharedState, Table, Tx, Visitor }
 import tasks
 import ./keys { Fingerprint }
+import ./limits { Limits }
 import ./protections { Audience, Protection }
 import ./sightings { Sighting, View, blur }
 import ./subscriptions { Subscriptions }
@@ -84,16 +85,16 @@ pub shared port Shared = SharedState<Feed>
 pub type Feed {
   public: Lane,
   rangers: Lane,
-  pub readonly ever_released: Int = 0,  // how many of the ledger's released sightings have gone out
+  pub readonly ever_released: Int,  // how many of the ledger's released sightings have gone out
   keys: KeyQueue<Fingerprint> = KeyQueue(),  // of the latest sightings that weren't held
-  max_keys: Size = 0,
+  max_keys: Size,
 }
 
 // A view's position is the number of views before it. It's live if it went out as soon as it was
-// published. A lane keeps `capacity` live views, and has room for the largest release as well.
+// published. A lane keeps `max_behind` live views, and has room for a release of `max_held` too.
 type Lane {
-  capacity: Size,
-  max_release: Size = 0,
+  max_behind: Size,
+  max_held: Size,
   views: Table<Int, View> = Table(),  // by position
   live: Queue<Int> = Queue(),         // the positions of the latest live views
   start: Int = 0,                     // It has every view from here up to `end`.
@@ -111,17 +112,12 @@ fn Feed.visit_tables(edit self, edit visitor: Visitor) {
   @keys.visit(edit visitor)
 }
 
-pub fn new(
-  capacity: Size,
-  max_release: Size = 0,
-  ever_released: Int = 0,
-  max_keys: Size = 0,
-) -> SharedState<Feed> {
+pub fn new(limits: Limits, ever_released: Int) -> SharedState<Feed> {
   feed = Feed {
-    public: Lane { capacity, max_release },
-    rangers: Lane { capacity },
+    public: Lane { max_behind: limits.max_behind, max_held: limits.max_held },
+    rangers: Lane { max_behind: limits.max_behind, max_held: 0 },  // No release goes to rangers.
     ever_released,
-    max_keys,
+    max_keys: limits.max_keys,
   }
 
   shared_state.new(feed, Feed.visit_tables)
@@ -172,8 +168,8 @@ pub fn Feed.add_key(edit self, key: Fingerprint) {
 fn Lane.add(edit self, take view: View, is_live: Bool) {
   @views.put(@end, view)
   if is_live { @live.push_back(@end) }
-  if @live.size() > @capacity and @live.pop_front() is some(oldest) { @drop(oldest) }
-  @drop(@end - @capacity - @max_release)
+  if @live.size() > @max_behind and @live.pop_front() is some(oldest) { @drop(oldest) }
+  @drop(@end - @max_behind - @max_held)
   @end += 1
 }
 

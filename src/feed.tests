@@ -3,8 +3,9 @@ import ./sightings { Notes }
 import ./subscriptions { Subscription }
 
 // Every third post is a kea, and the rest are tui. Each has its position as its note.
-fn feed_of(count: Int, capacity: Size) -> Feed {
-  var feed = Feed { public: Lane { capacity }, rangers: Lane { capacity } }, tx = Tx.for_test()
+fn feed_of(count: Int, max_behind: Size) -> Feed {
+  lane = Lane { max_behind, max_held: 0 }
+  var feed = Feed { public: lane, rangers: lane, ever_released: 0, max_keys: 0 }, tx = Tx.for_test()
   all = example_policy().protections
   kea = seen("kea")
   tui = seen("tui")
@@ -20,6 +21,10 @@ fn feed_of(count: Int, capacity: Size) -> Feed {
   feed
 }
 
+pub fn small_feed(max_behind: Size, max_held: Size) -> SharedState<Feed> {
+  new(Limits { max_behind, max_held, max_keys: 0 }, ever_released: 0)
+}
+
 fn wanting_kea() -> Subscriptions {
   var wanted = Subscriptions()
   for id in ["a", "b"] { wanted.put(Subscription { id, taxon: named("kea") }) }
@@ -27,7 +32,7 @@ fn wanting_kea() -> Subscriptions {
 }
 
 test "a reader gets each post that it wants once and in order, over several batches" {
-  feed = feed_of(100, capacity: 91)
+  feed = feed_of(100, max_behind: 91)
   var position = 9, notes = List<Text>()
   while position < feed.end(:rangers) {
     batch = feed.read_from(position, :rangers, wanting_kea())
@@ -40,7 +45,7 @@ test "a reader gets each post that it wants once and in order, over several batc
 }
 
 test "a reader whose next post has been dropped is told so" {
-  expect feed_of(100, capacity: 91).read_from(8, :public, wanting_kea()) fails FellBehind {}
+  expect feed_of(100, max_behind: 91).read_from(8, :public, wanting_kea()) fails FellBehind {}
 }
 
 type Count = Int where 1 <= it <= 40
@@ -48,11 +53,11 @@ type Step = add(Count) | read_batch
 type Steps = List<Step> where it.size <= 16
 
 // Table has no claims that `add` could be proved from, so this is what checks it.
-test "the shared feed agrees with a list of every post" (capacity: Count, steps: Steps) {
+test "the shared feed agrees with a list of every post" (max_behind: Count, steps: Steps) {
   tui = seen("tui")
   var wanted = Subscriptions(), published = List<Text>(), position = 0
   wanted.put(Subscription { id: "all" })
-  with Shared = new(capacity) {
+  with Shared = small_feed(max_behind, max_held: 0) {
     for step in steps {
       match step {
         :add(count) => for _ in 0..count {
@@ -62,9 +67,9 @@ test "the shared feed agrees with a list of every post" (capacity: Count, steps:
           published.push(note)
         }
         :read_batch => {
-          if published.size - position > capacity {
+          if published.size - position > max_behind {
             expect read_shared(position, wanted) fails FellBehind {}
-            position = published.size - capacity  // Carry on from the oldest that's left.
+            position = published.size - max_behind  // Carry on from the oldest that's left.
           }
 
           batch = read_shared(position, wanted)
@@ -86,13 +91,13 @@ type Arrival = live(Count) | held(Count) | release(Count)
 type Arrivals = List<Arrival> where it.size <= 8
 
 test "the public can be a whole feed and the largest release behind, and no further" (
-  capacity: Count,
+  max_behind: Count,
   arrivals: Arrivals,
 ) {
   post = Post(Sighting { seen: seen("kea"), notes: Notes {} }, [])
   wanted = wanting_kea()
   var are_live = List<Bool>()
-  with Shared = new(capacity, max_release: 40) {
+  with Shared = small_feed(max_behind, max_held: 40) {
     for arrival in arrivals {
       match arrival {
         :live(count) | :held(count) => for _ in 0..count {
@@ -109,7 +114,7 @@ test "the public can be a whole feed and the largest release behind, and no furt
 
     for position in 0..are_live.size {
       unread = are_live[position..]
-      if unread.count(is_live => is_live) > capacity or unread.size > capacity + 40 {
+      if unread.count(is_live => is_live) > max_behind or unread.size > max_behind + 40 {
         expect read_shared(position, wanted) fails FellBehind {}
       } else {
         expect read_shared(position, wanted).views.size == min(16, unread.size)
@@ -118,19 +123,19 @@ test "the public can be a whole feed and the largest release behind, and no furt
 
     // Only live views have notes, so it's those that take most of the memory.
     kept = shared_state.read(Shared, state => state.public.views.keys())
-    expect kept.size <= capacity + 40 and kept.count(position => are_live[position]) <= capacity
+    expect kept.size <= max_behind + 40 and kept.count(position => are_live[position]) <= max_behind
   }
 }
 
 // A connection that runs out of memory gets no reply, and its change is dropped, so the next one
 // would meet the same feed. Releases here are 100 times as large as their steps say.
 test "a sighting takes little memory to add, whatever came before it" (
-  capacity: Count,
+  max_behind: Count,
   arrivals: Arrivals,
 ) {
   post = Post(Sighting { seen: seen("kea"), notes: Notes {} }, [])
-  with Shared = new(capacity, max_release: 4000) {
-    for arrival in arrivals + [Arrival.live(capacity), Arrival.live(1)] {
+  with Shared = small_feed(max_behind, max_held: 4000) {
+    for arrival in arrivals + [Arrival.live(max_behind), Arrival.live(1)] {
       match arrival {
         :live(count) | :held(count) => for _ in 0..count {
           tasks.isolated(limits: tasks.Limits { memory: 64 << 10 }, () => {

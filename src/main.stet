@@ -14,6 +14,7 @@ import ./access
 import ./feed
 import ./gate { Gate }
 import ./ledger { Ledger }
+import ./limits { Limits, standard_limits }
 import ./policy
 import ./releases
 import ./seats
@@ -41,12 +42,6 @@ claim never uses ledger.Ledger.add_key except [vault.OnDisk.hold]
 claim never uses feed.Feed.add_release except [releases.announce]
 claim never uses feed.Feed.read_from except [session.Session.take_news]
 
-const feed_capacity = 10_000  // A subscriber that falls further behind than this is disconnected.
-const ledger_capacity = 100_000  // This many sightings can be held, and as many kept once released.
-
-// This many keys of held sightings are remembered, and as many others.
-const key_capacity = 100_000
-
 data Options is cli.Cli {
   listen: net.Address,  // where clients connect
   policy: cli.File,     // the species tree, breeding seasons and protected sites, as JSON
@@ -56,12 +51,9 @@ data Options is cli.Cli {
 
 // The exit code is 2 for a bad option or policy, 3 if another server has the data folder, 4 if that
 // is damaged, and 1 for any other failure.
-fn main() {
-  run(feed_capacity, ledger_capacity, key_capacity, talk.options)
-}
+fn main() { run(standard_limits, talk.options) }
 
-// Tests pass smaller limits, so that they can reach them.
-fn run(capacity: Size, max_held: Size, max_keys: Size, listener_options: listener.Options) {
+fn run(limits: Limits, listener_options: listener.Options) {
   options = cli.read<Options>("sightings")
   loaded_policy = policy.parse(io.read(options.policy.path())) catch policy.InvalidPolicy(e) {
     fail config.exit_error(2, "the policy is invalid: {system.unquoted_line(e.reason)}")
@@ -76,7 +68,7 @@ fn run(capacity: Size, max_held: Size, max_keys: Size, listener_options: listene
     setup = Setup(loaded_policy, roster, saved: [])
     with Vault = vault.Absent {},
         Gate = gate.Passes(),
-        feed.Shared = feed.new(capacity, max_keys: max_keys) {
+        feed.Shared = feed.new(limits, ever_released: 0) {
       serve(options.listen, listener_options, setup, listener.no_background)
     }
 
@@ -87,13 +79,13 @@ fn run(capacity: Size, max_held: Size, max_keys: Size, listener_options: listene
   with saved_state.Store = database.open_in(folder.path()) {
     check_held_taxa(database.state(), loaded_policy.tree)
     setup = Setup(loaded_policy, roster, database.state().all_records())
-    new_feed = feed.new(capacity, max_held, database.state().ever_released, max_keys)
+    new_feed = feed.new(limits, database.state().ever_released)
     with vault.Doubts = Set(),
-        Vault = vault.OnDisk { capacity: max_held, max_keys },
+        Vault = vault.OnDisk { limits },
         Gate = gate.Passes(),
         feed.Shared = take new_feed {
       database.upkeep().run(() => serve(options.listen, listener_options, setup, () => {
-        releases.run(hold, setup.policy.tree, setup.revisions, max_held)
+        releases.run(hold, setup.policy.tree, setup.revisions, limits.max_held)
       }))
     }
   }

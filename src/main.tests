@@ -56,15 +56,12 @@ pub fn complaint_about(launch: Launch) -> Text {
   complaint
 }
 
-fn small_main(max_connections: Int, max_held: Size, max_keys: Size) -> u8 {
-  run(100, max_held, max_keys, listener.Options { ..talk.options, max_connections }) catch _ {
-    return 1
-  }
-
+fn small_main(limits: Limits, max_connections: Int) -> u8 {
+  run(limits, listener.Options { ..talk.options, max_connections }) catch _ { return 1 }
   0
 }
 
-// Its feed holds 100 sightings.
+// A subscriber can be 100 sightings behind.
 pub fn with_small_server(
   launch: Launch = Launch {},
   max_connections: Int = 4,
@@ -74,14 +71,14 @@ pub fn with_small_server(
 ) {
   command = launch.command()
   scenarios.run(
-    () => small_main(max_connections, max_held, max_keys),
+    () => small_main(Limits { max_behind: 100, max_held, max_keys }, max_connections),
     settings: command.words().list(),
     files: launch.files(),
     scenario,
   )
 }
 
-// Its feed holds 100 sightings, and the audience is already gathered.
+// A small server with a data folder. The usual audience is already gathered.
 pub fn with_holding_server(
   policy_text: Str = holding_policy,
   max_held: Size = 300,

@@ -15,15 +15,15 @@ import ./vault { database }
 const check_interval = 1s
 
 // This runs until the server stops. Releases from before it began are skipped. The ledger holds up
-// to `capacity` sightings, and keeps as many that have been released.
-pub fn run(hold: Hold, tree: Tree, revisions: Revisions, capacity: Size) {
+// to `max_held` sightings, and keeps as many that have been released.
+pub fn run(hold: Hold, tree: Tree, revisions: Revisions, max_held: Size) {
   var previous = hold.latest_release(Clock.now())
   var warned_at: Int? = none
   loop {
-    warn_if_full(capacity, edit warned_at)
+    warn_if_full(max_held, edit warned_at)
     pass = gate.enter() else return
     latest = hold.latest_release(Clock.now())
-    if latest > previous { save(hold, revisions, latest, capacity) }
+    if latest > previous { save(hold, revisions, latest, max_held) }
     previous = latest
     announce(tree)
     _ = take pass
@@ -43,11 +43,11 @@ fn warn_if_full(max_held: Size, edit warned_at: Int?) {
 }
 
 // A release that fails isn't tried again, since it would then be at a time of its own.
-fn save(hold: Hold, revisions: Revisions, release: Moment, max_kept: Size) {
+fn save(hold: Hold, revisions: Revisions, release: Moment, max_held: Size) {
   announced = shared_state.read(Shared, state => state.ever_released)
   database.change(rules.no_caller(), (ledger, tx) => {
     tx.allow_when_full()
-    ledger.forget_before(announced - max_kept)
+    ledger.forget_before(announced - max_held)
     ledger.release(hold, revisions, release, time.date(tx.now))
   }) catch e {
     Log.line("the release of {release} may not have been saved: {e}")

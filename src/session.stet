@@ -244,7 +244,7 @@ fn history_for(request: Replay, tree: Tree) -> History {
   end = shared_state.read(Shared, state => state.ever_released)
   History {
     ledger: saved.ledger,
-    position: max(end - saved.max_kept, 0),
+    position: max(end - saved.max_held, 0),
     end,
     since: request.since,
     wanted: Subscription { id: "", taxon, area: request.area },

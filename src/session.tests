@@ -10,7 +10,7 @@ fn Session.subscribe_to_all(edit self, id: Str) {
 }
 
 test "only a client's first subscription starts from the end of the feed"
-    with Shared = feed.new(10) {
+    with Shared = feed.small_feed(max_behind: 10, max_held: 0) {
   var client = Session()
   publish_tui("before")
   client.subscribe_to_all("a")
@@ -21,7 +21,8 @@ test "only a client's first subscription starts from the end of the feed"
   expect not client.has_news()
 }
 
-test "a client can be a whole feed behind, and no further" with Shared = feed.new(3) {
+test "a client can be a whole feed behind, and no further"
+    with Shared = feed.small_feed(max_behind: 3, max_held: 0) {
   var slow = Session(), slower = Session()
   slow.subscribe_to_all("a")
   slower.subscribe_to_all("a")

@@ -3,12 +3,13 @@ import server/rules
 import server/saved_state
 import ./keys { Fingerprint }
 import ./ledger { Ledger }
+import ./limits { Limits }
 import ./records { Record }
 
 pub const database = saved_state.Database<Ledger>.new()
 
-// What's on disk. A replay goes back `max_kept` sightings, though the ledger may still have more.
-pub data Snapshot { ledger: Frozen<Ledger>, max_kept: Size }
+// What's on disk. A replay goes back `max_held` sightings, though the ledger may still have more.
+pub data Snapshot { ledger: Frozen<Ledger>, max_held: Size }
 
 pub port Vault {
   // `saved` means that it would survive a power cut. The key is saved just if the record is.
@@ -23,8 +24,8 @@ pub port Vault {
 // The keys of saves that aren't known to have ended either way. The ledger may not show one yet.
 pub shared port Doubts = Set<Fingerprint> { add, has, swap_remove }
 
-// It holds up to `capacity` sightings, and keeps as many that have been released.
-pub data OnDisk { capacity: Size, max_keys: Size }
+// For a policy that has a `hold`.
+pub data OnDisk { limits: Limits }
 
 pub OnDisk is Vault {
   fn hold(self, record: Record, key: Fingerprint?) -> Vault.hold {
@@ -44,8 +45,8 @@ pub OnDisk is Vault {
       claim (result and key is not none) == Ledger.add_key called
       claim before Ledger.add_key(_, added, _) { key == added }
 
-      is_held = ledger.hold(record, @capacity)
-      if is_held and key is some(given) { ledger.add_key(given, @max_keys) }
+      is_held = ledger.hold(record, @limits.max_held)
+      if is_held and key is some(given) { ledger.add_key(given, @limits.max_keys) }
       is_held
     }) catch e {
       if not e.had_no_effect() { return :unknown }
@@ -74,7 +75,9 @@ pub OnDisk is Vault {
     if database.state().has_key(key) { :used } else { :unused }
   }
 
-  fn snapshot(self) -> Snapshot { Snapshot { ledger: database.state(), max_kept: @capacity } }
+  fn snapshot(self) -> Snapshot {
+    Snapshot { ledger: database.state(), max_held: @limits.max_held }
+  }
 }
 
 // For a policy with no `hold`.
@@ -83,5 +86,5 @@ pub data Absent {}
 pub Absent is Vault {
   fn hold(self, _record: Record, _key: Fingerprint?) -> Vault.hold { :not_saved }
   fn find_key(self, _key: Fingerprint) -> Vault.find_key { :unused }
-  fn snapshot(self) -> Snapshot { Snapshot { ledger: Frozen.of(Ledger()), max_kept: 0 } }
+  fn snapshot(self) -> Snapshot { Snapshot { ledger: Frozen.of(Ledger()), max_held: 0 } }
 }
