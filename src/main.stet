@@ -15,8 +15,9 @@ import ./feed
 import ./gate { Gate }
 import ./ledger { Ledger }
 import ./limits { Limits, standard_limits }
-import ./policy
+import ./policy { Policy }
 import ./releases
+import ./schedule { Hold }
 import ./seats
 import ./session { Setup }
 import ./talk
@@ -49,46 +50,61 @@ data Options is cli.Cli {
   data: cli.File?,      // the folder for held sightings, if the policy has a hold
 }
 
-// The exit code is 2 for a bad option or policy, 3 if another server has the data folder, 4 if that
-// is damaged, and 1 for any other failure.
+// The exit code is 2 for a bad option, policy or tokens file, 3 if another server has the data
+// folder, and 4 if that's damaged. It's 1 for any other failure, such as a policy file that can't
+// be read or a port that's in use.
 fn main() { run(standard_limits, talk.options) }
 
 fn run(limits: Limits, listener_options: listener.Options) {
   options = cli.read<Options>("sightings")
-  loaded_policy = policy.parse(io.read(options.policy.path())) catch policy.InvalidPolicy(e) {
+  loaded_policy = read_policy(options.policy.path())
+  roster = access.read_roster(options.tokens.path())
+  var holding = open_data_folder(loaded_policy, options)
+
+  ledger = saved_ledger(edit holding)
+  check_held_taxa(ledger, loaded_policy.tree)
+  setup = Setup(loaded_policy, roster, ledger.all_records())
+  new_feed = feed.new(limits, ledger.ever_released)
+  _ = take ledger  // Or these rows would stay in memory for as long as the server runs.
+
+  with Gate = gate.Passes(), feed.Shared = take new_feed {
+    match take holding {
+      none => with Vault = vault.Absent {} {
+        serve(options.listen, listener_options, setup, listener.no_background)
+      }
+      some(Holding { hold, store }) => {
+        with saved_state.Store = take store, vault.Doubts = Set(), Vault = vault.OnDisk { limits } {
+          database.upkeep().run(() => serve(options.listen, listener_options, setup, () => {
+            releases.run(hold, setup.policy.tree, setup.revisions, limits.max_held)
+          }))
+        }
+      }
+    }
+  }
+}
+
+fn read_policy(file: Path) -> Policy {
+  policy.parse(io.read(file)) catch policy.InvalidPolicy(e) {
     fail config.exit_error(2, "the policy is invalid: {system.unquoted_line(e.reason)}")
   }
+}
 
-  roster = access.read_roster(options.tokens.path())
+type Holding { hold: Hold, store: saved_state.OpenStore<Ledger> }
+
+// Returns none for a server that holds nothing.
+fn open_data_folder(loaded_policy: Policy, options: Options) -> Holding? {
   hold = loaded_policy.hold else {
-    if options.data is not none {
-      fail config.exit_error(2, "--data needs a policy that has a hold")
-    }
-
-    setup = Setup(loaded_policy, roster, saved: [])
-    with Vault = vault.Absent {},
-        Gate = gate.Passes(),
-        feed.Shared = feed.new(limits, ever_released: 0) {
-      serve(options.listen, listener_options, setup, listener.no_background)
-    }
-
-    return
+    if options.data is none { return none }
+    fail config.exit_error(2, "--data needs a policy that has a hold")
   }
 
   folder = options.data else fail config.exit_error(2, "the policy has a hold, so --data is needed")
-  with saved_state.Store = database.open_in(folder.path()) {
-    check_held_taxa(database.state(), loaded_policy.tree)
-    setup = Setup(loaded_policy, roster, database.state().all_records())
-    new_feed = feed.new(limits, database.state().ever_released)
-    with vault.Doubts = Set(),
-        Vault = vault.OnDisk { limits },
-        Gate = gate.Passes(),
-        feed.Shared = take new_feed {
-      database.upkeep().run(() => serve(options.listen, listener_options, setup, () => {
-        releases.run(hold, setup.policy.tree, setup.revisions, limits.max_held)
-      }))
-    }
-  }
+  Holding { hold, store: database.open_in(folder.path()) }
+}
+
+fn saved_ledger(edit holding: Holding?) -> Frozen<Ledger> {
+  edit opened = holding else return Frozen.of(Ledger())
+  with saved_state.Store = edit opened.store { database.state() }
 }
 
 // A sighting whose taxon has gone couldn't be blurred or matched, and so couldn't be released.
