@@ -16,6 +16,7 @@ import ./gate { Gate }
 import ./ledger { Ledger }
 import ./limits { Limits, standard_limits }
 import ./policy { Policy }
+import ./publishing
 import ./releases
 import ./schedule { Hold }
 import ./seats
@@ -27,10 +28,10 @@ import ./vault { Vault, database }
 
 // The claims on these functions say who may publish, how it's blurred, what's saved and who gets
 // which version, so nothing may go round them.
-claim never uses session.publish except [session.Session.answer]
+claim never uses publishing.publish except [session.Session.answer]
 claim never uses session.Session.answer except [talk.answer_unless_stopping]
-claim never uses feed.Feed.add except [session.publish]
-claim never uses Vault.hold except [session.publish]
+claim never uses feed.Feed.add except [publishing.publish]
+claim never uses Vault.hold except [publishing.publish]
 
 claim never uses saved_state.Database.change except [
   vault.OnDisk.hold,
@@ -38,7 +39,7 @@ claim never uses saved_state.Database.change except [
   releases.save,
 ]
 
-claim never uses feed.Feed.add_key except [session.publish]
+claim never uses feed.Feed.add_key except [publishing.publish]
 claim never uses ledger.Ledger.add_key except [vault.OnDisk.hold]
 claim never uses feed.Feed.add_release except [releases.announce]
 claim never uses feed.Feed.read_from except [session.Session.take_news]

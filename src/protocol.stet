@@ -6,7 +6,7 @@ import ./dates { Period }
 import ./places { Area, Point }
 import ./protections { Level }
 import ./sightings { View }
-import ./taxa { Branch }
+import ./taxa { Branch, Taxon, Tree }
 
 pub type Request =
   | taxa
@@ -102,6 +102,12 @@ pub fn parse_request(line: [u8]) -> Request fails Refusal {
   syntax_only = json.Options { allow_duplicates: true, keep_deeper_raw: true }
   _ = json.parse_with(line, syntax_only) catch e { fail Refusal { code: :not_json, reason: "{e}" } }
   json.decode_strict<Request>(line) catch e { fail Refusal { code: :bad_request, reason: "{e}" } }
+}
+
+// The taxon that a request names. This isn't given the whole policy, so its refusal can't give away
+// a site.
+pub fn look_up(tree: Tree, name: Str) -> Taxon {
+  tree.find(name) else fail Refusal { code: :unknown_taxon, reason: "{name} isn't in the tree" }
 }
 
 pub fn Message.line(self) -> Text {

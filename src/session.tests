@@ -1,4 +1,6 @@
+import ./feed { Post }
 import ./samples { example_policy, seen }
+import ./sightings { Notes, Sighting }
 
 fn publish_tui(note: Str) {
   post = Post(Sighting { seen: seen("tui"), notes: Notes { public_note: note } }, [])

@@ -82,7 +82,7 @@ pub fn handle_connection(edit connection: listener.Connection, setup: Setup) {
 
     match reply {
       :tree => connection.send(setup.tree_line)
-      :saved => send_now(edit connection, :ok)  // Or it could wait for many later saves.
+      :urgent_ok => send_now(edit connection, :ok)
       :message(message) => connection.send(message.line())
       :replay(history) => send_replay(edit connection, history, setup)
     }
