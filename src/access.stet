@@ -25,7 +25,11 @@ pub Role is Json
 fn Role.with_number(number: Int) -> Role? { Role.all.first_where(role => role.number == number) }
 
 // Only `sign_in` makes one.
-pub type Member { pub readonly name: Text, pub readonly role: Role, pub readonly keys: Keyspace }
+pub type Member {
+  pub readonly name: Text,
+  pub readonly role: Role,
+  pub readonly keyspace: Keyspace,
+}
 
 pub fn audience_of(member: Member?) -> Audience {
   claim (result is :rangers) == (member is some(signed_in) and signed_in.role is :ranger)
@@ -100,7 +104,7 @@ pub fn Roster.sign_in(self, socket: net.Conn, token: Str) -> Member fails SignIn
       and result.role.number == number
   }
 
-  claim if succeeds { identical(result.keys, Keyspace(token)) }
+  claim if succeeds { identical(result.keyspace, Keyspace(token)) }
 
   claim before Roster.role_number(_, _) {
     last auth_throttle.verify_token_text(_, token, _) returned :valid(_)
@@ -115,7 +119,7 @@ pub fn Roster.sign_in(self, socket: net.Conn, token: Str) -> Member fails SignIn
   // A pipe or a hash can list a short token. This follows the check, so that short guesses count.
   if token.size < min_token_size { fail SignInFailure.wrong_token }
   role = Role.with_number(@role_number(token)) else fail SignInFailure.wrong_token
-  Member { name, role, keys: Keyspace(token) }
+  Member { name, role, keyspace: Keyspace(token) }
 }
 
 // This doesn't slow down guesses, so it's only for a token that has been verified.

@@ -86,7 +86,7 @@ pub type Feed {
   public: Lane,
   rangers: Lane,
   pub readonly ever_released: Int,  // how many of the ledger's released sightings have gone out
-  keys: KeyQueue<Fingerprint> = KeyQueue(),  // of the latest sightings that weren't held
+  fingerprints: KeyQueue<Fingerprint> = KeyQueue(),  // of the latest sightings not held
   max_keys: Size,
 }
 
@@ -109,7 +109,7 @@ fn Lane.visit_tables(edit self, edit visitor: Visitor) {
 fn Feed.visit_tables(edit self, edit visitor: Visitor) {
   @public.visit_tables(edit visitor)
   @rangers.visit_tables(edit visitor)
-  @keys.visit(edit visitor)
+  @fingerprints.visit(edit visitor)
 }
 
 pub fn new(limits: Limits, ever_released: Int) -> SharedState<Feed> {
@@ -156,11 +156,13 @@ pub fn Feed.add_release(edit self, edit tx: Tx, views: [View]) {
   tx.wake_all(changed)
 }
 
-pub fn Feed.has_key(self, key: Fingerprint) -> Bool { @keys.has(key) }
+pub fn Feed.has_fingerprint(self, fingerprint: Fingerprint) -> Bool {
+  @fingerprints.has(fingerprint)
+}
 
-pub fn Feed.add_key(edit self, key: Fingerprint) {
-  @keys.push_back(key)
-  if @keys.size() > @max_keys { _ = @keys.pop_front() }
+pub fn Feed.add_fingerprint(edit self, fingerprint: Fingerprint) {
+  @fingerprints.push_back(fingerprint)
+  if @fingerprints.size() > @max_keys { _ = @fingerprints.pop_front() }
 }
 
 // This runs within a connection's memory limit, so it drops two views at most. `start` may jump

@@ -9,7 +9,7 @@ import ./taxa { Tree }
 const max_batch_size = 128  // This bounds a connection's memory during a replay.
 
 // It has the ledger as it was at the request, so later releases can't change what a slow client
-// gets. `position` and `end` are keys of that ledger's released sightings.
+// gets. `position` and `end` are row numbers of that ledger's released sightings.
 pub data History {
   ledger: Frozen<Ledger>,
   position: Int,

@@ -1,4 +1,5 @@
-// What's remembered of a sighting's key, so that a resend can be recognized.
+// A key is the text that an uploader gives a sighting, so that a resend can be recognized. Only its
+// fingerprint goes any further than the request.
 import sha256
 
 // A one-way hash of a token and a key. The token would name the observer, and the key could be a

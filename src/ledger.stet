@@ -1,5 +1,5 @@
-// What's saved: the sightings that are held, the latest that have been released, and the latest
-// keys of both.
+// What's saved: the sightings that are held, the latest that have been released, and the
+// fingerprints of their latest keys. A key itself is never saved.
 import time { Date }
 import server/saved_state
 import server/store
@@ -9,23 +9,27 @@ import ./schedule { Hold }
 
 pub data Released { record: Record, on: Date }
 
-// A row's key is the number of rows that its table was given before it.
+// A row's number is how many rows its table was given before it.
 pub type Ledger {
   held: store.Table<Int, Record> = store.Table(),
   ever_held: Int = 0,
   released: store.Table<Int, Released> = store.Table(),
   pub readonly ever_released: Int = 0,
-  keys: store.Table<Int, Fingerprint, store.InMemory, KeyIndexes> = store.Table(),
-  ever_keyed: Int = 0,
+  fingerprints: store.Table<Int, Fingerprint, store.InMemory, FingerprintIndexes> = store.Table(),
+  ever_fingerprinted: Int = 0,
 }
 
-data KeyIndexes { fingerprint: store.Index<Fingerprint> }
+data FingerprintIndexes { fingerprint: store.Index<Fingerprint> }
 
-KeyIndexes is store.Indexes<Int, Fingerprint> {
-  fn add_keys(edit self, _number: Int, key: Fingerprint) { @fingerprint.add_unique(key) }
+FingerprintIndexes is store.Indexes<Int, Fingerprint> {
+  // The library names this, after the keys of its indexes.
+  fn add_keys(edit self, _number: Int, fingerprint: Fingerprint) {
+    @fingerprint.add_unique(fingerprint)
+  }
 }
 
-pub Ledger is store.Tables
+// These keep the names that existing data folders have for them.
+pub Ledger is store.Tables { fingerprints as "keys", ever_fingerprinted as "ever_keyed" }
 
 pub Ledger is saved_state.Stored {
   fn rules(_before: Ledger, _after: Ledger, edit _tx: saved_state.Tx) {}
@@ -58,33 +62,38 @@ pub fn Ledger.hold(edit self, record: Record, max_held: Size) -> Bool {
   true
 }
 
-pub fn Ledger.has_key(self, key: Fingerprint) -> Bool {
-  @keys.find(it => it.fingerprint, key) is not none
+pub fn Ledger.has_fingerprint(self, fingerprint: Fingerprint) -> Bool {
+  @fingerprints.find(it => it.fingerprint, fingerprint) is not none
 }
 
-pub fn Ledger.add_key(edit self, key: Fingerprint, max_keys: Size) {
-  claim identical(self, Ledger { ..old self, keys: @keys, ever_keyed: old @ever_keyed + 1 })
+pub fn Ledger.add_fingerprint(edit self, fingerprint: Fingerprint, max_keys: Size) {
+  claim identical(self, Ledger {
+    ..old self,
+    fingerprints: @fingerprints,
+    ever_fingerprinted: old @ever_fingerprinted + 1,
+  })
 
   // The latest `max_keys` are kept, and no older ones.
   claim every number: Int {
-    @keys.row(number)
-      == if @ever_keyed - number > max_keys {
+    @fingerprints.row(number)
+      == if @ever_fingerprinted - number > max_keys {
         none
-      } else if number == old @ever_keyed {
-        some(key)
+      } else if number == old @ever_fingerprinted {
+        some(fingerprint)
       } else {
-        (old @keys).row(number)
+        (old @fingerprints).row(number)
       }
   }
 
-  @keys.insert(@ever_keyed, key)
-  @ever_keyed += 1
-  _ = @keys.remove_range(:before(@ever_keyed - max_keys))
+  @fingerprints.insert(@ever_fingerprinted, fingerprint)
+  @ever_fingerprinted += 1
+  _ = @fingerprints.remove_range(:before(@ever_fingerprinted - max_keys))
 }
 
 // Moves every sighting that's due. It's all one change, so a crash can't split a release.
 pub fn Ledger.release(edit self, hold: Hold, revisions: Revisions, release: Moment, today: Date) {
-  claim identical(@keys, old @keys) and @ever_keyed == old @ever_keyed
+  claim identical(@fingerprints, old @fingerprints)
+    and @ever_fingerprinted == old @ever_fingerprinted
   claim Ledger.take_due.calls.size == 1 and Ledger.add_released.calls.size == 1
   claim before Ledger.add_released(_, sorted, _) {
     last Ledger.take_due(_, hold, _, release) returned due
@@ -109,12 +118,12 @@ fn Ledger.add_released(edit self, due: [Record], today: Date) {
 
 fn Ledger.take_due(edit self, hold: Hold, revisions: Revisions, release: Moment) -> List<Record> {
   // Each sighting either stays as it was, or is due and is taken once.
-  claim every key: Int {
-    if (old @held).row(key) is some(record)
+  claim every number: Int {
+    if (old @held).row(number) is some(record)
         and hold.is_due(revisions.apply(record).period(), release) {
-      @held.row(key) is none
+      @held.row(number) is none
     } else {
-      @held.row(key) == (old @held).row(key)
+      @held.row(number) == (old @held).row(number)
     }
   }
 
@@ -126,33 +135,33 @@ fn Ledger.take_due(edit self, hold: Hold, revisions: Revisions, release: Moment)
   rows = @held.all().to_list()
   prove identical(rows, @held.entries())
   due = rows.filter(row => hold.is_due(revisions.apply(row.1).period(), release))
-  keys = due.map(row => row.0)
+  numbers = due.map(row => row.0)
   prove every row in due {
     @held.row(row.0) == row.1 and hold.is_due(revisions.apply(row.1).period(), release)
   }
 
-  prove every key in keys {
-    @held.row(key) is some(record) and hold.is_due(revisions.apply(record).period(), release)
+  prove every number in numbers {
+    @held.row(number) is some(record) and hold.is_due(revisions.apply(record).period(), release)
   }
 
-  prove every key: Int {
-    if @held.row(key) is some(record) { rows.has((key, record)) }
+  prove every number: Int {
+    if @held.row(number) is some(record) { rows.has((number, record)) }
   }
 
   prove every row in rows {
-    if hold.is_due(revisions.apply(row.1).period(), release) { keys.has(row.0) }
+    if hold.is_due(revisions.apply(row.1).period(), release) { numbers.has(row.0) }
   }
 
-  @remove_held(keys)
+  @remove_held(numbers)
   due.map(row => revisions.apply(row.1))
 }
 
-fn Ledger.remove_held(edit self, keys: [Int]) {
-  claim every key: Int {
-    @held.row(key) == if keys.has(key) { none } else { (old @held).row(key) }
+fn Ledger.remove_held(edit self, numbers: [Int]) {
+  claim every number: Int {
+    @held.row(number) == if numbers.has(number) { none } else { (old @held).row(number) }
   }
 
-  for key in keys { @held.remove(key) }
+  for number in numbers { @held.remove(number) }
 }
 
 pub fn Ledger.forget_before(edit self, first_kept: Int) {

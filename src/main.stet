@@ -35,12 +35,12 @@ claim never uses Vault.hold except [publishing.publish]
 
 claim never uses saved_state.Database.change except [
   vault.OnDisk.hold,
-  vault.OnDisk.find_key,
+  vault.OnDisk.find_fingerprint,
   releases.save,
 ]
 
-claim never uses feed.Feed.add_key except [publishing.publish]
-claim never uses ledger.Ledger.add_key except [vault.OnDisk.hold]
+claim never uses feed.Feed.add_fingerprint except [publishing.publish]
+claim never uses ledger.Ledger.add_fingerprint except [vault.OnDisk.hold]
 claim never uses feed.Feed.add_release except [releases.announce]
 claim never uses feed.Feed.read_from except [session.Session.take_news]
 

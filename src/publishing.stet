@@ -61,27 +61,29 @@ pub fn publish(observer: Member, request: Publish, policy: Policy) -> Outcome {
   claim before Vault.hold(_, _) { is_in_bounds }
   claim if fails Refusal { code: :out_of_bounds, .. } { not is_in_bounds }
 
-  // A sighting with a key is saved or sent only during that key's turn, in which neither the feed
-  // nor the vault was found to have it.
-  claim before Vault.hold(_, _) { is_free_to_publish(key_of(observer, request)) }
-  claim before Feed.add(_, _, _, _) { is_free_to_publish(key_of(observer, request)) }
-  claim before Feed.has_key(_, asked) { has_turn(asked) }
-  claim before Vault.find_key(asked) { has_turn(asked) }
+  // A sighting with a key is saved or sent only during its fingerprint's turn, in which neither
+  // the feed nor the vault was found to have it.
+  claim before Vault.hold(_, _) { is_free_to_publish(fingerprint_of(observer, request)) }
+  claim before Feed.add(_, _, _, _) { is_free_to_publish(fingerprint_of(observer, request)) }
+  claim before Feed.has_fingerprint(_, asked) { has_turn(asked) }
+  claim before Vault.find_fingerprint(asked) { has_turn(asked) }
 
-  // Its key is remembered along with it, and in no other way.
-  claim before Vault.hold(_, saved) { saved == key_of(observer, request) }
-  claim before Feed.add_key(_, added) {
-    key_of(observer, request) == added and Feed.add called and Vault.hold never called
+  // Its fingerprint is remembered along with it, and in no other way.
+  claim before Vault.hold(_, saved) { saved == fingerprint_of(observer, request) }
+  claim before Feed.add_fingerprint(_, added) {
+    fingerprint_of(observer, request) == added and Feed.add called and Vault.hold never called
   }
 
   claim if succeeds and request.key is not none {
-    Vault.hold returned :saved or Feed.add_key called
+    Vault.hold returned :saved or Feed.add_fingerprint called
   }
 
-  // It's refused as a resend just if its own key was found, and no other refusal comes first.
+  // It's refused as a resend just if its own fingerprint was found, and no other refusal comes
+  // first.
   claim (fails Refusal { code: :already_published, .. })
-    == (key_of(observer, request) is some(own)
-      and (Feed.has_key(_, own) returned true or Vault.find_key(own) returned :used))
+    == (fingerprint_of(observer, request) is some(own)
+      and (Feed.has_fingerprint(_, own) returned true
+        or Vault.find_fingerprint(own) returned :used))
   claim if fails Refusal { code: :already_published, .. } {
     is_in_bounds and policy.tree.find(request.taxon) is not none
   }
@@ -97,8 +99,8 @@ pub fn publish(observer: Member, request: Publish, policy: Policy) -> Outcome {
     fail Refusal { code: :out_of_bounds, reason }
   }
 
-  key = request.key.map(text => observer.keys.fingerprint(text))
-  _turn = key.map(given => reserve(given))  // It lasts until this function ends.
+  fingerprint = request.key.map(key => observer.keyspace.fingerprint(key))
+  _turn = fingerprint.map(given => reserve(given))  // It lasts until this function ends.
 
   sighting = Sighting {
     seen: Occurrence { taxon, place: request.place, date: request.date },
@@ -111,54 +113,54 @@ pub fn publish(observer: Member, request: Publish, policy: Policy) -> Outcome {
 
   post = Post(sighting, policy.protections)
   to_hold = if policy.hold is none { none } else { record_of(post.for_public) }
-  if to_hold is some(record) { hold(record, key) }
+  if to_hold is some(record) { hold(record, fingerprint) }
   shared_state.change(Shared, (state, tx) => {
     claim Feed.add.calls.size == 1  // This is for each draft, since a change may be run again.
 
     state.add(edit tx, post, is_held: to_hold is not none)
-    if to_hold is none and key is some(given) { state.add_key(given) }
+    if to_hold is none and fingerprint is some(given) { state.add_fingerprint(given) }
   })
 
   if to_hold is none { :sent } else { :held }
 }
 
-spec fn key_of(observer: Member, request: Publish) -> Fingerprint? {
-  if request.key is some(text) { observer.keys.fingerprint(text) } else { none }
+spec fn fingerprint_of(observer: Member, request: Publish) -> Fingerprint? {
+  if request.key is some(key) { observer.keyspace.fingerprint(key) } else { none }
 }
 
-spec fn has_turn(key: Fingerprint) -> Bool {
-  turns.wait_for(key) returned some(_) and turns.Turns.end never called
+spec fn has_turn(fingerprint: Fingerprint) -> Bool {
+  turns.wait_for(fingerprint) returned some(_) and turns.Turns.end never called
 }
 
-spec fn is_free_to_publish(key: Fingerprint?) -> Bool {
-  if key is some(given) {
+spec fn is_free_to_publish(fingerprint: Fingerprint?) -> Bool {
+  if fingerprint is some(given) {
     has_turn(given)
-      and last Feed.has_key(_, given) returned false
-      and last Vault.find_key(given) returned :unused
+      and last Feed.has_fingerprint(_, given) returned false
+      and last Vault.find_fingerprint(given) returned :unused
   }
 }
 
-// Refuses a key that has been used. Otherwise no other request can use it until the turn ends.
-fn reserve(key: Fingerprint) -> Turn {
-  turn = turns.wait_for(key) else fail InDoubt {}
-  if is_used(key) {
+// Refuses a resend. Otherwise no other request can use this fingerprint until the turn ends.
+fn reserve(fingerprint: Fingerprint) -> Turn {
+  turn = turns.wait_for(fingerprint) else fail InDoubt {}
+  if is_used(fingerprint) {
     fail Refusal { code: :already_published, reason: "a sighting with that key has been accepted" }
   }
 
   turn
 }
 
-fn is_used(key: Fingerprint) -> Bool {
-  if shared_state.read(Shared, state => state.has_key(key)) { return true }
-  match Vault.find_key(key) {
+fn is_used(fingerprint: Fingerprint) -> Bool {
+  if shared_state.read(Shared, state => state.has_fingerprint(fingerprint)) { return true }
+  match Vault.find_fingerprint(fingerprint) {
     :used => true
     :unused => false
     :unknown | :timed_out | :canceled | :malformed => fail InDoubt {}
   }
 }
 
-fn hold(record: Record, key: Fingerprint?) {
-  match Vault.hold(record, key) {
+fn hold(record: Record, fingerprint: Fingerprint?) {
+  match Vault.hold(record, fingerprint) {
     :saved => {}
     :not_saved => fail Refusal { code: :not_saved, reason: "it can't be held now, so try later" }
     :unknown | :timed_out | :canceled | :malformed => fail InDoubt {}
