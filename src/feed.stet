@@ -12,6 +12,7 @@ const max_batch_size = 16  // This bounds a connection's memory while it catches
 
 pub const changed = tasks.Notify.new()  // It has been added to, or the server is stopping.
 
+// A sighting's view for each audience, on its way to the feed, which keeps each in its own lane.
 pub type Post { pub readonly for_public: View, for_rangers: View }
 
 pub fn Post.new(sighting: Sighting, all: [Protection]) -> Post {

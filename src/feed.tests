@@ -2,7 +2,7 @@ import ./samples { example_policy, named, seen }
 import ./sightings { Notes }
 import ./subscriptions { Subscription }
 
-// Every third post is a kea, and the rest are tui. Each has its position as its note.
+// Every third sighting is a kea, and the rest are tui. Each has its position as its note.
 fn feed_of(count: Int, max_behind: Size) -> Feed {
   lane = Lane { max_behind, max_held: 0 }
   var feed = Feed { public: lane, rangers: lane, ever_released: 0, max_keys: 0 }, tx = Tx.for_test()
@@ -31,7 +31,7 @@ fn wanting_kea() -> Subscriptions {
   wanted
 }
 
-test "a reader gets each post that it wants once and in order, over several batches" {
+test "a reader gets each view that it wants once and in order, over several batches" {
   feed = feed_of(100, max_behind: 91)
   var position = 9, notes = List<Text>()
   while position < feed.end(:rangers) {
@@ -44,7 +44,7 @@ test "a reader gets each post that it wants once and in order, over several batc
   expect position == 100
 }
 
-test "a reader whose next post has been dropped is told so" {
+test "a reader whose next view has been dropped is told so" {
   expect feed_of(100, max_behind: 91).read_from(8, :public, wanting_kea()) fails FellBehind {}
 }
 
@@ -53,7 +53,7 @@ type Step = add(Count) | read_batch
 type Steps = List<Step> where it.size <= 16
 
 // Table has no claims that `add` could be proved from, so this is what checks it.
-test "the shared feed agrees with a list of every post" (max_behind: Count, steps: Steps) {
+test "the shared feed agrees with a list of every view" (max_behind: Count, steps: Steps) {
   tui = seen("tui")
   var wanted = Subscriptions(), published = List<Text>(), position = 0
   wanted.put(Subscription { id: "all" })

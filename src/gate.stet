@@ -9,7 +9,7 @@ pub shared port Gate = Passes { enter, leave, close, is_closed, is_feed_final }
 // It has an id, since a cleanup that's interrupted runs again, and mustn't count as a second pass.
 pub unique type Pass { id: Notify } cleanup Gate.leave(id)
 
-pub type Passes { has_closed: Bool = false, held: Set<Notify> = Set() }
+pub type Passes { has_closed: Bool = false, in_use: Set<Notify> = Set() }
   claim every method {
     if old @has_closed { @has_closed }
   }
@@ -18,23 +18,25 @@ pub fn Passes.new() -> Passes { Passes {} }
 
 fn Passes.is_closed(self) -> Bool { @has_closed }
 
-fn Passes.is_feed_final(self) -> Bool { @has_closed and @held.is_empty() }
+fn Passes.is_feed_final(self) -> Bool { @has_closed and @in_use.is_empty() }
 
 fn Passes.enter(edit self, id: Notify) -> Pass? {
   claim (result is none) == old @has_closed
   claim every other: Notify {
-    @held.has(other) == ((old @held).has(other) or (result is some(pass) and pass.id == other))
+    @in_use.has(other) == ((old @in_use).has(other) or (result is some(pass) and pass.id == other))
   }
 
   if @has_closed { return none }
-  @held.add(id)
+  @in_use.add(id)
   Pass { id }
 }
 
 fn Passes.leave(edit self, id: Notify) {
-  claim every other: Notify { @held.has(other) == (other != id and (old @held).has(other)) }
+  claim every other: Notify {
+    @in_use.has(other) == (other != id and (old @in_use).has(other))
+  }
 
-  @held.swap_remove(id)
+  @in_use.swap_remove(id)
   if @is_feed_final() { feed.changed.wake_all() }
 }
 

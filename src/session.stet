@@ -63,7 +63,7 @@ fn Session.end_of_feed(self) -> Int {
   shared_state.read(Shared, state => state.end(audience))
 }
 
-// Moves on by a few posts, and returns the lines to send for them.
+// Moves on by a few views, and returns the lines to send for them.
 pub fn Session.take_news(edit self) -> Text fails Refusal {
   claim before Feed.read_from(_, position, _, wanted) {
     position == old @position and identical(wanted, old @wanted)
@@ -113,7 +113,7 @@ pub fn Session.answer(edit self, line: [u8], socket: net.Conn, setup: Setup) -> 
       and (if request is :publish(given) { publish(_, given, setup.policy) returned _ })
   }
 
-  // No request makes a subscriber skip a post, or read one again. It has read all of its lane, so
+  // No request makes a subscriber skip a view, or read one again. It has read all of its lane, so
   // if its audience changes, it goes on from the end of the other.
   claim if access.audience_of(@member) != access.audience_of(old @member) {
     last Feed.end(_, access.audience_of(@member)) returned end and @position == end
