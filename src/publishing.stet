@@ -6,7 +6,7 @@ import ./access { Member }
 import ./feed { Feed, Post, Shared }
 import ./keys { Fingerprint }
 import ./policy { Policy }
-import ./protections { Occurrence }
+import ./protections { Occurrence, Protection }
 import ./protocol { Publish, Refusal, look_up }
 import ./records { Record, record_of }
 import ./sightings { Notes, Sighting }
@@ -22,72 +22,45 @@ pub type Outcome = sent | held
 // A sighting may or may not have been saved, so no reply would be true.
 pub data InDoubt {}
 
+// The spec functions at the end of this file spell out these claims.
 pub fn publish(observer: Member, request: Publish, policy: Policy) -> Outcome {
-  claim if succeeds { shared_state.change.calls.size == 1 and Feed.add called }
-  claim before Feed.add(_, _, added, _) {
-    last Post.new returned blurred and identical(added, blurred)
-  }
+  spec own = fingerprint_of(observer, request)
+  spec is_in_bounds = has_place_in_bounds(request, policy)
 
-  // With a hold, just the blurred sightings are held, and nobody hears of one until it's saved.
-  claim before Feed.add(_, _, added, is_held) {
-    is_held == (policy.hold is not none and added.for_public.level is not :exact)
-      and is_held == Vault.hold returned :saved
-  }
-
-  // Only the public's version is saved, just once, and never if the request is then refused.
-  claim before Vault.hold(record, _) {
-    last Post.new returned blurred and record_of(blurred.for_public) == record
-  }
-
-  claim Vault.hold.calls.size <= 1
-  claim if fails Refusal { Vault.hold never called or Vault.hold returned :not_saved }
-
-  // It's the request that's blurred, under all of the protections, with each note in its own place.
-  claim before Post.new(given, all) {
-    all == policy.protections
-      and policy.tree.find(request.taxon) is some(taxon)
-      and given.seen == Occurrence { taxon, place: request.place, date: request.date }
-      and given.notes.public_note == request.public_note
-      and given.notes.ranger_note == request.ranger_note
-      and given.notes.observer == observer.name
-  }
-
-  // Nothing from outside the bounds reaches the feed, and nothing inside is refused for its place.
-  spec is_in_bounds = if policy.bounds is some(areas) {
-    any area in areas { area.has(request.place) }
-  }
-
+  claim before Post.new(sighting, all) { is_as_requested(sighting, all, observer, request, policy) }
+  claim before Vault.hold(record, saved) { is_in_bounds and may_save(record, own) and saved == own }
   claim before shared_state.change(_, _) { is_in_bounds }
-  claim before Vault.hold(_, _) { is_in_bounds }
+  claim before Feed.add(_, _, post, is_held) { may_send(post, is_held, own, policy) }
+  claim before Feed.add_fingerprint(_, added) { own == added and was_sent_without_saving() }
+  claim Vault.hold.calls.size <= 1
+  claim if succeeds { was_published_once(request) }
+  claim if fails Refusal { Vault.hold never called or Vault.hold returned :not_saved }
   claim if fails Refusal { code: :out_of_bounds, .. } { not is_in_bounds }
-
-  // A sighting with a key is saved or sent only during its fingerprint's turn, in which neither
-  // the feed nor the vault was found to have it.
-  claim before Vault.hold(_, _) { is_free_to_publish(fingerprint_of(observer, request)) }
-  claim before Feed.add(_, _, _, _) { is_free_to_publish(fingerprint_of(observer, request)) }
-  claim before Feed.has_fingerprint(_, asked) { has_turn(asked) }
-  claim before Vault.find_fingerprint(asked) { has_turn(asked) }
-
-  // Its fingerprint is remembered along with it, and in no other way.
-  claim before Vault.hold(_, saved) { saved == fingerprint_of(observer, request) }
-  claim before Feed.add_fingerprint(_, added) {
-    fingerprint_of(observer, request) == added and Feed.add called and Vault.hold never called
-  }
-
-  claim if succeeds and request.key is not none {
-    Vault.hold returned :saved or Feed.add_fingerprint called
-  }
-
-  // It's refused as a resend just if its own fingerprint was found, and no other refusal comes
-  // first.
-  claim (fails Refusal { code: :already_published, .. })
-    == (fingerprint_of(observer, request) is some(own)
-      and (Feed.has_fingerprint(_, own) returned true
-        or Vault.find_fingerprint(own) returned :used))
+  claim (fails Refusal { code: :already_published, .. }) == was_found(own)
   claim if fails Refusal { code: :already_published, .. } {
     is_in_bounds and policy.tree.find(request.taxon) is not none
   }
 
+  claim before Feed.has_fingerprint(_, asked) { has_turn(asked) }
+  claim before Vault.find_fingerprint(asked) { has_turn(asked) }
+
+  sighting = checked_sighting(observer, request, policy)
+  fingerprint = request.key.map(key => observer.keyspace.fingerprint(key))
+  _turn = fingerprint.map(given => take_turn(given))  // It lasts until this function ends.
+  post = Post(sighting, policy.protections)
+  if record_to_hold(post, policy) is some(record) {
+    save(record, fingerprint)
+    send_to_rangers(post)
+    :held
+  } else {
+    send_to_everyone(post, fingerprint)
+    :sent
+  }
+}
+
+// ## The steps
+
+fn checked_sighting(observer: Member, request: Publish, policy: Policy) -> Sighting {
   // A mistyped month could take a sighting out of its season. This catches those that it can.
   if request.date > time.date(Clock.now() + largest_utc_offset) {
     fail Refusal { code: :future_date, reason: "{request.date} hasn't begun in New Zealand" }
@@ -99,10 +72,7 @@ pub fn publish(observer: Member, request: Publish, policy: Policy) -> Outcome {
     fail Refusal { code: :out_of_bounds, reason }
   }
 
-  fingerprint = request.key.map(key => observer.keyspace.fingerprint(key))
-  _turn = fingerprint.map(given => reserve(given))  // It lasts until this function ends.
-
-  sighting = Sighting {
+  Sighting {
     seen: Occurrence { taxon, place: request.place, date: request.date },
     notes: Notes {
       public_note: request.public_note,
@@ -110,38 +80,10 @@ pub fn publish(observer: Member, request: Publish, policy: Policy) -> Outcome {
       observer: observer.name,
     },
   }
-
-  post = Post(sighting, policy.protections)
-  to_hold = if policy.hold is none { none } else { record_of(post.for_public) }
-  if to_hold is some(record) { hold(record, fingerprint) }
-  shared_state.change(Shared, (state, tx) => {
-    claim Feed.add.calls.size == 1  // This is for each draft, since a change may be run again.
-
-    state.add(edit tx, post, is_held: to_hold is not none)
-    if to_hold is none and fingerprint is some(given) { state.add_fingerprint(given) }
-  })
-
-  if to_hold is none { :sent } else { :held }
-}
-
-spec fn fingerprint_of(observer: Member, request: Publish) -> Fingerprint? {
-  if request.key is some(key) { observer.keyspace.fingerprint(key) } else { none }
-}
-
-spec fn has_turn(fingerprint: Fingerprint) -> Bool {
-  turns.wait_for(fingerprint) returned some(_) and turns.Turns.end never called
-}
-
-spec fn is_free_to_publish(fingerprint: Fingerprint?) -> Bool {
-  if fingerprint is some(given) {
-    has_turn(given)
-      and last Feed.has_fingerprint(_, given) returned false
-      and last Vault.find_fingerprint(given) returned :unused
-  }
 }
 
 // Refuses a resend. Otherwise no other request can use this fingerprint until the turn ends.
-fn reserve(fingerprint: Fingerprint) -> Turn {
+fn take_turn(fingerprint: Fingerprint) -> Turn {
   turn = turns.wait_for(fingerprint) else fail InDoubt {}
   if is_used(fingerprint) {
     fail Refusal { code: :already_published, reason: "a sighting with that key has been accepted" }
@@ -159,10 +101,106 @@ fn is_used(fingerprint: Fingerprint) -> Bool {
   }
 }
 
-fn hold(record: Record, fingerprint: Fingerprint?) {
+// Returns none for a sighting that goes out at once.
+fn record_to_hold(post: Post, policy: Policy) -> Record? {
+  if policy.hold is none { none } else { record_of(post.for_public) }
+}
+
+fn save(record: Record, fingerprint: Fingerprint?) {
   match Vault.hold(record, fingerprint) {
     :saved => {}
     :not_saved => fail Refusal { code: :not_saved, reason: "it can't be held now, so try later" }
     :unknown | :timed_out | :canceled | :malformed => fail InDoubt {}
   }
+}
+
+fn send_to_rangers(post: Post) {
+  shared_state.change(Shared, (state, tx) => {
+    claim Feed.add.calls.size == 1  // This is for each draft, since a change may be run again.
+
+    state.add(edit tx, post, is_held: true)
+  })
+}
+
+// Nothing is saved of this sighting, so the feed remembers its fingerprint.
+fn send_to_everyone(post: Post, fingerprint: Fingerprint?) {
+  shared_state.change(Shared, (state, tx) => {
+    claim Feed.add.calls.size == 1
+
+    state.add(edit tx, post, is_held: false)
+    if fingerprint is some(given) { state.add_fingerprint(given) }
+  })
+}
+
+// ## The terms of publish's claims
+
+spec fn fingerprint_of(observer: Member, request: Publish) -> Fingerprint? {
+  if request.key is some(key) { observer.keyspace.fingerprint(key) } else { none }
+}
+
+spec fn has_place_in_bounds(request: Publish, policy: Policy) -> Bool {
+  if policy.bounds is some(areas) {
+    any area in areas { area.has(request.place) }
+  }
+}
+
+// It's the request that's blurred, under all of the protections, with each note in its own place.
+spec fn is_as_requested(
+  sighting: Sighting,
+  all: [Protection],
+  observer: Member,
+  request: Publish,
+  policy: Policy,
+) -> Bool {
+  all == policy.protections
+    and policy.tree.find(request.taxon) is some(taxon)
+    and sighting.seen == Occurrence { taxon, place: request.place, date: request.date }
+    and sighting.notes.public_note == request.public_note
+    and sighting.notes.ranger_note == request.ranger_note
+    and sighting.notes.observer == observer.name
+}
+
+// Only the public's version is saved.
+spec fn may_save(record: Record, fingerprint: Fingerprint?) -> Bool {
+  last Post.new returned blurred
+    and record_of(blurred.for_public) == record
+    and is_free_to_publish(fingerprint)
+}
+
+// With a hold, just the blurred sightings are held, and nobody hears of one until it's saved.
+spec fn may_send(post: Post, is_held: Bool, fingerprint: Fingerprint?, policy: Policy) -> Bool {
+  last Post.new returned blurred
+    and identical(post, blurred)
+    and is_held == (policy.hold is not none and post.for_public.level is not :exact)
+    and is_held == Vault.hold returned :saved
+    and is_free_to_publish(fingerprint)
+}
+
+// A sighting with a key is saved or sent only during its fingerprint's turn, in which neither the
+// feed nor the vault was found to have that.
+spec fn is_free_to_publish(fingerprint: Fingerprint?) -> Bool {
+  if fingerprint is some(given) {
+    has_turn(given)
+      and last Feed.has_fingerprint(_, given) returned false
+      and last Vault.find_fingerprint(given) returned :unused
+  }
+}
+
+spec fn has_turn(fingerprint: Fingerprint) -> Bool {
+  turns.wait_for(fingerprint) returned some(_) and turns.Turns.end never called
+}
+
+spec fn was_found(fingerprint: Fingerprint?) -> Bool {
+  fingerprint is some(given)
+    and (Feed.has_fingerprint(_, given) returned true
+      or Vault.find_fingerprint(given) returned :used)
+}
+
+spec fn was_sent_without_saving() -> Bool { Feed.add called and Vault.hold never called }
+
+// The feed was changed once, and the fingerprint of any key was remembered with the sighting.
+spec fn was_published_once(request: Publish) -> Bool {
+  shared_state.change.calls.size == 1
+    and Feed.add called
+    and (if request.key is not none { Vault.hold returned :saved or Feed.add_fingerprint called })
 }
