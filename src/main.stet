@@ -29,7 +29,7 @@ import ./vault { Vault, database }
 // The claims on these functions say who may publish, how it's blurred, what's saved and who gets
 // which version, so nothing may go round them.
 claim never uses publishing.publish except [session.Session.answer]
-claim never uses session.Session.answer except [talk.answer_unless_stopping]
+claim never uses session.Session.answer except [talk.answer]
 claim never uses feed.Feed.add except [publishing.publish]
 claim never uses Vault.hold except [publishing.publish]
 

@@ -9,6 +9,7 @@ import ./feed
 import ./gate { Gate }
 import ./history { History }
 import ./protocol { Message, Refusal }
+import ./publishing { InDoubt }
 import ./seats { Seat }
 import ./session { Reply, Session, Setup }
 
@@ -23,6 +24,9 @@ pub const options: listener.Options = listener.Options {
   shutdown_timeout: 4s,
   limits: tasks.Limits { cpu: :per_slice(10s), memory: 2 << 20 },
 }
+
+// The server is stopping, so no more requests are begun.
+data Stopping {}
 
 pub fn handle_connection(edit connection: listener.Connection, setup: Setup) {
   // A request is answered only once all the earlier sightings have been sent, so it can't affect
@@ -52,58 +56,109 @@ pub fn handle_connection(edit connection: listener.Connection, setup: Setup) {
 
   var client = Session()
   var seat: Seat? = none
-  loop {
-    // A connection counts as the public's just when it's been answered without signing in.
-    invariant (seat is not none) == (Session.answer called and not client.has_signed_in())
+  {
+    loop {
+      // A connection counts as the public's just when it's been answered without signing in.
+      invariant (seat is not none) == (Session.answer called and not client.has_signed_in())
 
-    request = wait_for_request(edit connection, client)
-    while client.has_news() {
-      news = client.take_news() catch refusal { return send_last(edit connection, refusal) }
-      connection.send(news)
-      let_others_run()
+      line = next_request(edit connection, edit client)
+      reply = answer(edit client, line, connection.socket, setup)
+
+      // The public can change only its own session, so ending that leaves the request with no
+      // effect.
+      if client.has_signed_in() {
+        seat = none
+      } else if seat is none {
+        seat = seats.reserve() else fail listener.EndReason.full
+      }
+
+      send_reply(edit connection, reply, setup)
     }
-
-    if Gate.is_feed_final() { return connection.flush() }
-    line = request else continue
-    answered = answer_unless_stopping(edit client, line, connection.socket, setup) catch e {
-      Refusal(refusal) = e else return connection.flush()  // A save in doubt gets no reply.
-      if refusal.code.ends_connection { return send_last(edit connection, refusal) }
-      Reply.message(:error(refusal))
-    }
-
-    reply = answered else continue
-
-    // The public can change only its own session, so ending that leaves the request with no effect.
-    if client.has_signed_in() {
-      seat = none
-    } else if seat is none {
-      seat = seats.reserve() else fail listener.EndReason.full
-    }
-
-    match reply {
-      :tree => connection.send(setup.tree_line)
-      :urgent_ok => send_now(edit connection, :ok)
-      :message(message) => connection.send(message.line())
-      :replay(history) => send_replay(edit connection, history, setup)
+  } catch ending {
+    match ending {
+      Stopping(_) => finish_for_stop(edit connection, edit client)
+      Refusal(refusal) => send_last(edit connection, refusal)
+      InDoubt(_) => connection.flush()  // Only the requests before this one get replies.
+      listener.EndReason(reason) => fail reason
     }
   }
 }
 
-// The pass doesn't last until the reply has been sent, or a client that didn't read could keep it.
-fn answer_unless_stopping(
-  edit client: Session,
-  line: [u8],
-  socket: net.Conn,
-  setup: Setup,
-) -> Reply? {
+// This is how a connection ends in a stop. It gets no more answers, but other connections and a
+// release may still be adding to the feed, so it's kept until it has heard all of that. One that's
+// only passing by, and is waiting for a request, is ended by the listener instead.
+fn finish_for_stop(edit connection: listener.Connection, edit client: Session) {
+  loop {
+    send_news(edit connection, edit client) catch Refusal(refusal) {
+      return send_last(edit connection, refusal)
+    }
+
+    has_heard_all = Gate.is_feed_final()  // More may be added during the flush.
+    connection.flush()
+    if has_heard_all { return }
+    if not feed.changed.wait_until(() => client.has_news() or Gate.is_feed_final()) {
+      fail listener.EndReason.draining
+    }
+  }
+}
+
+// Sends the client its sightings until a request has arrived, and none are left.
+fn next_request(edit connection: listener.Connection, edit client: Session) -> List<u8> {
+  while not Gate.is_closed() {
+    request = read_request(edit connection, client)
+    send_news(edit connection, edit client)
+    if take request is some(line) { return line }
+  }
+
+  fail Stopping {}
+}
+
+// Returns none if it's woken first, by news for the client or by a stop.
+fn read_request(edit connection: listener.Connection, client: Session) -> List<u8>? {
+  if client.is_passing_by() {
+    connection.mark_idle()  // So a stop ends it at once.
+    connection.idle_timeout = max_silence
+    connection.evict_when_full = options.evict_when_full
+    return connection.read_line(max_line_size)
+  }
+
+  // This isn't marked idle, or a stop would end it while a sighting was still being saved.
+  connection.idle_timeout = forever  // TCP keepalive drops a dead client.
+  connection.evict_when_full = :never
+  connection.read_line_or(max_line_size, feed.changed, () => client.has_news() or Gate.is_closed())
+}
+
+// Fails with a Refusal if the client has fallen behind.
+fn send_news(edit connection: listener.Connection, edit client: Session) {
+  while client.has_news() {
+    connection.send(client.take_news())
+    let_others_run()
+  }
+}
+
+// A refusal is the reply, unless it ends the connection. The pass doesn't last until the reply has
+// been sent, or a client that didn't read could keep it.
+fn answer(edit client: Session, line: [u8], socket: net.Conn, setup: Setup) -> Reply {
   claim before Session.answer(_, _, _, _) {
     Gate.enter returned some(_) and Gate.leave never called
   }
 
-  claim if succeeds { (result is not none) == Session.answer called }
+  claim (fails Stopping) == Session.answer never called
 
-  _pass = try gate.enter()
-  client.answer(line, socket, setup)
+  _pass = gate.enter() else fail Stopping {}
+  client.answer(line, socket, setup) catch Refusal(refusal) {
+    if refusal.code.ends_connection { fail refusal }
+    Reply.message(:error(refusal))
+  }
+}
+
+fn send_reply(edit connection: listener.Connection, take reply: Reply, setup: Setup) {
+  match take reply {
+    :tree => connection.send(setup.tree_line)
+    :urgent_ok => send_now(edit connection, :ok)
+    :message(message) => connection.send(message.line())
+    :replay(history) => send_replay(edit connection, history, setup)
+  }
 }
 
 fn send_replay(edit connection: listener.Connection, take history: History, setup: Setup) {
@@ -130,27 +185,6 @@ fn send_last(edit connection: listener.Connection, refusal: Refusal) {
 fn send_now(edit connection: listener.Connection, message: Message) {
   connection.send(message.line())
   connection.flush()
-}
-
-// Returns none if there's news for the client first, or if the server is stopping.
-fn wait_for_request(edit connection: listener.Connection, client: Session) -> List<u8>? {
-  if Gate.is_closed() {
-    connection.flush()
-    if feed.changed.wait_until(() => client.has_news() or Gate.is_feed_final()) { return none }
-    fail listener.EndReason.draining
-  }
-
-  if client.is_passing_by() {
-    connection.mark_idle()  // So a stop ends it at once.
-    connection.idle_timeout = max_silence
-    connection.evict_when_full = options.evict_when_full
-    return connection.read_line(max_line_size)
-  }
-
-  // This isn't marked idle, or a stop would end it while a sighting was still being saved.
-  connection.idle_timeout = forever  // TCP keepalive drops a dead client.
-  connection.evict_when_full = :never
-  connection.read_line_or(max_line_size, feed.changed, () => client.has_news() or Gate.is_closed())
 }
 
 // The listener calls this whenever a connection ends, unless handle_connection returned normally.
